@@ -1,0 +1,63 @@
+// Works out who remains after a stack of steps.
+import email { Email }
+
+pub type Operation = add | subtract | intersect
+
+pub data Step { operation: Operation, addresses: Set<Email> }
+
+// Says what the steps mean for one address. Nobody is in before the first step.
+pub spec fn is_in_after(steps: [Step], address: Email) -> Bool {
+  last = steps.last() else return false
+  was_in = is_in_after(steps[..steps.size - 1], address)
+  match last.operation {
+    :add => was_in or last.addresses.has(address)
+    :subtract => was_in and not last.addresses.has(address)
+    :intersect => was_in and last.addresses.has(address)
+  }
+}
+
+// `totals` has the number of addresses that are in after each step.
+pub data Selection { remaining: Set<Email>, totals: List<Int> }
+
+pub fn select(steps: [Step], never_send: Set<Email>) -> Selection {
+  claim every address: Email {
+    result.remaining.has(address) == (is_in_after(steps, address) and not never_send.has(address))
+  }
+
+  claim every address in never_send { not result.remaining.has(address) }
+  claim result.totals.size == steps.size
+
+  var remaining = Set<Email>(), totals = List<Int>()
+  for at, step in steps {
+    invariant every address: Email { remaining.has(address) == is_in_after(steps[..at], address) }
+
+    match step.operation {
+      :add => remaining.add_all(step.addresses)
+      :subtract => remaining.retain(address => not step.addresses.has(address))
+      :intersect => remaining.retain(address => step.addresses.has(address))
+    }
+
+    totals.push(remaining.size)
+  }
+
+  // The never-send list isn't a step, so no step can come after it.
+  remaining.retain(address => not never_send.has(address))
+  Selection { remaining, totals }
+}
+
+// Nobody is mailed unless some step added them.
+pub proof fn only_the_added_remain(steps: [Step], address: Email) {
+  claim if is_in_after(steps, address) {
+    any step in steps { step.operation == :add and step.addresses.has(address) }
+  }
+}
+
+// Someone who was subtracted stays out, unless a later step adds them again.
+pub proof fn the_subtracted_stay_out(steps: [Step], at: Size, address: Email) {
+  require at < steps.size and steps[at].operation == :subtract and steps[at].addresses.has(address)
+  require every later in at + 1..steps.size {
+    steps[later].operation != :add or not steps[later].addresses.has(address)
+  }
+
+  claim not is_in_after(steps, address)
+}
