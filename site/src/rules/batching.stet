@@ -1,0 +1,100 @@
+// Splits the remaining addresses into batches, keeping teams together.
+//
+// Everyone starts in a group of their own, and groups are only ever joined. Each team joins the
+// groups that its members are in, so teams that share a member end up in one group if they fit.
+import email { Email }
+import ./gathering { gather, is_inside, is_outside, is_whole, none_straddles, separates_nobody }
+import ./packing { Group, Limit, all_fit, appearances, pack }
+
+pub spec fn has_each_once(groups: [Group], remaining: Set<Email>) -> Bool {
+  every address: Email { appearances(groups, address) == Int(remaining.has(address)) }
+}
+
+// Whether these people could be a batch without splitting a team that's small enough for one.
+pub spec fn is_possible_batch(circle: Set<Email>, teams: [Set<Email>], limit: Limit) -> Bool {
+  circle.size <= limit and every team in teams {
+    team.size > limit or is_inside(team, circle) or is_outside(team, circle)
+  }
+}
+
+// A team is whole if any possible batch could hold it. That only leaves out a team that's larger
+// than a batch, and teams whose shared members tie more people together than a batch holds.
+pub spec fn keeps_teams(batches: [Group], teams: [Set<Email>], limit: Limit) -> Bool {
+  every circle: Set<Email> {
+    if is_possible_batch(circle, teams, limit) {
+      every team in teams {
+        if team.size <= limit and is_inside(team, circle) { is_whole(batches, team) }
+      }
+    }
+  }
+}
+
+// Each team has only its members who remain. Where two can't both be whole, the earlier one wins.
+pub fn make_batches(remaining: Set<Email>, teams: [Set<Email>], limit: Limit) -> List<Group> {
+  proved require every team in teams { is_inside(team, remaining) }
+  claim has_each_once(result, remaining)
+  claim all_fit(result, limit)
+  claim keeps_teams(result, teams, limit)
+
+  var groups = gather_small_teams(remaining, teams, limit)
+  spec gathered = groups
+
+  // These have to be split, so they go last, where they can't crowd out a team that needn't be.
+  for team in teams {
+    invariant all_fit(groups, limit) and has_each_once(groups, remaining)
+    invariant separates_nobody(gathered, groups)
+
+    if team.size > limit { groups = gather(groups, team, limit) }
+  }
+
+  pack(groups, limit)
+}
+
+// In the usual case, a team shares nobody, and is split only when it's larger than a batch.
+pub proof fn a_separate_team_is_whole(
+  batches: [Group],
+  teams: [Set<Email>],
+  at: Size,
+  limit: Limit,
+) {
+  require keeps_teams(batches, teams, limit) and at < teams.size and teams[at].size <= limit
+  require every other in 0..teams.size { other == at or is_outside(teams[other], teams[at]) }
+  claim is_whole(batches, teams[at])
+
+  prove is_possible_batch(teams[at], teams, limit)
+}
+
+fn gather_small_teams(remaining: Set<Email>, teams: [Set<Email>], limit: Limit) -> List<Group> {
+  proved require every team in teams { is_inside(team, remaining) }
+  claim all_fit(result, limit) and has_each_once(result, remaining)
+  claim keeps_teams(result, teams, limit)
+
+  var groups = singles(remaining)
+  for at, team in teams {
+    invariant all_fit(groups, limit) and has_each_once(groups, remaining)
+    invariant every circle: Set<Email> {
+      if is_possible_batch(circle, teams, limit) { none_straddles(groups, circle) }
+    }
+
+    invariant every circle: Set<Email> {
+      if is_possible_batch(circle, teams, limit) {
+        every done in teams[..at] {
+          if done.size <= limit and is_inside(done, circle) { is_whole(groups, done) }
+        }
+      }
+    }
+
+    if team.size <= limit { groups = gather(groups, team, limit) }
+  }
+
+  groups
+}
+
+fn singles(remaining: Set<Email>) -> List<Group> {
+  claim has_each_once(result, remaining)
+  claim every group in result { group.size == 1 }
+
+  var groups = List<Group>()
+  for address in remaining { groups.push([address]) }
+  groups
+}
