@@ -1,0 +1,109 @@
+// Cuts a pasted line into addresses, words and punctuation.
+import email { Email }
+
+pub type Token =
+  | address(Email)
+  | bad_address(Text)  // It has an @, but can't be mailed.
+  | word(Text)
+  | quoted(Text)
+  | colon
+  | comma
+  | semicolon
+
+const word_ends = ascii_set(" <>[]()\",;:|")
+const wrapping = ascii_set(" '.*!?")
+
+// Replaces the typography that mail programs and word processors add with plain characters.
+pub fn plain_text(text: Str) -> Text {
+  var plain = ""
+  for character in text.chars {
+    match character {
+      '\u{ad}' | '\u{200b}'..='\u{200f}' | '\u{202a}'..='\u{202e}' | '\u{2060}'..='\u{2069}'
+        | '\u{feff}' => {}
+      '\r' | '\u{2028}' | '\u{2029}' => plain.push('\n')
+      '\t' | '\u{a0}' | '\u{2000}'..='\u{200a}' | '\u{202f}' | '\u{3000}' | '•' => plain.push(' ')
+      '“' | '”' | '„' => plain.push('"')
+      '‘' | '’' => plain.push('\'')
+      '，' | '、' => plain.push(',')
+      '；' => plain.push(';')
+      else => plain.push_char(character)
+    }
+  }
+
+  plain
+}
+
+pub fn tokenize(line: Str) -> List<Token> {
+  var tokens = List<Token>(), rest = line
+  while not rest.is_empty() {
+    // A quotation mark straight after a word closes something, and doesn't open a name.
+    can_open_quote =
+      rest.size == line.size or line[line.size - rest.size - 1] is ' ' | ',' | ';' | ':'
+    if next_token(edit rest, can_open_quote) is some(token) { tokens.push(token) }
+  }
+
+  tokens
+}
+
+// Always consumes something, but returns none if that has no meaning, as a space hasn't.
+fn next_token(edit rest: Str, can_open_quote: Bool) -> Token? {
+  (word, _) = rest.cut_in(word_ends)
+  if not word.is_empty() {
+    rest = rest[word.size..]
+    if word.equals_no_case_ascii("mailto") and rest.starts_with(":") {
+      rest = rest[1..]
+      return none
+    }
+
+    return if word.has('@') { read_address(word) } else { :word(word) }
+  }
+
+  match try rest.next_char() {
+    ',' => :comma
+    ';' => :semicolon
+    ':' => :colon
+    '<' => next_bracketed(edit rest)
+    '"' if can_open_quote => next_quoted(edit rest)
+    else => none
+  }
+}
+
+// What's in angle brackets is read whole, so that <ann lee@firm.com> isn't taken for lee@firm.com.
+fn next_bracketed(edit rest: Str) -> Token? {
+  (inside, _) = rest.cut_in(ascii_set("<>:"))
+  after = try rest[inside.size..].strip_prefix(">")
+  if inside.count("@") != 1 { return none }
+  token = read_address(inside)
+  rest = after
+  token
+}
+
+// A quotation that has an address in it is only a name if an <address> follows. Otherwise one
+// missing quotation mark would hide every recipient up to the next.
+fn next_quoted(edit rest: Str) -> Token? {
+  end = try find_closing_quote(rest)
+  (inside, after) = (rest[..end], rest[end + 1..])
+  if inside.has('@') and (inside.has('<') or not after.trim_start().starts_with("<")) {
+    return none
+  }
+
+  token = Token.quoted(inside.replace("\\", ""))
+  rest = after
+  token
+}
+
+fn find_closing_quote(text: Str) -> Int? {
+  for at, byte in text.bytes {
+    if byte == '"' and (at == 0 or text[at - 1] != '\\') { return at }
+  }
+
+  none
+}
+
+fn read_address(word: Str) -> Token {
+  if Email.read(word.trim_chars(wrapping)) is some(address) {
+    :address(address)
+  } else {
+    :bad_address(word)
+  }
+}
