@@ -9,8 +9,9 @@ pub type Token =
   | colon
   | comma
   | semicolon
+  | tab
 
-const word_ends = ascii_set(" <>[]()\",;:|")
+const word_ends = ascii_set(" \t<>[]()\",;:|")
 const wrapping = ascii_set(" '.*!?")
 
 // Replaces the typography that mail programs and word processors add with plain characters.
@@ -21,7 +22,7 @@ pub fn plain_text(text: Str) -> Text {
       '\u{ad}' | '\u{200b}'..='\u{200f}' | '\u{202a}'..='\u{202e}' | '\u{2060}'..='\u{2069}'
         | '\u{feff}' => {}
       '\r' | '\u{2028}' | '\u{2029}' => plain.push('\n')
-      '\t' | '\u{a0}' | '\u{2000}'..='\u{200a}' | '\u{202f}' | '\u{3000}' | '•' => plain.push(' ')
+      '\u{a0}' | '\u{2000}'..='\u{200a}' | '\u{202f}' | '\u{3000}' | '•' => plain.push(' ')
       '“' | '”' | '„' => plain.push('"')
       '‘' | '’' => plain.push('\'')
       '，' | '、' => plain.push(',')
@@ -38,8 +39,12 @@ pub fn tokenize(line: Str) -> List<Token> {
   while not rest.is_empty() {
     // A quotation mark straight after a word closes something, and doesn't open a name.
     can_open_quote =
-      rest.size == line.size or line[line.size - rest.size - 1] is ' ' | ',' | ';' | ':'
-    if next_token(edit rest, can_open_quote) is some(token) { tokens.push(token) }
+      rest.size == line.size or line[line.size - rest.size - 1] is ' ' | '\t' | ',' | ';' | ':'
+    token = next_token(edit rest, can_open_quote) else continue
+
+    // Outlook writes ann@firm.com<mailto:ann@firm.com> for a single recipient.
+    is_echo = token is :address(_) and tokens.last() == token
+    if not is_echo { tokens.push(token) }
   }
 
   tokens
@@ -62,6 +67,7 @@ fn next_token(edit rest: Str, can_open_quote: Bool) -> Token? {
     ',' => :comma
     ';' => :semicolon
     ':' => :colon
+    '\t' => :tab
     '<' => next_bracketed(edit rest)
     '"' if can_open_quote => next_quoted(edit rest)
     else => none
@@ -87,7 +93,7 @@ fn next_quoted(edit rest: Str) -> Token? {
     return none
   }
 
-  token = Token.quoted(inside.replace("\\", ""))
+  token = Token.quoted(inside.replace("\\", "").replace("\t", " "))
   rest = after
   token
 }

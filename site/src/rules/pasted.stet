@@ -1,0 +1,165 @@
+// Reads the recipients in pasted text. Whatever might be a person, but can't be read as one, is
+// reported, since a silent miss in a list to subtract would mail somebody who shouldn't be.
+import email { Email }
+import text_search
+import ./tokens { plain_text, tokenize }
+
+pub table Problem | advice: Str {
+  bad_address     | "isn’t a valid address"
+  no_address      | "has no address"
+  not_a_recipient | "was skipped, as it’s part of a name or a subject"
+}
+
+pub data Leftover { text: Text, problem: Problem }
+
+// `names` has each address once, in the order it came, with its name or "".
+pub data Pasted {
+  names: Map<Email, Text> = Map(),
+  repeats: Int = 0,
+  leftovers: List<Leftover> = [],
+}
+
+pub fn Pasted.addresses(self) -> Set<Email> {
+  claim every address: Email { result.has(address) == @names.has(address) }
+
+  Set.of(@names.keys())
+}
+
+pub fn parse(text: Str) -> Pasted {
+  var reader = Reader {}
+  plain = plain_text(text)
+  for line in plain.lines() { reader.read_line(line) }
+  reader.report_waiting()
+  reader.pasted
+}
+
+const other_headers: List<Text> = [
+  "subject", "date", "sent", "when", "where", "location", "importance", "attachments", "message-id",
+  "in-reply-to", "references",
+]
+
+// A field is what lies between two commas, semicolons or line breaks.
+type Reader {
+  pasted: Pasted = Pasted {},
+  // The words since the start of this field, or since its latest address.
+  words: List<Text> = [],
+  // What came before a colon in this field, such as "Cc" or the name of a group.
+  label: Text = "",
+  latest: Email? = none,
+  // The last field, if it had no address. It may be the first half of "Lee, Ann <…>".
+  waiting: Text = "",
+}
+
+fn Reader.read_line(edit self, line: Str) {
+  if line.cut(':') is (header, some(value))
+      and other_headers.has(header.trim_chars(ascii_set("> ")).lower_ascii()) {
+    return @report_skipped(value)
+  }
+
+  for token in tokenize(line) {
+    match token {
+      :word(text) | :quoted(text) => @words.push(text)
+      :address(address) => @add(address)
+      :bad_address(text) => @add_bad(text)
+      :tab => {}
+      :colon => @end_label()
+      :comma => @end_field()
+      :semicolon => {
+        @end_field()
+        @report_waiting()
+      }
+    }
+  }
+
+  @end_field()
+}
+
+fn Reader.add(edit self, address: Email) {
+  var name = @take_name(owner: address)
+  if is_start_of_name(@waiting, name, address.local_part) {
+    name = if name.is_empty() { @waiting } else { "{@waiting}, {name}" }
+    @waiting = ""
+  }
+
+  @report_waiting()
+
+  if @pasted.names.has(address) { @pasted.repeats += 1 }
+  @give_name(address, name)
+  @latest = address
+}
+
+fn Reader.add_bad(edit self, text: Str) {
+  name = @take_name()
+  if is_start_of_name(@waiting, name, text) { @waiting = "" }
+  @report_waiting()
+  @pasted.leftovers.push(Leftover { text, problem: :bad_address })
+}
+
+// The first name that an address is given stays.
+fn Reader.give_name(edit self, address: Email, name: Str) {
+  edit known = @pasted.names.get_or_insert(address, "")
+  if known.is_empty() { known = name }
+}
+
+fn Reader.end_label(edit self) {
+  @report_waiting()
+  @label = @take_name()
+}
+
+fn Reader.end_field(edit self) {
+  name = @take_name()
+  if @latest.take() is some(address) {
+    @give_name(address, name)
+  } else if not name.is_empty() {
+    @report_waiting()
+    is_header = ["", "to", "cc", "bcc", "from", "required", "optional"].has(@label.lower_ascii())
+    @waiting = if is_header { name } else { "{@label}: {name}" }
+  }
+
+  @label = ""
+}
+
+// A name never has an @, so copying one can't bring a second address along with it.
+fn Reader.take_name(edit self, owner: Email? = none) -> Text {
+  name = @words.take().join(" ")
+  if not name.has('@') { return name.trim_chars(ascii_set(" '-*")) }
+  @report_skipped(name, except: owner)
+  ""
+}
+
+fn Reader.report_waiting(edit self) {
+  if @waiting.is_empty() { return }
+  @pasted.leftovers.push(Leftover { text: @waiting, problem: :no_address })
+  @waiting = ""
+}
+
+fn Reader.report_skipped(edit self, text: Str, except: Email? = none) {
+  for token in tokenize(text) {
+    if token is :address(address) and address != except {
+      @pasted.leftovers.push(Leftover { text: "{address}", problem: :not_a_recipient })
+    }
+  }
+}
+
+// Guesses whether a field with no address belongs to the next, as "Lee" does to "Ann <…>", or is
+// a person whose address is missing.
+fn is_start_of_name(start: Str, rest: Str, mailbox: Str) -> Bool {
+  if start.is_blank() { return false }
+  (first, second) = (name_words(start), name_words(rest))
+  if second.is_empty() { return is_mailbox_of(first, mailbox) }
+  (first.size == 1 and second.size == 1)
+    or (is_mailbox_of(second + first, mailbox)
+      and first.any(word => mailbox.contains(word) and not second.has(word)))
+}
+
+// Leaves out initials, which nearly any mailbox would contain.
+fn name_words(name: Str) -> List<Text> {
+  folded = text_search.fold(name).replace(".", " ").replace("'", "")
+  folded.words().list().filter(word => word.size > 1).map(word => Text(word))
+}
+
+// Whether the mailbox looks made from this name, as ann.lee and alee do from Ann Lee.
+fn is_mailbox_of(name: [Text], mailbox: Str) -> Bool {
+  name.any(word => mailbox.starts_with(word.first_chars(1)))
+    and name.any(word => mailbox.contains(word))
+}

@@ -1,0 +1,105 @@
+import ./helpers { Somebody, person }
+
+fn recipients(text: Str) -> List<Text> {
+  parse(text).names.map((address, name) => "{name}|{address}")
+}
+
+fn leftovers(text: Str) -> List<Text> {
+  parse(text).leftovers.map(left => "{left.problem.name}: {left.text}")
+}
+
+expect parse(" ,;\n") == Pasted {}
+
+test "a line from Gmail" {
+  text = `"Lee, Ann" <Ann.Lee@firm.com>, Bo Ek <bo@firm.com>, cy@firm.com (Cy Ng), di@firm.com`
+  expect recipients(text)
+    == ["Lee, Ann|ann.lee@firm.com", "Bo Ek|bo@firm.com", "Cy Ng|cy@firm.com", "|di@firm.com"]
+  expect leftovers(text) == []
+}
+
+test "a line from Outlook, whose names have commas and no quotation marks" {
+  text =
+    "To: Lee, Ann M. <al7@firm.com>; de la Cruz, José <jose.delacruz@firm.com>; 'Bo' <bo@firm.com>"
+  expect recipients(text)
+    == ["Lee, Ann M.|al7@firm.com", "de la Cruz, José|jose.delacruz@firm.com", "Bo|bo@firm.com"]
+  expect leftovers(text) == []
+}
+
+test "a whole header, with a line that was wrapped" {
+  text = "From: Ann <ann@firm.com>\r\nSent: Monday, 4 May 10:15\r\nTo: \"Ek, Bo\"\r\n <bo@firm.com>\r\nCc:\r\nSubject: Ask help@firm.com"
+  expect recipients(text) == ["Ann|ann@firm.com", "Ek, Bo|bo@firm.com"]
+  expect leftovers(text) == ["not_a_recipient: help@firm.com"]
+}
+
+test "rows from a spreadsheet" {
+  text =
+    "Ann Lee\tann@firm.com\tSales\nBo Ek,bek@firm.com\n\"cy@firm.com\",\"di@firm.com, ed@firm.com\""
+  expect recipients(text) == [
+    "Ann Lee|ann@firm.com",
+    "Bo Ek|bek@firm.com",
+    "|cy@firm.com",
+    "|di@firm.com",
+    "|ed@firm.com",
+  ]
+  expect leftovers(text) == []
+}
+
+test "repeats are merged whatever their case, and keep the first name" {
+  text = "ann@firm.com, Ann <ANN@firm.com>, Annie <ann@FIRM.com>, bo@firm.com<mailto:bo@firm.com>"
+  expect recipients(text) == ["Ann|ann@firm.com", "|bo@firm.com"]
+  expect parse(text).repeats == 2
+}
+
+test "a person with no address is reported, and isn't taken for part of the next name" {
+  expect leftovers("Ann Lee, Bo Lee <bo.lee@firm.com>") == ["no_address: Ann Lee"]
+  expect leftovers("Ann Lee, bo.lee@firm.com") == ["no_address: Ann Lee"]
+  expect leftovers("Ann; Bo <bo@firm.com>; Cy Ng") == ["no_address: Ann", "no_address: Cy Ng"]
+  expect leftovers("Ann Lee: accepted") == ["no_address: Ann Lee: accepted"]
+}
+
+test "a damaged address is reported once, and its name goes to nobody else" {
+  text = "Lee, Ann <ann@firm>, bo@firm.com"
+  expect recipients(text) == ["|bo@firm.com"] and leftovers(text) == ["bad_address: ann@firm"]
+}
+
+test "an address that's used as a name isn't a recipient" {
+  text = `"old@firm.com" <new@firm.com>, "bo@firm.com" <bo@firm.com>`
+  expect recipients(text) == ["|new@firm.com", "|bo@firm.com"]
+  expect leftovers(text) == ["not_a_recipient: old@firm.com"]
+}
+
+table Spelling | before: Str           | after: Str {
+  bare         | ""                    | ""
+  bracketed    | "<"                   | ">"
+  named        | "Zoë O’Neil <"        | ">"
+  quoted       | "\"Lee; Ann, Dr.\" <" | ">"
+  curly        | "“Lee, Ann” <"        | ">"
+  unclosed     | "\"Lee, Ann <"        | ">"
+  unopened     | "Lee, Ann\" <"        | ">"
+  cut_short    | "Ann <"               | ""
+  commented    | ""                    | " (Lee, Ann)"
+  linked       | "Ann [mailto:"        | "]"
+  grouped      | "Sales: "             | ";"
+}
+
+table Gap   | text: Str {
+  comma     | ","
+  semicolon | "; "
+  line      | "\r\n"
+  tab       | "\t"
+}
+
+test "every address is found, however it's written" (entries: List<(Somebody, Spelling, Gap)>) {
+  var text = ""
+  for (number, spelling, gap) in entries {
+    text.add("{spelling.before}{person(number)}{spelling.after}{gap.text}")
+  }
+
+  pasted = parse(text)
+  expect pasted.names.keys() == Set.of(entries.map(entry => person(entry.0))).keys()
+  expect pasted.repeats == entries.size - pasted.names.size
+}
+
+test "no text can hide an address on the line after it" (text: Text) {
+  expect parse("{text}\n{person(1)}").names.has(person(1))
+}
