@@ -19,12 +19,6 @@ pub data Pasted {
   leftovers: List<Leftover> = [],
 }
 
-pub fn Pasted.addresses(self) -> Set<Email> {
-  claim every address: Email { result.has(address) == @names.has(address) }
-
-  Set.of(@names.keys())
-}
-
 pub fn parse(text: Str) -> Pasted {
   var reader = Reader {}
   plain = plain_text(text)

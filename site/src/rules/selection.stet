@@ -1,7 +1,9 @@
 // Works out who remains after a stack of steps.
 import email { Email }
+import json { Json }
 
 pub type Operation = add | subtract | intersect
+pub Operation is Json
 
 pub data Step { operation: Operation, addresses: Set<Email> }
 
@@ -25,6 +27,10 @@ pub fn select(steps: [Step], never_send: Set<Email>) -> Selection {
   }
 
   claim every address in never_send { not result.remaining.has(address) }
+  claim every address in result.remaining {
+    any step in steps { step.operation == :add and step.addresses.has(address) }
+  }
+
   claim result.totals.size == steps.size
 
   var remaining = Set<Email>(), totals = List<Int>()
@@ -43,13 +49,6 @@ pub fn select(steps: [Step], never_send: Set<Email>) -> Selection {
   // The never-send list isn't a step, so no step can come after it.
   remaining.retain(address => not never_send.has(address))
   Selection { remaining, totals }
-}
-
-// Nobody is mailed unless some step added them.
-pub proof fn only_the_added_remain(steps: [Step], address: Email) {
-  claim if is_in_after(steps, address) {
-    any step in steps { step.operation == :add and step.addresses.has(address) }
-  }
 }
 
 // Someone who was subtracted stays out, unless a later step adds them again.

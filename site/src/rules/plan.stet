@@ -1,0 +1,117 @@
+// Turns a mailing into its batches. The page shows and copies no batches but a Plan's.
+import email { Email }
+import ./batching { has_each_once, keeps_teams, make_batches }
+import ./corrections { Corrections }
+import ./mailing { Mailing }
+import ./packing { Group, Limit, all_fit }
+import ./pasted { Pasted, parse }
+import ./selection { Operation, Step, is_in_after, select }
+
+pub data StepList { name: Text, operation: Operation, pasted: Pasted }
+pub data TeamList { name: Text, pasted: Pasted }
+
+// A mailing's lists once they've been read, and before any typo is corrected.
+pub data Lists { steps: List<StepList>, never_send: Pasted, teams: List<TeamList> }
+
+pub fn read_lists(mailing: Mailing) -> Lists {
+  var lists = Lists { steps: [], never_send: parse(mailing.never_send), teams: [] }
+  for at, step in mailing.steps {
+    name = name_or(step.name, "Step {at + 1}")
+    lists.steps.push(StepList { name, operation: step.operation, pasted: parse(step.text) })
+  }
+
+  for at, team in mailing.teams {
+    lists.teams.push(TeamList {
+      name: name_or(team.name, "Team {at + 1}"),
+      pasted: parse(team.text),
+    })
+  }
+
+  lists
+}
+
+fn name_or(name: Str, default: Str) -> Text {
+  if name.is_blank() { default } else { name.trim() }
+}
+
+pub type Plan {
+  pub readonly lists: Lists,
+  pub readonly corrections: Corrections,
+  pub readonly limit: Limit,
+  // From here on, every address has been corrected.
+  pub readonly steps: List<Step>,
+  pub readonly totals: List<Int>,
+  pub readonly never_send: Set<Email>,
+  pub readonly remaining: Set<Email>,
+  // Each team's members who remain.
+  pub readonly teams: List<Set<Email>>,
+  pub readonly batches: List<Group>,
+}
+  // Whoever the steps leave in remains, unless they're on the never-send list.
+  claim every address: Email {
+    @remaining.has(address) == (is_in_after(@steps, address) and not @never_send.has(address))
+  }
+  // Each remaining address is in exactly one batch, and no other address is in any.
+  claim has_each_once(@batches, @remaining)
+  // No batch is empty or over the limit.
+  claim all_fit(@batches, @limit)
+  // A team is split only when no batch could hold it.
+  claim keeps_teams(@batches, @teams, @limit)
+
+pub fn Plan.new(lists: Lists, corrections: Corrections, limit: Limit) -> Plan {
+  claim result.limit == limit
+
+  // A never-send address is in no batch, either as it was typed or as it was corrected.
+  claim every typed, _ in lists.never_send.names {
+    every batch in result.batches {
+      not batch.has(typed) and not batch.has(corrections.apply(typed))
+    }
+  }
+
+  claim result.steps.size == lists.steps.size and every at, step in result.steps {
+    step.operation == lists.steps[at].operation
+      and is_corrected(step.addresses, lists.steps[at].pasted, corrections)
+  }
+
+  claim result.teams.size == lists.teams.size and every at, team in result.teams {
+    every address: Email {
+      team.has(address)
+        == (result.remaining.has(address)
+          and is_listed(address, lists.teams[at].pasted, corrections))
+    }
+  }
+
+  steps = lists.steps.map(step => Step {
+    operation: step.operation,
+    addresses: correct(step.pasted, corrections),
+  })
+
+  never_send = correct(lists.never_send, corrections)
+  selection = select(steps, never_send)
+  (remaining, totals) = (selection.remaining, selection.totals)
+  teams = lists.teams.map(team => correct(team.pasted, corrections).intersection(remaining))
+  batches = make_batches(remaining, teams, limit)
+  Plan { lists, corrections, limit, steps, totals, never_send, remaining, teams, batches }
+}
+
+pub fn Plan.of(mailing: Mailing) -> Plan {
+  Plan(read_lists(mailing), mailing.corrections, mailing.limit)
+}
+
+// Whether the list has this address, or a typo for it.
+pub spec fn is_listed(address: Email, pasted: Pasted, corrections: Corrections) -> Bool {
+  any typed, _ in pasted.names { corrections.apply(typed) == address }
+}
+
+pub spec fn is_corrected(addresses: Set<Email>, pasted: Pasted, corrections: Corrections) -> Bool {
+  every address: Email {
+    addresses.has(address) == is_listed(address, pasted, corrections)
+  }
+}
+
+fn correct(pasted: Pasted, corrections: Corrections) -> Set<Email> {
+  claim is_corrected(result, pasted, corrections)
+  claim every address in result { not corrections.fixes.has(address) }
+
+  Set.of(pasted.names.keys().map(typed => corrections.apply(typed)))
+}
