@@ -17,3 +17,8 @@ pub data Mailing is Json {
   corrections: Corrections = Corrections(),
   trusted_domains: Set<Text> = Set(),
 }
+
+pub fn Mailing.unused_id(self) -> Int {
+  ids = @steps.map(step => step.id) + @teams.map(team => team.id)
+  (ids.max() else 0) + 1
+}

@@ -1,0 +1,39 @@
+// What the page knows, and every way to change it.
+import storage
+import extra/sortable
+import ./rules/mailing { Mailing, StepDraft }
+import ./rules/packing { Limit }
+import ./rules/plan { Plan }
+import ./rules/roster
+import ./rules/selection { Operation }
+
+live saved = storage.slot("mailing", Mailing {})
+
+pub live draft = @saved.value
+pub live planned = Plan.of(@draft)
+pub live names = roster.directory(@planned)
+
+fn change(make_change: pure fn(edit Mailing)) { @saved.change(make_change) }
+
+// Returns the new step's id.
+pub fn add_step(operation: Operation) -> Int {
+  id = @draft.unused_id()
+  change(it => it.steps.push(StepDraft { id, operation }))
+  id
+}
+
+pub fn set_step(step: StepDraft) {
+  change(it => if it.steps.find_where(other => other.id == step.id) is some(at) {
+    it.steps[at] = step
+  })
+}
+
+pub fn move_step(move: sortable.Move<Int>) {
+  change(it => move.apply(edit it.steps, step => step.id))
+}
+
+pub fn remove_step(id: Int) { change(it => it.steps.retain(step => step.id != id)) }
+
+pub fn set_never_send(text: Str) { change(it => it.never_send = text) }
+
+pub fn set_limit(limit: Limit) { change(it => it.limit = limit) }
