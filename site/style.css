@@ -39,3 +39,12 @@ h2 { font-family: var(--font-heading) }
 .list-card > header input { background: none; box-shadow: none; flex: 1; font-weight: 600; min-width: 0 }
 .list-card > header input:not(:hover, :focus) { border-color: transparent }
 .cards > li { background: none; border: 0; gap: 0; padding: 0 }
+
+.team-0 { --ink: var(--muted-foreground) }
+.team-1 { --ink: var(--blue) }
+.team-2 { --ink: light-dark(#a5540a, #f3b06b) }
+.team-3 { --ink: light-dark(#0c7175, #6fd0d3) }
+.team-4 { --ink: light-dark(#a8326e, #f296c4) }
+.team-5 { --ink: light-dark(#587012, #bad36f) }
+.team-6 { --ink: var(--violet) }
+[role="tabpanel"] { padding-top: 1rem }

@@ -12,7 +12,7 @@
 .masthead hgroup { flex: 1 1 14rem }
 
 h1 { font-size: 1.6rem }
-h2 { font-size: 1.35rem }
+h2 { font-size: 1.35rem; margin-bottom: 0.25rem }
 
 .stamp {
   background: var(--blue);

@@ -1,5 +1,7 @@
 import icons { Icon }
+import widgets/tabs
 import ./state
+import ./views/teams { Teams }
 import ./views/batches { Batches }
 import ./views/steps { Steps }
 
@@ -7,10 +9,7 @@ view Page() {
   <div class="page">
     <Masthead/>
     <main>
-      <section class="stack" aria-label="Your lists">
-        <h2>"Who should get it?"</h2>
-        <Steps/>
-      </section>
+      <Inputs/>
       <section class="stack" aria-label="The result">
         <Headline/>
         <Batches/>
@@ -32,6 +31,40 @@ view Masthead() {
       </p>
     </hgroup>
   </header>
+}
+
+type InputTab = steps | teams
+
+view Inputs() {
+  var shown = InputTab.steps
+
+  <section aria-label="Your lists">
+    <h2>"Who should get it?"</h2>
+    <tabs.Tabs
+      id="inputs"
+      aria-label="Lists"
+      items={InputTab.all}
+      selected={@shown}
+      on.select={@shown = value}
+    >
+      view label(tab) {
+        match tab {
+          :steps => <TabLabel name="Steps" count={state.draft.steps.size}/>
+          :teams => <TabLabel name="Teams" count={state.draft.teams.size}/>
+        }
+      }
+    </tabs.Tabs>
+    <tabs.Panel id="inputs">
+      match @shown {
+        :steps => <Steps/>
+        :teams => <Teams/>
+      }
+    </tabs.Panel>
+  </section>
+}
+
+view TabLabel(name: Str, count: Int, is_urgent: Bool = false) {
+  "{name} " <span class="badge" class.warning={is_urgent}>"{count}"</span>
 }
 
 view Headline() {

@@ -1,12 +1,17 @@
-import email { Email }
 import icons { Icon }
 import ../rules/packing { Limit }
 import ../state
+import ./batch { Batch }
 
 pub view Batches() {
   <div class="stack">
     <div class="settings"><LimitField/></div>
     if state.planned.batches.is_empty() { <NoBatches/> }
+    for at, seating in state.seatings key at {
+      if seating.batches.size > 1 {
+        <p class="hint split-team" class.caution={seating.is_tangled()}>{seating.sentence()}</p>
+      }
+    }
     <div class="envelopes">
       for at, batch in state.planned.batches key at { <Batch at={at} batch={batch}/> }
     </div>
@@ -56,16 +61,4 @@ view NoBatches() {
       <p>"Everyone who was added has been left out, so there’s nobody to send to."</p>
     }
   </div>
-}
-
-view Batch(at: Int, batch: [Email]) {
-  <article class="paper batch" aria-label="Batch {at + 1}">
-    <header>
-      <h3>"Batch {at + 1}"</h3>
-      <p class="hint fill">"{batch.size} of {state.planned.limit}"</p>
-    </header>
-    <ul class="people">
-      for address in batch key address { <li class="person">"{address}"</li> }
-    </ul>
-  </article>
 }
