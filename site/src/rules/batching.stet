@@ -39,12 +39,12 @@ pub fn make_batches(remaining: Set<Email>, teams: [Set<Email>], limit: Limit) ->
   var groups = gather_small_teams(remaining, teams, limit)
   spec gathered = groups
 
-  // These have to be split, so they go last, where they can't crowd out a team that needn't be.
+  // Teams that have to be split go last, where they can't crowd out a team that needn't be.
   for team in teams {
     invariant all_fit(groups, limit) and has_each_once(groups, remaining)
     invariant separates_nobody(gathered, groups)
 
-    if team.size > limit { groups = gather(groups, team, limit) }
+    groups = gather(groups, team, limit)
   }
 
   pack(groups, limit)
@@ -84,7 +84,7 @@ fn gather_small_teams(remaining: Set<Email>, teams: [Set<Email>], limit: Limit) 
       }
     }
 
-    if team.size <= limit { groups = gather(groups, team, limit) }
+    if team.size <= limit { groups = gather(groups, team, limit, only_if_whole: true) }
   }
 
   groups

@@ -37,6 +37,11 @@ test "if teams that share a member can't both be whole, the first is" {
   expect spread(batches, [2, 3, 4]) == 1 and spread(batches, [0, 1]) == 1
 }
 
+test "a team that has to be split doesn't split the next one too" {
+  batches = batches_of(7, [[0, 1, 2], [2, 3, 4], [4, 5, 6]], 3)
+  expect spread(batches, [0, 1, 2]) == 1 and spread(batches, [4, 5, 6]) == 1
+}
+
 test "a department that's too large doesn't split the teams inside it" {
   batches = batches_of(6, [[0, 1, 2, 3, 4, 5], [0, 5], [2, 3]], 3)
   expect spread(batches, [0, 5]) == 1 and spread(batches, [2, 3]) == 1 and batches.size == 2

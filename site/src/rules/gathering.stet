@@ -35,8 +35,14 @@ pub spec fn none_straddles(groups: [Group], circle: Set<Email>) -> Bool {
   }
 }
 
-// Packs the groups that have a member of the team, and leaves the others alone.
-pub fn gather(groups: [Group], team: Set<Email>, limit: Limit) -> List<Group> {
+// Packs the groups that have a member of the team, and leaves the others alone. With
+// `only_if_whole`, nothing changes unless they all fit in one.
+pub fn gather(
+  groups: [Group],
+  team: Set<Email>,
+  limit: Limit,
+  only_if_whole: Bool = false,
+) -> List<Group> {
   proved require all_fit(groups, limit)
   proved require every address: Email { appearances(groups, address) <= 1 }
   proved require every member in team { appearances(groups, member) == 1 }
@@ -61,14 +67,14 @@ pub fn gather(groups: [Group], team: Set<Email>, limit: Limit) -> List<Group> {
   proof together_means_present(packed)
   prove every circle: Set<Email> {
     if none_straddles(groups, circle) and is_inside(team, circle) and circle.size <= limit {
-      is_whole(packed, team)
+      packed.size <= 1 and is_whole(packed, team)
     }
   } by {
     no_larger_than(touched, circle)
     one_group_is_whole(packed, team)
   }
 
-  packed + others
+  if only_if_whole and packed.size > 1 { groups.list() } else { packed + others }
 }
 
 // Returns the groups that have a member of the team, and then those that don't.
