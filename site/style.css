@@ -48,3 +48,19 @@ h2 { font-family: var(--font-heading) }
 .team-5 { --ink: light-dark(#587012, #bad36f) }
 .team-6 { --ink: var(--violet) }
 [role="tabpanel"] { padding-top: 1rem }
+
+.notice {
+  --ink: light-dark(#b97a0c, #f0bd6a);
+  align-items: center;
+  background: color-mix(in srgb, var(--ink) 12%, var(--paper));
+  border: 1px solid color-mix(in srgb, var(--ink) 40%, var(--paper));
+  border-radius: 0.6rem;
+  display: flex;
+  flex-wrap: wrap;
+  gap: 0.5rem 0.7rem;
+  padding: 0.5rem 0.5rem 0.5rem 0.9rem;
+}
+
+.notice > svg { color: var(--ink) }
+.notice > p { flex: 1 1 14rem }
+.notice > button:not(.primary) { background: var(--paper); border: 1px solid var(--ink) }

@@ -1,9 +1,13 @@
 import icons { Icon }
 import widgets/tabs
+import widgets/toasts
+import ./copier { BrowserCopier, Copier }
 import ./state
 import ./views/teams { Teams }
 import ./views/batches { Batches }
 import ./views/steps { Steps }
+
+with Copier = BrowserCopier {}
 
 view Page() {
   <div class="page">
@@ -18,6 +22,7 @@ view Page() {
     <footer class="hint">
       "Your lists are saved in this browser, and are never sent anywhere."
     </footer>
+    <toasts.ToastList/>
   </div>
 }
 

@@ -25,9 +25,9 @@ pub fn label_of(address: Email) -> Text {
 fn change(make_change: pure fn(edit Mailing)) { @saved.change(make_change) }
 
 // Returns the new step's id.
-pub fn add_step(operation: Operation) -> Int {
+pub fn add_step(operation: Operation, name: Str = "", text: Str = "") -> Int {
   id = @draft.unused_id()
-  change(it => it.steps.push(StepDraft { id, operation }))
+  change(it => it.steps.push(StepDraft { id, operation, name, text }))
   id
 }
 

@@ -24,3 +24,21 @@ li { margin: 0 }
   overflow-wrap: anywhere;
   padding: 0.15rem 0.55rem;
 }
+
+.postmark {
+  border: 3px double;
+  border-radius: 0.3rem;
+  color: var(--green);
+  font-size: 0.7rem;
+  font-weight: 700;
+  letter-spacing: 0.08em;
+  padding: 0 0.3rem;
+  rotate: -8deg;
+  text-transform: uppercase;
+}
+
+@media (prefers-reduced-motion: no-preference) {
+  .postmark { animation: stamp 180ms ease-in }
+}
+
+@keyframes stamp { from { opacity: 0; scale: 2.2 } }

@@ -1,16 +1,30 @@
 import email { Email }
+import icons { Icon }
+import ../copying
 import ../rules/seating { Section, sections }
 import ../state
 import ./teams { team_color }
 
 pub view Batch(at: Int, batch: [Email]) {
   live parts = sections(state.planned, batch)
+  live copied = copying.count_copied(batch)
 
   <article class="paper batch" aria-label="Batch {at + 1}">
     <header>
       <h3>"Batch {at + 1}"</h3>
       <p class="hint fill">"{batch.size} of {state.planned.limit}"</p>
+      if @copied == batch.size { <span class="postmark">"Copied"</span> }
+      <button
+        class.primary={@copied < batch.size}
+        aria-label="Copy batch {at + 1}"
+        on.click={copying.copy_batch(batch)}
+      >
+        <Icon name={icons.clipboard_copy}/> "Copy"
+      </button>
     </header>
+    if 0 < @copied < batch.size {
+      <p class="caution">"You’ve already copied {@copied} of these."</p>
+    }
     <div class="meter" aria-hidden="true">
       for section in @parts key section.team {
         percent = 100.0 * F64(section.people.size) / F64(state.planned.limit)

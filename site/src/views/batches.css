@@ -3,3 +3,4 @@
 .limit { font-weight: 600; width: 6.5rem }
 
 .envelopes { display: grid; gap: 1rem; grid-template-columns: repeat(auto-fill, minmax(min(19rem, 100%), 1fr)) }
+.with-names { margin-bottom: 0.35rem }

@@ -1,11 +1,17 @@
+import email { Email }
 import icons { Icon }
+import widgets/dialog
 import ../rules/packing { Limit }
+import ../copying
+import ../rules/output { Separator, Style }
 import ../state
 import ./batch { Batch }
 
 pub view Batches() {
   <div class="stack">
-    <div class="settings"><LimitField/></div>
+    <div class="settings"><LimitField/><StyleFields/></div>
+    <Progress/>
+    if copying.refused is some(batch) { <CopyByHand batch={batch}/> }
     if state.planned.batches.is_empty() { <NoBatches/> }
     for at, seating in state.seatings key at {
       if seating.batches.size > 1 {
@@ -61,4 +67,65 @@ view NoBatches() {
       <p>"Everyone who was added has been left out, so there’s nobody to send to."</p>
     }
   </div>
+}
+
+view StyleFields() {
+  <label>
+    "Separate with"
+    <select
+      value={copying.style.separator}
+      on.change={copying.set_style(Style { ..copying.style, separator: value })}
+    >
+      for separator in Separator.all {
+        <option value={separator.name}>{separator.label}</option>
+      }
+    </select>
+  </label>
+  <label class="with-names">
+    <input
+      type="checkbox"
+      role="switch"
+      checked={copying.style.has_names}
+      on.change={copying.set_style(Style { ..copying.style, has_names: checked })}
+    />
+    "Copy names too"
+  </label>
+}
+
+view Progress() {
+  if copying.has_mixed_batch {
+    <div class="notice" role="alert">
+      <Icon name={icons.shuffle}/>
+      <p>
+        "The batches have changed since you copied. If you’ve sent to those people, subtract them so that nobody gets it twice."
+      </p>
+      <button on.click={copying.subtract_copied()}>
+        "Subtract the {copying.copied.size} copied"
+      </button>
+    </div>
+  }
+  if not copying.copied.is_empty() {
+    <p class="hint">
+      <span class="progress">
+        "{copying.copied.size} of {state.planned.remaining.size} copied."
+      </span> " "
+      <button class="link" on.click={copying.clear_marks()}>"Clear the marks"</button>
+    </p>
+  }
+}
+
+view CopyByHand(batch: [Email]) {
+  <dialog.Dialog aria-label="Copy by hand" on.close={copying.close_refused(false)}>
+    <form on.submit={copying.close_refused(true)}>
+      <h2>"Your browser wouldn’t copy this"</h2>
+      <label>
+        "Select it and copy it yourself"
+        <textarea readonly value={copying.text_of(batch)}></textarea>
+      </label>
+      <footer>
+        <button type="button" on.click={copying.close_refused(false)}>"Cancel"</button>
+        <button class="primary">"Mark as copied"</button>
+      </footer>
+    </form>
+  </dialog.Dialog>
 }

@@ -1,0 +1,55 @@
+// Copies batches, and remembers who has been copied.
+//
+// That's remembered by person, since any edit can deal the batches out afresh. It's kept apart from
+// the mailing, because undoing an edit doesn't unsend a message.
+import email { Email }
+import json { Json }
+import storage
+import widgets/toasts
+import ./copier { Copier }
+import ./rules/output { Style }
+import ./state
+
+data Progress is Json { copied: Set<Email> = Set() }
+
+live progress = storage.slot("progress", Progress {})
+live saved_style = storage.slot("style", Style {})
+
+pub live style = @saved_style.value
+pub live copied = state.planned.remaining.intersection(@progress.value.copied)
+
+// Whether some batch mixes people who've been copied with people who haven't.
+pub live has_mixed_batch = state.planned.batches.any(batch => 0 < count_copied(batch) < batch.size)
+
+// The batch that the browser wouldn't copy, while it's shown for copying by hand.
+pub var refused: List<Email>? = none
+
+pub fn count_copied(batch: [Email]) -> Int { batch.count(address => @copied.has(address)) }
+
+pub fn text_of(batch: [Email]) -> Text { output.write(batch, state.names, @style) }
+
+pub fn set_style(chosen: Style) { @saved_style.set(chosen) }
+
+pub action copy_batch(batch: List<Email>) {
+  queue if running
+
+  if await Copier.write(text_of(batch)) is :copied {
+    mark_copied(batch)
+    toasts.show("Copied {batch.size.with_noun("address", "addresses")}.", kind: :success)
+  } else {
+    @refused = batch
+  }
+}
+
+pub fn close_refused(was_copied: Bool) {
+  if @refused.take() is some(batch) and was_copied { mark_copied(batch) }
+}
+
+fn mark_copied(batch: [Email]) { @progress.change(it => it.copied.extend(batch)) }
+
+pub fn clear_marks() { @progress.set(Progress {}) }
+
+pub fn subtract_copied() {
+  text = output.write(@copied.keys(), state.names, Style { separator: :line })
+  _ = state.add_step(:subtract, name: "Already sent", text: text)
+}

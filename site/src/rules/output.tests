@@ -1,0 +1,20 @@
+import ./helpers { person }
+import ./pasted { parse }
+
+test "a name is quoted, so that its commas don't make another recipient" {
+  names = parse(`"Lee, \"Nan\"" <a@x.io>, b@x.io`).names
+  expect write(names.keys(), names, Style {}) == "a@x.io; b@x.io"
+  expect write(names.keys(), names, Style { separator: :comma, has_names: true })
+    == `"Lee, Nan" <a@x.io>, b@x.io`
+}
+
+test "whatever names were pasted, what's written reads back as the same addresses" (
+  pasted_names: List<Text>,
+  style: Style,
+) {
+  var text = ""
+  for at, name in pasted_names { text.add("\"{name}\" <{person(at)}>\n") }
+  names = parse(text).names
+  again = parse(write(names.keys(), names, style))
+  expect again.names.keys() == names.keys() and again.repeats == 0 and again.leftovers.is_empty()
+}
