@@ -42,6 +42,7 @@ type Reader {
   latest: Email? = none,
   // The last field, if it had no address. It may be the first half of "Lee, Ann <…>".
   waiting: Text = "",
+  follows_comma: Bool = false,
 }
 
 fn Reader.read_line(edit self, line: Str) {
@@ -57,7 +58,7 @@ fn Reader.read_line(edit self, line: Str) {
       :bad_address(text) => @add_bad(text)
       :tab => {}
       :colon => @end_label()
-      :comma => @end_field()
+      :comma => @end_field(at_comma: true)
       :semicolon => {
         @end_field()
         @report_waiting()
@@ -70,8 +71,9 @@ fn Reader.read_line(edit self, line: Str) {
 
 fn Reader.add(edit self, address: Email) {
   var name = @take_name(owner: address)
-  if is_start_of_name(@waiting, name, address.local_part) {
-    name = if name.is_empty() { @waiting } else { "{@waiting}, {name}" }
+  if @is_same_person(name, address.local_part) {
+    gap = if @follows_comma { ", " } else { " " }
+    name = if name.is_empty() { @waiting } else { "{@waiting}{gap}{name}" }
     @waiting = ""
   }
 
@@ -84,7 +86,7 @@ fn Reader.add(edit self, address: Email) {
 
 fn Reader.add_bad(edit self, text: Str) {
   name = @take_name()
-  if is_start_of_name(@waiting, name, text) { @waiting = "" }
+  if @is_same_person(name, text.cut('@').0) { @waiting = "" }
   @report_waiting()
   @pasted.leftovers.push(Leftover { text, problem: :bad_address })
 }
@@ -100,7 +102,8 @@ fn Reader.end_label(edit self) {
   @label = @take_name()
 }
 
-fn Reader.end_field(edit self) {
+fn Reader.end_field(edit self, at_comma: Bool = false) {
+  @follows_comma = at_comma
   name = @take_name()
   if @latest.take() is some(address) {
     @give_name(address, name)
@@ -135,25 +138,27 @@ fn Reader.report_skipped(edit self, text: Str, except: Email? = none) {
   }
 }
 
-// Guesses whether a field with no address belongs to the next, as "Lee" does to "Ann <…>", or is
-// a person whose address is missing.
-fn is_start_of_name(start: Str, rest: Str, mailbox: Str) -> Bool {
-  if start.is_blank() { return false }
-  (first, second) = (name_words(start), name_words(rest))
-  if second.is_empty() { return is_mailbox_of(first, mailbox) }
-  (first.size == 1 and second.size == 1)
-    or (is_mailbox_of(second + first, mailbox)
-      and first.any(word => mailbox.contains(word) and not second.has(word)))
+// Guesses whether the waiting field belongs to this one, as "Lee" does to "Ann <…>", or is a person
+// whose address is missing.
+fn Reader.is_same_person(self, name: Str, mailbox: Str) -> Bool {
+  if @waiting.is_empty() { return false }
+  (first, second) = (name_words(@waiting), name_words(name))
+  if @follows_comma and first.size == 1 and second.size == 1 { return true }
+  adds_to_name = first.any(word => mailbox.contains(word) and not second.has(word))
+  adds_to_name and is_mailbox_of(first + second, mailbox)
 }
 
 // Leaves out initials, which nearly any mailbox would contain.
 fn name_words(name: Str) -> List<Text> {
-  folded = text_search.fold(name).replace(".", " ").replace("'", "")
+  folded = text_search.fold(name).replace(".", " ").replace("-", " ").replace("'", "")
   folded.words().list().filter(word => word.size > 1).map(word => Text(word))
 }
 
-// Whether the mailbox looks made from this name, as ann.lee and alee do from Ann Lee.
+// Whether the mailbox is made of this name and an initial at most, as ann.lee and alee7 are of
+// Ann Lee.
 fn is_mailbox_of(name: [Text], mailbox: Str) -> Bool {
-  name.any(word => mailbox.starts_with(word.first_chars(1)))
-    and name.any(word => mailbox.contains(word))
+  var rest = Text(mailbox)
+  for word in name.sorted_by(word => -word.size) { rest = rest.replace(word, "") }
+  initial = rest.trim_chars(ascii_set("0123456789._-'"))
+  initial.size <= 1 and name.any(word => word.starts_with(initial))
 }

@@ -31,6 +31,11 @@ test "a whole header, with a line that was wrapped" {
   expect leftovers(text) == ["not_a_recipient: help@firm.com"]
 }
 
+test "a name that was wrapped in the middle" {
+  expect recipients("Ann\nLee <ann.lee@firm.com>, Bo Ek <\nbo@firm.com>")
+    == ["Ann Lee|ann.lee@firm.com", "Bo Ek|bo@firm.com"]
+}
+
 test "rows from a spreadsheet" {
   text =
     "Ann Lee\tann@firm.com\tSales\nBo Ek,bek@firm.com\n\"cy@firm.com\",\"di@firm.com, ed@firm.com\""
@@ -54,6 +59,8 @@ test "a person with no address is reported, and isn't taken for part of the next
   expect leftovers("Ann Lee, Bo Lee <bo.lee@firm.com>") == ["no_address: Ann Lee"]
   expect leftovers("Ann Lee, bo.lee@firm.com") == ["no_address: Ann Lee"]
   expect leftovers("Ann; Bo <bo@firm.com>; Cy Ng") == ["no_address: Ann", "no_address: Cy Ng"]
+  expect leftovers("Ann Lee, ann.ng@firm.com") == ["no_address: Ann Lee"]
+  expect leftovers("Ann\nBo <bo@firm.com>") == ["no_address: Ann"]
   expect leftovers("Ann Lee: accepted") == ["no_address: Ann Lee: accepted"]
 }
 
