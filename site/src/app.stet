@@ -5,6 +5,7 @@ import ./copier { BrowserCopier, Copier }
 import ./state
 import ./views/teams { Teams }
 import ./views/batches { Batches }
+import ./views/review { Review, ReviewNotice }
 import ./views/steps { Steps }
 
 with Copier = BrowserCopier {}
@@ -14,10 +15,7 @@ view Page() {
     <Masthead/>
     <main>
       <Inputs/>
-      <section class="stack" aria-label="The result">
-        <Headline/>
-        <Batches/>
-      </section>
+      <Results/>
     </main>
     <footer class="hint">
       "Your lists are saved in this browser, and are never sent anywhere."
@@ -63,6 +61,45 @@ view Inputs() {
       match @shown {
         :steps => <Steps/>
         :teams => <Teams/>
+      }
+    </tabs.Panel>
+  </section>
+}
+
+type ResultTab = batches | review
+
+view Results() {
+  var shown = ResultTab.batches
+
+  fn open_review() {
+    @shown = :review
+    Window.focus("review")
+  }
+
+  <section aria-label="The result">
+    <Headline/>
+    <tabs.Tabs
+      id="results"
+      aria-label="Results"
+      items={ResultTab.all}
+      selected={@shown}
+      on.select={@shown = value}
+    >
+      view label(tab) {
+        match tab {
+          :batches => <TabLabel name="Batches" count={state.planned.batches.size}/>
+          :review => <TabLabel
+            name="Review"
+            count={review.open_count}
+            is_urgent={review.open_count > 0}
+          />
+        }
+      }
+    </tabs.Tabs>
+    <tabs.Panel id="results">
+      match @shown {
+        :batches => <div class="stack"><ReviewNotice on.open={open_review()}/><Batches/></div>
+        :review => <Review/>
       }
     </tabs.Panel>
   </section>

@@ -3,10 +3,12 @@ import email { Email }
 import storage
 import extra/sortable
 import ./rules/example { example }
-import ./rules/mailing { Mailing, StepDraft, TeamDraft }
+import ./rules/mailing { ListId, Mailing, Settled, StepDraft, TeamDraft }
 import ./rules/seating
 import ./rules/packing { Limit }
 import ./rules/plan { Plan }
+import ./rules/review { Unread, find_unread }
+import ./rules/typos { Typo, find_typos }
 import ./rules/roster
 import ./rules/selection { Operation }
 
@@ -16,6 +18,8 @@ pub live draft = @saved.value
 pub live planned = Plan.of(@draft)
 pub live names = roster.directory(@planned)
 pub live seatings = seating.seat_teams(@planned)
+pub live likely_typos = find_typos(@names.keys(), @draft.trusted_domains)
+pub live unread = find_unread(@planned, @draft.settled)
 
 // Returns the person's name, or their address if no list gives one.
 pub fn label_of(address: Email) -> Text {
@@ -41,8 +45,6 @@ pub fn move_step(move: sortable.Move<Int>) {
   change(it => move.apply(edit it.steps, step => step.id))
 }
 
-pub fn remove_step(id: Int) { change(it => it.steps.retain(step => step.id != id)) }
-
 // Returns the new team's id.
 pub fn add_team() -> Int {
   id = @draft.unused_id()
@@ -60,8 +62,26 @@ pub fn move_team(move: sortable.Move<Int>) {
   change(it => move.apply(edit it.teams, team => team.id))
 }
 
-pub fn remove_team(id: Int) { change(it => it.teams.retain(team => team.id != id)) }
+pub fn remove_list(list: ListId) { change(it => it.remove(list)) }
 
 pub fn set_never_send(text: Str) { change(it => it.never_send = text) }
 
 pub fn set_limit(limit: Limit) { change(it => it.limit = limit) }
+
+pub fn fix_typo(typo: Typo) {
+  change(it => for (wrong, right) in typo.fixes() { it.corrections.accept(wrong, right) })
+}
+
+pub fn withdraw_fix(wrong: Email) { change(it => it.corrections.withdraw(wrong)) }
+
+pub fn trust_domain(domain: Str) { change(it => it.trusted_domains.add(domain)) }
+
+pub fn doubt_domain(domain: Str) { change(it => it.trusted_domains.swap_remove(domain)) }
+
+// Stops asking about the piece, and adds its address to its list if one is given.
+pub fn settle(piece: Unread, address: Email?) {
+  change(it => {
+    it.settled.push(Settled { list: piece.list, text: piece.text, address })
+    if address is some(given) { it.add_line(piece.list, "{given}") }
+  })
+}

@@ -1,5 +1,6 @@
 // All that the user has entered. Lists are kept as they were pasted, and everything else is
 // worked out from this.
+import email { Email }
 import json { Json }
 import ./corrections { Corrections }
 import ./packing { Limit }
@@ -9,6 +10,12 @@ pub data StepDraft is Json { key id: Int, operation: Operation, name: Text = "",
 
 pub data TeamDraft is Json { key id: Int, name: Text = "", text: Text = "" }
 
+pub type ListId = step(Int) | never_send | team(Int)
+pub ListId is Json
+
+// An unreadable piece of a list that the user has ignored, or has given an address for.
+pub data Settled is Json { list: ListId, text: Text, address: Email? }
+
 pub data Mailing is Json {
   steps: List<StepDraft> = [],
   never_send: Text = "",
@@ -16,9 +23,34 @@ pub data Mailing is Json {
   limit: Limit = 50,
   corrections: Corrections = Corrections(),
   trusted_domains: Set<Text> = Set(),
+  settled: List<Settled> = [],
 }
 
 pub fn Mailing.unused_id(self) -> Int {
   ids = @steps.map(step => step.id) + @teams.map(team => team.id)
   (ids.max() else 0) + 1
+}
+
+pub fn Mailing.add_line(edit self, list: ListId, line: Str) {
+  match list {
+    :step(id) => for edit step in @steps {
+      if step.id == id { append_line(edit step.text, line) }
+    }
+    :never_send => append_line(edit @never_send, line)
+    :team(id) => for edit team in @teams {
+      if team.id == id { append_line(edit team.text, line) }
+    }
+  }
+}
+
+fn append_line(edit text: Text, line: Str) {
+  if not text.is_empty() and not text.ends_with("\n") { text.push('\n') }
+  text.add(line)
+}
+
+// A later list may get the same id, so what was settled about this one goes with it.
+pub fn Mailing.remove(edit self, list: ListId) {
+  @steps.retain(step => list != :step(step.id))
+  @teams.retain(team => list != :team(team.id))
+  @settled.retain(piece => piece.list != list)
 }

@@ -7,8 +7,8 @@ import ./packing { Group, Limit, all_fit }
 import ./pasted { Pasted, parse }
 import ./selection { Operation, Step, is_in_after, select }
 
-pub data StepList { name: Text, operation: Operation, pasted: Pasted }
-pub data TeamList { name: Text, pasted: Pasted }
+pub data StepList { id: Int, name: Text, operation: Operation, pasted: Pasted }
+pub data TeamList { id: Int, name: Text, pasted: Pasted }
 
 // A mailing's lists once they've been read, and before any typo is corrected.
 pub data Lists { steps: List<StepList>, never_send: Pasted, teams: List<TeamList> }
@@ -17,14 +17,17 @@ pub fn read_lists(mailing: Mailing) -> Lists {
   var lists = Lists { steps: [], never_send: parse(mailing.never_send), teams: [] }
   for at, step in mailing.steps {
     name = name_or(step.name, "Step {at + 1}")
-    lists.steps.push(StepList { name, operation: step.operation, pasted: parse(step.text) })
+    lists.steps.push(StepList {
+      id: step.id,
+      name,
+      operation: step.operation,
+      pasted: parse(step.text),
+    })
   }
 
   for at, team in mailing.teams {
-    lists.teams.push(TeamList {
-      name: name_or(team.name, "Team {at + 1}"),
-      pasted: parse(team.text),
-    })
+    name = name_or(team.name, "Team {at + 1}")
+    lists.teams.push(TeamList { id: team.id, name, pasted: parse(team.text) })
   }
 
   lists

@@ -79,7 +79,7 @@ view StepCard(step: StepDraft) {
       <button
         class="ghost icon"
         aria-label="Remove {list.name}"
-        on.click={state.remove_step(step.id)}
+        on.click={state.remove_list(:step(step.id))}
       >
         <Icon name={icons.x}/>
       </button>
@@ -88,6 +88,7 @@ view StepCard(step: StepDraft) {
       id="list-{step.id}"
       aria-label="People in {list.name}"
       placeholder={invitation(step.operation)}
+      list={:step(step.id)}
       pasted={list.pasted}
       text={step.text}
       on.edit={state.set_step(StepDraft { ..step, text: value })}
@@ -114,6 +115,7 @@ view NeverSendCard() {
     <PasteBox
       aria-label="People never to send to"
       placeholder="Paste the people who must never be mailed."
+      list={:never_send}
       pasted={state.planned.lists.never_send}
       text={state.draft.never_send}
       on.edit={state.set_never_send(value)}

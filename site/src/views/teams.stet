@@ -50,7 +50,7 @@ view TeamCard(team: TeamDraft) {
       <button
         class="ghost icon"
         aria-label="Remove {list.name}"
-        on.click={state.remove_team(team.id)}
+        on.click={state.remove_list(:team(team.id))}
       >
         <Icon name={icons.x}/>
       </button>
@@ -58,6 +58,7 @@ view TeamCard(team: TeamDraft) {
     <PasteBox
       aria-label="People in {list.name}"
       placeholder="Paste the team’s members."
+      list={:team(team.id)}
       pasted={list.pasted}
       text={team.text}
       on.edit={state.set_team(TeamDraft { ..team, text: value })}

@@ -1,0 +1,62 @@
+import test_tabs { css }
+import ../helpers { at_x, batch, headline, open_with, reminder }
+import ../rules/mailing { Mailing }
+
+with test_tabs
+
+test "a typo is used as typed until it's fixed, and the fix can be taken back" {
+  tab = open_with(reminder("a@gmail.com, b@gmial.com", replied: "a@gmial.com"))
+  expect batch(tab, 1) == ["a@gmail.com", "b@gmial.com"]
+  expect tab.texts(css(".to-review p")) == ["Before you send, check 1 likely typo."]
+  tab.click("Review now")
+  expect tab.texts(css(".typo p"))
+    == ["gmial.com → gmail.com", "b@gmial.com, on Invited", "a@gmial.com, on Replied"]
+  expect tab.texts(css(".typo mark")) == ["ia", "ai"]
+  tab.click("Fix gmial.com")
+  tab.click("Batches 1")
+  expect batch(tab, 1) == ["b@gmail.com"] and tab.count(css(".to-review")) == 0
+  tab.click("Review 0")
+  tab.click("Take back the fix for a@gmial.com")
+  expect headline(tab) == "2 people in 1 batch" and tab.count(css(".typo")) == 1
+}
+
+test "a domain that's kept isn't changed, or asked about again" {
+  tab = open_with(reminder("a@gmial.com"))
+  tab.click("Review 1")
+  tab.click("Keep gmial.com")
+  tab.reload()
+  expect batch(tab, 1) == ["a@gmial.com"]
+  tab.click("Review 0")
+  tab.click("Take back keeping gmial.com")
+  expect tab.count(css(".typo")) == 1
+}
+
+test "an address that's given for an unread entry joins the list that it was on" {
+  tab = open_with(Mailing { ..reminder(at_x("a b c"), replied: "Al Ng; Al Ng"), never_send: "b@x" })
+  tab.click("Review 2")
+  expect tab.texts(css(".unread p"))
+    == ["Al Ng has no address", "On Replied", "b@x isn’t a valid address", "On Never send"]
+  expect tab.is_disabled("Use this address for b@x")
+  tab.type("Address for b@x", "b@x.io")
+  tab.type("Address for Al Ng", " A@x.io")
+  tab.press("enter")
+  tab.click("Use this address for b@x")
+  expect tab.is_visible("There’s nothing to review.")
+  expect tab.texts(css(".tally")) == ["+3 → 3 in", "−1 → 2 in", "−1 → 1 in"]
+  expect tab.texts(css(".found")) == ["3 addresses", "1 address", "1 address"]
+
+  // Pasting over the list loses Al's address, so the page has to ask again.
+  tab.type("People in Replied", "Al Ng; c@x.io")
+  expect tab.texts(css(".unread p")) == ["Al Ng has no address", "On Replied"]
+}
+
+test "ignoring an entry on one list doesn't hide it on a later one" {
+  tab = open_with(reminder(at_x("a"), replied: "Al Ng"))
+  tab.click("Review 1")
+  tab.click("Ignore Al Ng")
+  expect tab.count(css(".unread")) == 0
+  tab.click("Remove Replied")
+  tab.click("Subtract…")
+  tab.type("People in Step 2", "Al Ng")
+  expect tab.count(css(".unread")) == 1
+}
