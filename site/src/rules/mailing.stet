@@ -44,8 +44,7 @@ pub fn Mailing.add_line(edit self, list: ListId, line: Str) {
 }
 
 fn append_line(edit text: Text, line: Str) {
-  if not text.is_empty() and not text.ends_with("\n") { text.push('\n') }
-  text.add(line)
+  text = if text.is_blank() { line } else { "{text.trim_end()}\n{line}" }
 }
 
 // A later list may get the same id, so what was settled about this one goes with it.
