@@ -1,6 +1,9 @@
 import icons { Icon }
 import widgets/tabs
 import widgets/toasts
+import widgets/tooltips
+import ./views/people { People }
+import ./views/why { PersonFinder, WhySheet }
 import ./copier { BrowserCopier, Copier }
 import ./state
 import ./views/teams { Teams }
@@ -20,7 +23,9 @@ view Page() {
     <footer class="hint">
       "Your lists are saved in this browser, and are never sent anywhere."
     </footer>
+    <WhySheet/>
     <toasts.ToastList/>
+    <tooltips.Tooltips/>
   </div>
 }
 
@@ -33,6 +38,7 @@ view Masthead() {
         "Paste messy recipient lines. Get clean batches, with teams kept together."
       </p>
     </hgroup>
+    <PersonFinder/>
   </header>
 }
 
@@ -66,7 +72,7 @@ view Inputs() {
   </section>
 }
 
-type ResultTab = batches | review
+type ResultTab = batches | review | everyone
 
 view Results() {
   var shown = ResultTab.batches
@@ -93,6 +99,7 @@ view Results() {
             count={review.open_count}
             is_urgent={review.open_count > 0}
           />
+          :everyone => <TabLabel name="Everyone" count={state.names.size}/>
         }
       }
     </tabs.Tabs>
@@ -100,6 +107,7 @@ view Results() {
       match @shown {
         :batches => <div class="stack"><ReviewNotice on.open={open_review()}/><Batches/></div>
         :review => <Review/>
+        :everyone => <People/>
       }
     </tabs.Panel>
   </section>

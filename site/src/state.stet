@@ -66,6 +66,8 @@ pub fn remove_list(list: ListId) { change(it => it.remove(list)) }
 
 pub fn set_never_send(text: Str) { change(it => it.never_send = text) }
 
+pub fn never_send_to(address: Email) { change(it => it.add_line(:never_send, "{address}")) }
+
 pub fn set_limit(limit: Limit) { change(it => it.limit = limit) }
 
 pub fn fix_typo(typo: Typo) {

@@ -1,7 +1,8 @@
 // Looks people and teams up in a plan.
 import email { Email }
+import text_search
 import ./mailing { ListId }
-import ./pasted { Pasted }
+import ./pasted { Pasted, parse }
 import ./plan { Plan }
 
 pub const never_send_name = "Never send"
@@ -38,4 +39,19 @@ pub fn directory(plan: Plan) -> Map<Email, Text> {
 // Returns the names of the lists that spell this address just so.
 pub fn lists_with(plan: Plan, typed: Email) -> List<Text> {
   all_lists(plan).filter(list => list.pasted.names.has(typed)).map(list => Text(list.name))
+}
+
+// Returns the people whose name or address has every word of the query. A whole address always
+// comes first, even if it's on no list or is a typo that's been fixed.
+pub fn search(plan: Plan, names: Map<Email, Text>, query: Str) -> List<Email> {
+  if query.is_blank() { return [] }
+  folded = text_search.fold(query).replace(",", " ")
+  words = folded.words().list()
+  var found = Set.of(parse(query).names.map((typed, _) => plan.corrections.apply(typed)))
+  for address, name in names {
+    text = text_search.fold("{name} {address}")
+    if words.all(word => text.contains(word)) { found.add(address) }
+  }
+
+  found.into_list()
 }

@@ -25,6 +25,8 @@ li { margin: 0 }
   padding: 0.15rem 0.55rem;
 }
 
+.person:hover { background: color-mix(in srgb, var(--ink) 26%, var(--paper)) }
+
 .postmark {
   border: 3px double;
   border-radius: 0.3rem;

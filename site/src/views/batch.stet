@@ -4,6 +4,7 @@ import ../copying
 import ../rules/seating { Section, sections }
 import ../state
 import ./teams { team_color }
+import ./why { explain }
 
 pub view Batch(at: Int, batch: [Email]) {
   live parts = sections(state.planned, batch)
@@ -51,7 +52,11 @@ view TeamSection(section: Section) {
     }
     <ul>
       for address in section.people key address {
-        <li class="person">{state.label_of(address)}</li>
+        <li>
+          <button class="plain person" data-tip="{address}" on.click={explain(address)}>
+            {state.label_of(address)}
+          </button>
+        </li>
       }
     </ul>
   </div>

@@ -1,0 +1,49 @@
+import test_tabs { css }
+import ../helpers { at_x, batch, open_with, reminder }
+import ../rules/mailing { Mailing, TeamDraft }
+
+with test_tabs
+
+test "a search finds someone by name, and follows them through each step" {
+  tab = open_with(reminder(`a@x.io, "Núñez, José" <jn@x.io>`, replied: at_x("jn")))
+  tab.type("Find a person", "jose nunez")
+  tab.press("enter")
+  expect tab.texts(css(".answer > *")) == ["Left out", "Subtracted by “Replied”"]
+  expect tab.texts(css(".trail b")) == ["Add “Invited”", "Subtract “Replied”", "Never send"]
+  expect tab.texts(css(".trail p"))
+    == ["On this list, so added", "On this list, so taken out", "Not on this list"]
+  expect tab.texts(css(".trail .badge")) == ["In", "Out", "Out"]
+}
+
+test "an address that's on no list gets an answer too" {
+  tab = open_with(reminder(at_x("a")))
+  tab.type("Find a person", "stranger@x.io")
+  tab.press("enter")
+  expect tab.texts(css(".answer > *")) == ["Left out", "Not added by any step"]
+}
+
+test "someone in a batch can be asked about, and put on the never-send list" {
+  teams = [
+    TeamDraft { id: 3, name: "Sales", text: at_x("a b c") },
+    TeamDraft { id: 4, name: "Legal", text: at_x("d e") },
+  ]
+  tab = open_with(Mailing { ..reminder(at_x("a b c d e")), teams, never_send: "z@x.io" })
+  tab.click("e@x.io")
+  expect tab.texts(css(".answer > *")) == ["In batch 2", "Added by “Invited”"]
+  expect tab.texts(css(".remark")) == ["Legal is together in batch 2."]
+  tab.click("Never send to this address")
+  expect tab.texts(css(".answer > *")) == ["Left out", "On the never-send list"]
+  expect tab.texts(css(".trail .badge")) == ["In", "In", "Out"]
+  tab.click("Close")
+  expect batch(tab, 2) == ["d@x.io"] and tab.value("People never to send to") == "z@x.io\ne@x.io"
+}
+
+test "asking about a typo that's been fixed explains the right address" {
+  tab = open_with(reminder("a@gmial.com"))
+  tab.click("Review 1")
+  tab.click("Fix gmial.com")
+  tab.type("Find a person", "a@gmial.com")
+  tab.press("enter")
+  expect tab.texts(css(".why .identity")) == ["a@gmail.com"]
+  expect tab.texts(css(".remark")) == ["Typed as a@gmial.com on Invited, which you fixed."]
+}
