@@ -8,24 +8,7 @@
   position: absolute;
 }
 
-.masthead { align-items: center; display: flex; flex-wrap: wrap; gap: 0.75rem 1rem }
-.masthead hgroup { flex: 1 1 14rem }
-
-h1 { font-size: 1.6rem }
 h2 { font-size: 1.35rem; margin-bottom: 0.25rem }
-
-.stamp {
-  background: var(--blue);
-  color: var(--paper);
-  display: grid;
-  font-size: 1.5rem;
-  height: 3.3rem;
-  outline: 4px dotted var(--desk);
-  outline-offset: -2px;
-  place-items: center;
-  rotate: -4deg;
-  width: 2.9rem;
-}
 
 main { align-items: start; display: grid; gap: 2.5rem; grid-template-columns: minmax(0, 1fr) }
 

@@ -1,7 +1,9 @@
-import icons { Icon }
+import widgets/dialog
+import widgets/shortcuts { Command }
 import widgets/tabs
 import widgets/toasts
 import widgets/tooltips
+import ./views/masthead { Masthead }
 import ./views/people { People }
 import ./views/why { PersonFinder, WhySheet }
 import ./copier { BrowserCopier, Copier }
@@ -13,8 +15,29 @@ import ./views/steps { Steps }
 
 with Copier = BrowserCopier {}
 
+type Shortcut = undo | redo | find
+
+const commands = [
+  Command { id: Shortcut.undo, label: "Undo", keys: "mod+z" },
+  Command { id: Shortcut.redo, label: "Redo", keys: "mod+shift+z" },
+  Command { id: Shortcut.find, label: "Find a person", keys: "/" },
+]
+
+fn run_shortcut(shortcut: Shortcut) {
+  match shortcut {
+    :undo => state.undo_change()
+    :redo => state.redo_change()
+    :find => Window.focus("finder")
+  }
+}
+
 view Page() {
-  <div class="page">
+  var listener = shortcuts.Listener()
+
+  <div
+    class="page"
+    on.keydown={if @listener.press(event, commands) is some(id) { run_shortcut(id) }}
+  >
     <Masthead/>
     <main>
       <Inputs/>
@@ -24,22 +47,10 @@ view Page() {
       "Your lists are saved in this browser, and are never sent anywhere."
     </footer>
     <WhySheet/>
+    <dialog.ConfirmDialog/>
     <toasts.ToastList/>
     <tooltips.Tooltips/>
   </div>
-}
-
-view Masthead() {
-  <header class="masthead">
-    <span class="stamp"><Icon name={icons.mails}/></span>
-    <hgroup>
-      <h1>"Recipient List Batcher"</h1>
-      <p class="hint">
-        "Paste messy recipient lines. Get clean batches, with teams kept together."
-      </p>
-    </hgroup>
-    <PersonFinder/>
-  </header>
 }
 
 type InputTab = steps | teams

@@ -2,6 +2,7 @@
 import email { Email }
 import storage
 import extra/sortable
+import extra/undo
 import ./rules/example { example }
 import ./rules/mailing { ListId, Mailing, Settled, StepDraft, TeamDraft }
 import ./rules/seating
@@ -12,7 +13,20 @@ import ./rules/typos { Typo, find_typos }
 import ./rules/roster
 import ./rules/selection { Operation }
 
-live saved = storage.slot("mailing", example())
+// Changes to one of these in quick succession are undone together.
+type Field = list(ListId) | limit
+
+const typing_pause = 2s
+
+var history = undo.History<Mailing>.new(max_steps: 100)
+var typing_in: Field? = none
+
+// Undoing past another tab's change would erase it.
+live saved = storage.slot("mailing", example(), on.outside_change: forget_history())
+
+pub live is_unreadable = @saved.is_unreadable
+pub live can_undo = @history.can_undo()
+pub live can_redo = @history.can_redo()
 
 pub live draft = @saved.value
 pub live planned = Plan.of(@draft)
@@ -26,7 +40,40 @@ pub fn label_of(address: Email) -> Text {
   if @names.get(address) is some(name) and not name.is_empty() { name } else { "{address}" }
 }
 
-fn change(make_change: pure fn(edit Mailing)) { @saved.change(make_change) }
+fn change(make_change: pure fn(edit Mailing), field: Field? = none) {
+  earlier = copy @draft
+  @saved.change(make_change)
+  if @draft == earlier { return }
+  if field is none or field != @typing_in { @history.record(earlier) }
+  note_typing(field)
+}
+
+action note_typing(field: Field?) {
+  restart if running
+
+  @typing_in = field
+  await sleep(typing_pause)
+  @typing_in = none
+}
+
+fn forget_history() {
+  @history.clear()
+  @typing_in = none
+}
+
+pub fn undo_change() {
+  var restored = copy @draft
+  if @history.undo(edit restored) { @saved.set(restored) }
+  @typing_in = none
+}
+
+pub fn redo_change() {
+  var restored = copy @draft
+  if @history.redo(edit restored) { @saved.set(restored) }
+  @typing_in = none
+}
+
+pub fn start_over(fresh: Mailing) { change(it => it = fresh) }
 
 // Returns the new step's id.
 pub fn add_step(operation: Operation, name: Str = "", text: Str = "") -> Int {
@@ -36,9 +83,10 @@ pub fn add_step(operation: Operation, name: Str = "", text: Str = "") -> Int {
 }
 
 pub fn set_step(step: StepDraft) {
-  change(it => if it.steps.find_where(other => other.id == step.id) is some(at) {
-    it.steps[at] = step
-  })
+  change(
+    it => if it.steps.find_where(other => other.id == step.id) is some(at) { it.steps[at] = step },
+    field: :list(:step(step.id)),
+  )
 }
 
 pub fn move_step(move: sortable.Move<Int>) {
@@ -53,9 +101,10 @@ pub fn add_team() -> Int {
 }
 
 pub fn set_team(team: TeamDraft) {
-  change(it => if it.teams.find_where(other => other.id == team.id) is some(at) {
-    it.teams[at] = team
-  })
+  change(
+    it => if it.teams.find_where(other => other.id == team.id) is some(at) { it.teams[at] = team },
+    field: :list(:team(team.id)),
+  )
 }
 
 pub fn move_team(move: sortable.Move<Int>) {
@@ -64,11 +113,13 @@ pub fn move_team(move: sortable.Move<Int>) {
 
 pub fn remove_list(list: ListId) { change(it => it.remove(list)) }
 
-pub fn set_never_send(text: Str) { change(it => it.never_send = text) }
+pub fn set_never_send(text: Str) {
+  change(it => it.never_send = text, field: :list(:never_send))
+}
 
 pub fn never_send_to(address: Email) { change(it => it.add_line(:never_send, "{address}")) }
 
-pub fn set_limit(limit: Limit) { change(it => it.limit = limit) }
+pub fn set_limit(limit: Limit) { change(it => it.limit = limit, field: :limit) }
 
 pub fn fix_typo(typo: Typo) {
   change(it => for (wrong, right) in typo.fixes() { it.corrections.accept(wrong, right) })

@@ -44,6 +44,7 @@ pub fn example() -> Mailing {
       },
     ],
     limit: 8,
+    is_example: true,
   }
 }
 

@@ -24,6 +24,7 @@ pub data Mailing is Json {
   corrections: Corrections = Corrections(),
   trusted_domains: Set<Text> = Set(),
   settled: List<Settled> = [],
+  is_example: Bool = false,
 }
 
 pub fn Mailing.unused_id(self) -> Int {
@@ -52,4 +53,18 @@ pub fn Mailing.remove(edit self, list: ListId) {
   @steps.retain(step => list != :step(step.id))
   @teams.retain(team => list != :team(team.id))
   @settled.retain(piece => piece.list != list)
+}
+
+// The next mailing starts with blank steps, and keeps what's true of the organization.
+pub fn Mailing.next(self) -> Mailing {
+  claim result.never_send == @never_send
+
+  var next = self
+  for step in @steps { next.remove(:step(step.id)) }
+  id = @unused_id()
+  next.steps = [
+    StepDraft { id, operation: :add, name: "Invited" },
+    StepDraft { id: id + 1, operation: :subtract, name: "Replied" },
+  ]
+  next
 }

@@ -1,4 +1,4 @@
-.finder { flex: 0 1 18rem; position: relative }
+.finder { flex: 1 1 14rem; max-width: 20rem; position: relative }
 .finder > :global(svg) { color: var(--muted-foreground); inset: 50% auto auto 0.65rem; position: absolute; translate: 0 -50% }
 .finder :global(input) { padding-left: 2rem; width: 100% }
 

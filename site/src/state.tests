@@ -1,0 +1,93 @@
+import test_tabs { css, open_tab, wait }
+import ./helpers { at_x, batch, headline, open_with, reminder }
+import ./rules/mailing { Mailing, TeamDraft }
+
+with test_tabs
+
+test "a removed step comes back with Undo, and goes again with Redo" {
+  tab = open_with(reminder(at_x("a b"), replied: at_x("b")))
+  expect tab.is_disabled("Undo")
+  tab.click("Remove Replied")
+  tab.press("ctrl+z")
+  expect batch(tab, 1) == ["a@x.io"]
+  tab.click("Redo")
+  tab.reload()
+  expect batch(tab, 1) == ["a@x.io", "b@x.io"]
+}
+
+test "a burst of typing is undone at once, and a pause starts another" {
+  tab = open_with(reminder(""))
+  tab.type("People in Invited", at_x("a"))
+  wait(3s)
+  tab.type("People in Invited", at_x("b c"))
+  tab.type("People in Replied", at_x("b"))
+  tab.click("Undo")
+  expect batch(tab, 1) == ["b@x.io", "c@x.io"]
+  tab.click("Undo")
+  expect tab.value("People in Invited") == "a@x.io"
+  tab.type("People in Replied", at_x("a"))
+  expect tab.is_disabled("Redo")
+}
+
+test "Undo doesn't forget who has been copied" {
+  tab = open_with(reminder(at_x("a b c d")))
+  tab.type("Batch size", "2")
+  tab.click("Copy batch 1")
+  tab.click("Undo")
+  expect tab.is_visible("You’ve already copied 2 of these.")
+}
+
+test "two tabs share one mailing, and neither can undo the other's work" {
+  first = open_with(reminder(at_x("a b c")))
+  second = open_tab("/")
+  first.type("People in Replied", at_x("a"))
+  second.type("People never to send to", at_x("b"))
+  expect batch(first, 1) == ["c@x.io"] and batch(second, 1) == ["c@x.io"]
+  expect first.is_disabled("Undo")
+}
+
+test "a new mailing keeps the never-send list and the teams, but no steps or marks" {
+  teams = [TeamDraft { id: 3, name: "Sales", text: at_x("a") }]
+  tab = open_with(Mailing {
+    ..reminder(at_x("a b c"), replied: at_x("c")),
+    teams,
+    never_send: at_x("b"),
+  })
+
+  tab.click("Copy batch 1")
+  tab.click("New mailing")
+  tab.click("Cancel")
+  expect headline(tab) == "1 person in 1 batch"
+  tab.click("New mailing")
+  tab.click("Clear the steps")
+  expect headline(tab) == "No batches yet"
+  tab.type("People in Invited", at_x("a b c"))
+  expect batch(tab, 1) == ["a@x.io", "c@x.io"] and tab.count(css(".progress")) == 0
+  expect tab.texts(css(".batch h4")) == ["Sales", "No team"]
+}
+
+test "clearing the example leaves nothing of it, and asks first if it's been typed in" {
+  tab = open_tab("/")
+  tab.click("Start with my own lists")
+  expect tab.is_visible("Everyone 0") and tab.is_focused("People in Invited")
+  tab.click("Undo")
+  tab.type("People never to send to", at_x("a"))
+  tab.click("Start with my own lists")
+  tab.click("Cancel")
+  expect tab.value("People never to send to") == "a@x.io"
+}
+
+test "the page says so if what it saved can't be read" {
+  tab = open_tab("/")
+  tab.store(:local, "mailing", `{"limit": 0}`)
+  tab.reload()
+  expect tab.is_visible("Your saved lists couldn’t be read.")
+}
+
+test "the page goes on working when the browser's storage is full" {
+  tab = open_with(reminder(at_x("a b c")))
+  tab.set_storage_full(true)
+  tab.type("People never to send to", at_x("a"))
+  tab.type("People in Replied", at_x("b"))
+  expect batch(tab, 1) == ["c@x.io"]
+}
