@@ -162,3 +162,18 @@ fn is_mailbox_of(name: [Text], mailbox: Str) -> Bool {
   initial = rest.trim_chars(ascii_set("0123456789._-'"))
   initial.size <= 1 and name.any(word => word.starts_with(initial))
 }
+
+// Pasting "Bo <…>" straight after "ann@firm.com" would make an address at "firm.combo". If a paste
+// would run into its neighbors like that, this returns it with line breaks to keep it apart.
+pub fn kept_apart(before: Str, paste: Str, after: Str) -> Text? {
+  if parse(paste).names.is_empty() { return none }
+  start = if runs_into(before, paste) { "\n" } else { "" }
+  end = if runs_into(paste, after) { "\n" } else { "" }
+  if start.is_empty() and end.is_empty() { none } else { "{start}{paste}{end}" }
+}
+
+const boundaries = ascii_set(" \t\r\n,;:<>[]()\"")
+
+fn runs_into(left: [u8], right: [u8]) -> Bool {
+  not boundaries.has(left.last() else ' ') and not boundaries.has(right.first() else ' ')
+}

@@ -110,3 +110,8 @@ test "every address is found, however it's written" (entries: List<(Somebody, Sp
 test "no text can hide an address on the line after it" (text: Text) {
   expect parse("{text}\n{person(1)}").names.has(person(1))
 }
+
+expect kept_apart("a@x.io", "b@x.io", "c@x.io") == "\nb@x.io\n"
+expect kept_apart("Bo <", "b@x.io", ">") is none
+expect kept_apart("", "b@x.io", "") is none
+expect kept_apart("b@", "x.io", "") is none

@@ -4,6 +4,7 @@ import ../copying
 import ../rules/example { example }
 import ../rules/mailing { Mailing }
 import ../state
+import ./paste_box { box_id }
 import ./why { PersonFinder }
 
 pub view Masthead() {
@@ -82,7 +83,7 @@ action start_next_mailing() {
 fn start(fresh: Mailing) {
   state.start_over(fresh)
   copying.clear_marks()
-  Window.focus("list-{fresh.steps[0].id}")
+  Window.focus(box_id(:step(fresh.steps[0].id)))
 }
 
 fn pasted_texts(entered: Mailing) -> List<Text> {

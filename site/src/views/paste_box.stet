@@ -1,6 +1,13 @@
 import ../rules/mailing { ListId }
-import ../rules/pasted { Pasted }
+import ../rules/pasted { Pasted, kept_apart }
 import ../state
+
+pub fn box_id(list: ListId) -> HtmlName {
+  match list {
+    :step(id) | :team(id) => "list-{id}"
+    :never_send => "list-never-send"
+  }
+}
 
 // A field for a list, with a line under it that says what was found there.
 pub view PasteBox(
@@ -13,12 +20,23 @@ pub view PasteBox(
 ) {
   live unread_count = state.unread.count(piece => piece.list == list)
 
+  fn paste(clip: TextEvent) {
+    (start, end) = clip.selection else return
+    apart = kept_apart(text[..start], clip.text, text[end..]) else return
+    clip.prevent_default()
+    up_to_caret = "{text[..start]}{apart}"
+    on.edit("{up_to_caret}{text[end..]}")
+    Window.place_caret(box_id(list), up_to_caret)
+  }
+
   <textarea
     ...
+    id={box_id(list)}
     spellcheck="false"
     autocapitalize="off"
     value={text}
     on.input={on.edit(value)}
+    on.paste={paste(event)}
   ></textarea>
   <div class="under">
     <p class="hint found">

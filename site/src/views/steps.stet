@@ -4,7 +4,7 @@ import ../rules/mailing { StepDraft }
 import ../rules/roster
 import ../rules/selection { Operation }
 import ../state
-import ./paste_box { PasteBox }
+import ./paste_box { PasteBox, box_id }
 
 pub table verb(operation: Operation) -> Str {
   :add       => "Add"
@@ -36,7 +36,7 @@ pub view Steps() {
       for operation in Operation.all {
         <button
           class="new-step {operation.name}"
-          on.click={Window.focus("list-{state.add_step(operation)}")}
+          on.click={Window.focus(box_id(:step(state.add_step(operation))))}
         >
           <OperationIcon operation={operation}/> "{verb(operation)}…"
         </button>
@@ -85,7 +85,6 @@ view StepCard(step: StepDraft) {
       </button>
     </header>
     <PasteBox
-      id="list-{step.id}"
       aria-label="People in {list.name}"
       placeholder={invitation(step.operation)}
       list={:step(step.id)}
