@@ -9,7 +9,7 @@ import ./rules/seating
 import ./rules/packing { Limit }
 import ./rules/plan { Plan }
 import ./rules/review { Unread, find_unread }
-import ./rules/typos { Typo, find_typos }
+import ./rules/typos { find_typos }
 import ./rules/roster
 import ./rules/selection { Operation }
 
@@ -121,8 +121,8 @@ pub fn never_send_to(address: Email) { change(it => it.add_line(:never_send, "{a
 
 pub fn set_limit(limit: Limit) { change(it => it.limit = limit, field: :limit) }
 
-pub fn fix_typo(typo: Typo) {
-  change(it => for (wrong, right) in typo.fixes() { it.corrections.accept(wrong, right) })
+pub fn accept_fixes(fixes: [(Email, Email)]) {
+  change(it => for (wrong, right) in fixes { it.corrections.accept(wrong, right) })
 }
 
 pub fn withdraw_fix(wrong: Email) { change(it => it.corrections.withdraw(wrong)) }

@@ -76,7 +76,11 @@ view TypoRow(typo: Typo) {
         </p>
       }
     </div>
-    <button class="primary" aria-label="Fix {typo.domain}" on.click={state.fix_typo(typo)}>
+    <button
+      class="primary"
+      aria-label="Fix {typo.domain}"
+      on.click={state.accept_fixes(typo.fixes())}
+    >
       "Fix"
     </button>
     <button aria-label="Keep {typo.domain}" on.click={state.trust_domain(typo.domain)}>

@@ -19,6 +19,8 @@
 .trail li:not(:last-child)::before { border-left: 2px solid var(--border); content: ""; inset: 2rem auto 0 calc(1rem - 1px); position: absolute }
 .trail li:not(.is-change) b { font-weight: 400 }
 
+.trail li:not(.is-change) .badge { background: none; color: var(--muted-foreground) }
+
 .dot { border: 2px solid var(--border); border-radius: 50%; color: var(--muted-foreground); display: grid; flex: none; height: 2rem; place-items: center; width: 2rem }
 .is-change .dot { background: var(--ink); border-color: var(--ink); color: var(--paper) }
 

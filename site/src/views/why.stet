@@ -61,6 +61,7 @@ pub view WhySheet() {
         </button>
       </header>
       <Answer answer={answer}/>
+      <Suspicions address={address}/>
       <Trail address={address} is_blocked={answer is :blocked}/>
       <Remarks address={address}/>
       <button disabled={answer is :blocked} on.click={state.never_send_to(address)}>
@@ -85,7 +86,7 @@ view Trail(address: Email, is_blocked: Bool) {
       step = state.planned.lists.steps[at]
       <Stop
         class={step.operation.name}
-        class.is-change={effect.is_change}
+        is_change={effect.is_change}
         heading="{verb(step.operation)} “{step.name}”"
         detail={effect.sentence}
         is_in={effect.is_in}
@@ -95,7 +96,7 @@ view Trail(address: Email, is_blocked: Bool) {
     }
     <Stop
       class="never-send"
-      class.is-change={is_blocked}
+      is_change={is_blocked}
       heading={roster.never_send_name}
       detail={
         if is_blocked { "On this list, which no step can override" } else { "Not on this list" }
@@ -107,13 +108,18 @@ view Trail(address: Email, is_blocked: Bool) {
   </ol>
 }
 
-view Stop(heading: Str, detail: Str, is_in: Bool, children: view(), ...li) {
-  <li ...>
+table standing(is_in: Bool, is_change: Bool) -> Str {
+  true  | true  => "In"
+  true  | false => "Still in"
+  false | true  => "Out"
+  false | false => "Still out"
+}
+
+view Stop(heading: Str, detail: Str, is_in: Bool, is_change: Bool, children: view(), ...li) {
+  <li ... class.is-change={is_change}>
     <span class="dot">children()</span>
     <div><b>{heading}</b><p class="hint">{detail}</p></div>
-    <span class="badge" class.success={is_in}>
-      if is_in { "In" } else { "Out" }
-    </span>
+    <span class="badge" class.success={is_in and is_change}>{standing(is_in, is_change)}</span>
   </li>
 }
 
@@ -127,5 +133,20 @@ view Remarks(address: Email) {
   }
   for team in teams_of(state.planned, address) {
     <p class="remark">{state.seatings[team].sentence()}</p>
+  }
+}
+
+// A typo that's still to be reviewed is the likeliest reason for an answer that surprises.
+view Suspicions(address: Email) {
+  for typo in state.likely_typos {
+    for (wrong, right) in typo.fixes() key wrong {
+      if address != wrong and address != right { continue }
+      <div class="notice suspicion">
+        <p>
+          "{wrong}, on {roster.lists_with(state.planned, wrong).join(" and ")}, may be a typo for {right}."
+        </p>
+        <button on.click={state.accept_fixes([(wrong, right)])}>"Fix it"</button>
+      </div>
+    }
   }
 }

@@ -12,7 +12,7 @@ test "a search finds someone by name, and follows them through each step" {
   expect tab.texts(css(".trail b")) == ["Add “Invited”", "Subtract “Replied”", "Never send"]
   expect tab.texts(css(".trail p"))
     == ["On this list, so added", "On this list, so taken out", "Not on this list"]
-  expect tab.texts(css(".trail .badge")) == ["In", "Out", "Out"]
+  expect tab.texts(css(".trail .badge")) == ["In", "Out", "Still out"]
 }
 
 test "an address that's on no list gets an answer too" {
@@ -33,7 +33,7 @@ test "someone in a batch can be asked about, and put on the never-send list" {
   expect tab.texts(css(".remark")) == ["Legal is together in batch 2."]
   tab.click("Never send to this address")
   expect tab.texts(css(".answer > *")) == ["Left out", "On the never-send list"]
-  expect tab.texts(css(".trail .badge")) == ["In", "In", "Out"]
+  expect tab.texts(css(".trail .badge")) == ["In", "Still in", "Out"]
   tab.click("Close")
   expect batch(tab, 2) == ["d@x.io"] and tab.value("People never to send to") == "z@x.io\ne@x.io"
 }
@@ -46,4 +46,15 @@ test "asking about a typo that's been fixed explains the right address" {
   tab.press("enter")
   expect tab.texts(css(".why .identity")) == ["a@gmail.com"]
   expect tab.texts(css(".remark")) == ["Typed as a@gmial.com on Invited, which you fixed."]
+}
+
+test "someone who's only in because of a typo is pointed to it" {
+  tab = open_with(reminder("a@gmail.com, b@gmail.com", replied: "a@gmial.com, b@gmial.com"))
+  tab.click("a@gmail.com")
+  expect tab.texts(css(".suspicion p"))
+    == ["a@gmial.com, on Replied, may be a typo for a@gmail.com."]
+  tab.click("Fix it")
+  expect tab.texts(css(".answer > *")) == ["Left out", "Subtracted by “Replied”"]
+  tab.click("Close")
+  expect batch(tab, 1) == ["b@gmail.com"]
 }
