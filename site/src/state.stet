@@ -138,3 +138,5 @@ pub fn settle(piece: Unread, address: Email?) {
     if address is some(given) { it.add_line(piece.list, "{given}") }
   })
 }
+
+pub fn reopen_ignored() { change(it => it.settled.retain(piece => piece.address is not none)) }

@@ -51,6 +51,7 @@ pub view Review() {
       </Topic>
     }
     <Decisions/>
+    <Ignored/>
   </div>
 }
 
@@ -154,4 +155,15 @@ view Decisions() {
       </li>
     }
   </Topic>
+}
+
+view Ignored() {
+  ignored = state.draft.settled.count(piece => piece.address is none)
+
+  if ignored == 0 { return }
+
+  <p class="hint">
+    "You’ve ignored {ignored.with_noun("entry", "entries")}. "
+    <button class="link" on.click={state.reopen_ignored()}>"Review again"</button>
+  </p>
 }

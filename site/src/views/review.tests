@@ -54,6 +54,8 @@ test "ignoring an entry on one list doesn't hide it on a later one" {
   tab = open_with(reminder(at_x("a"), replied: "Al Ng"))
   tab.click("Review 1")
   tab.click("Ignore Al Ng")
+  tab.click("Review again")
+  tab.click("Ignore Al Ng")
   expect tab.count(css(".unread")) == 0
   tab.click("Remove Replied")
   tab.click("Subtract…")
