@@ -139,4 +139,6 @@ pub fn settle(piece: Unread, address: Email?) {
   })
 }
 
-pub fn reopen_ignored() { change(it => it.settled.retain(piece => piece.address is not none)) }
+pub fn reopen_ignored() {
+  change(it => it.settled.retain(piece => piece.address is not none))
+}

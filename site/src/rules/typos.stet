@@ -18,13 +18,14 @@ pub data Typo { key domain: Text, likely: Text, addresses: List<Email> }
 // `addresses` are from all the lists, so that the usual spelling of a domain can outvote a slip.
 pub fn find_typos(addresses: [Email], trusted: Set<Text>) -> List<Typo> {
   by_domain = addresses.group_by(address => address.domain)
-  common = by_domain.map((domain, users) => (domain, users.size)).sorted_by(entry => -entry.1)
-  by_domain.filter_map((domain, users) => {
-    if trusted.has(domain) or providers.has(domain) { return none }
-    outvoting =
-      common[..common.partition_point(entry => entry.1 > users.size)].map(entry => entry.0)
-    likely = closest(domain, providers) else try closest(domain, outvoting)
-    Typo { domain, likely, addresses: users }
+  well_known = providers.map(name => Domain(name, 0))
+  seen = by_domain.map((name, users) => Domain(name, users.size))
+  commonest = seen.sorted_by(domain => -domain.uses)
+  seen.filter_map(domain => {
+    if trusted.has(domain.name) or providers.has(domain.name) { return none }
+    outvoting = commonest[..commonest.partition_point(other => other.uses > domain.uses)]
+    likely = closest(domain, well_known) else try closest(domain, outvoting)
+    Typo { domain: domain.name, likely, addresses: by_domain[domain.name] }
   })
 }
 
@@ -33,15 +34,28 @@ pub fn Typo.fixes(self) -> List<(Email, Email)> {
   @addresses.filter_map(wrong => (wrong, try Email.read("{wrong.local_part}@{@likely}")))
 }
 
-fn closest(domain: Str, candidates: [Text]) -> Text? {
-  near = candidates.filter(candidate => is_near(domain, candidate))
-  near.min_by(candidate => distance(domain, candidate))
+// `letters` has a bit for each letter in the name. A list can have a thousand domains, and
+// comparing these rules out nearly every pair of them without working out its distance.
+type Domain { name: Text, uses: Int, letters: u32 }
+
+fn Domain.new(name: Str, uses: Int) -> Domain {
+  var letters: u32 = 0
+  for letter in name.bytes { letters |= u32(1) << (letter % 32) }
+  Domain { name, uses, letters }
 }
 
-// Short names are often two letters apart by chance, as ibm.com and hbo.com are.
-fn is_near(domain: Str, candidate: Str) -> Bool {
-  allowed = if candidate.size >= 11 { 2 } else { 1 }
-  (domain.size - candidate.size).abs() <= allowed and distance(domain, candidate) <= allowed
+fn closest(domain: Domain, candidates: [Domain]) -> Text? {
+  near = candidates.filter(candidate => is_near(domain, candidate))
+  near.min_by(candidate => distance(domain.name, candidate.name))?.name
+}
+
+fn is_near(domain: Domain, candidate: Domain) -> Bool {
+  // Short names are often two letters apart by chance, as ibm.com and hbo.com are.
+  allowed = if candidate.name.size >= 11 { 2 } else { 1 }
+
+  // One slip can lose a letter and gain another, and no more.
+  if (domain.letters ^ candidate.letters).count_ones() > 2 * allowed { return false }
+  distance(domain.name, candidate.name) <= allowed
 }
 
 // Counts the letters that were added, dropped, changed, or swapped with a neighbor.

@@ -29,3 +29,15 @@ test "a fix changes only the domain" {
   wrong = address("gmial.com+x@gmial.com")
   expect find_typos([wrong], Set())[0].fixes() == [(wrong, address("gmial.com+x@gmail.com"))]
 }
+
+type Letter = u8 where 'a' <= it <= 'f'
+
+test "the quick comparison of letters rules out no pair that's near" (
+  a: List<Letter>,
+  b: List<Letter>,
+) {
+  [first, second] = [a, b].map(
+    letters => Text("{letters.map(letter => Text("{Char(letter)}")).join("")}works.co.uk")
+  ) else return
+  expect is_near(Domain(first, 1), Domain(second, 2)) == (distance(first, second) <= 2)
+}

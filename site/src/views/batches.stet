@@ -1,11 +1,14 @@
 import email { Email }
 import icons { Icon }
+import extra/data_table/pagination
 import widgets/dialog
 import ../rules/packing { Limit }
 import ../copying
 import ../rules/output { Separator, Style }
 import ../state
 import ./batch { Batch }
+
+const batches_per_page = 12
 
 pub view Batches() {
   <div class="stack">
@@ -18,10 +21,34 @@ pub view Batches() {
         <p class="hint split-team" class.caution={seating.is_tangled()}>{seating.sentence()}</p>
       }
     }
-    <div class="envelopes">
-      for at, batch in state.planned.batches key at { <Batch at={at} batch={batch}/> }
-    </div>
+    <Envelopes/>
   </div>
+}
+
+view Envelopes() {
+  var wanted_page = 1
+  live count = state.planned.batches.size
+  live page_count = max(@count.ceil_div(batches_per_page), 1)
+  live page = min(@wanted_page, @page_count)
+
+  if @page_count > 1 {
+    <pagination.Pagination
+      label="Pages of batches"
+      page={@page}
+      page_count={@page_count}
+      on.change={@wanted_page = value}
+    />
+  }
+  <div class="envelopes">
+    for at in (@page - 1) * batches_per_page..min(@page * batches_per_page, @count) {
+      <Batch at={at} batch={state.planned.batches[at]}/>
+    }
+  </div>
+  if @page < @page_count {
+    <p class="hint more">
+      "These are {batches_per_page} of the {@count} batches. There are more on the next page."
+    </p>
+  }
 }
 
 view LimitField() {

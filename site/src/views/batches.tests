@@ -1,5 +1,6 @@
 import test_tabs { css }
 import ../helpers { at_x, headline, open_with, reminder }
+import ../rules/mailing { Mailing }
 
 with test_tabs
 
@@ -22,4 +23,21 @@ test "a size that makes no sense is refused, and put back on leaving the field" 
 test "the page says so when everyone has been left out" {
   tab = open_with(reminder(at_x("a"), replied: at_x("a")))
   expect tab.is_visible("Everyone who was added has been left out, so there’s nobody to send to.")
+}
+
+test "a long mailing's batches are in pages, and copying them all reaches everyone once" {
+  set_time_limit(120s)
+  everyone = List.filled_by(605, number => Text("p{number}@x.io"))
+  tab = open_with(Mailing { ..reminder(everyone.join(", ")), limit: 50 })
+  var copies = List<Text>()
+  for number in 1..=13 {
+    if number == 13 { tab.click("Page 2") }
+    tab.click("Copy batch {number}")
+    copies.push(tab.copied() else "")
+  }
+
+  expect copies.join("; ") == everyone.join("; ")
+  expect tab.texts(css(".batch h3")) == ["Batch 13"]
+  tab.type("Batch size", "600")
+  expect tab.texts(css(".fill")) == ["600 of 600", "5 of 600"]
 }
