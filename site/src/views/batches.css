@@ -4,3 +4,5 @@
 
 .envelopes { display: grid; gap: 1rem; grid-template-columns: repeat(auto-fill, minmax(min(19rem, 100%), 1fr)) }
 .with-names { margin-bottom: 0.35rem }
+.marks { margin-bottom: 0.4rem; margin-inline-start: auto }
+.more { text-align: center }

@@ -12,16 +12,24 @@ const batches_per_page = 12
 
 pub view Batches() {
   <div class="stack">
-    <div class="settings"><LimitField/><StyleFields/></div>
-    <Progress/>
+    <div class="settings"><LimitField/><StyleFields/><Progress/></div>
+    <ReshuffleNotice/>
     if copying.refused is some(batch) { <CopyByHand batch={batch}/> }
     if state.planned.batches.is_empty() { <NoBatches/> }
-    for at, seating in state.seatings key at {
-      if seating.batches.size > 1 {
-        <p class="hint split-team" class.caution={seating.is_tangled()}>{seating.sentence()}</p>
-      }
-    }
+    <SplitTeams/>
     <Envelopes/>
+  </div>
+}
+
+view SplitTeams() {
+  split = state.seatings.filter(team => team.batches.size > 1)
+
+  if split.is_empty() { return }
+
+  <div>
+    for at, team in split key at {
+      <p class="hint split-team" class.caution={team.is_tangled()}>{team.sentence()}</p>
+    }
   </div>
 }
 
@@ -119,7 +127,7 @@ view StyleFields() {
   </label>
 }
 
-view Progress() {
+view ReshuffleNotice() {
   if copying.has_mixed_batch {
     <div class="notice" role="alert">
       <Icon name={icons.shuffle}/>
@@ -131,8 +139,11 @@ view Progress() {
       </button>
     </div>
   }
+}
+
+view Progress() {
   if not copying.copied.is_empty() {
-    <p class="hint">
+    <p class="hint marks">
       <span class="progress">
         "{copying.copied.size} of {state.planned.remaining.size} copied."
       </span> " "

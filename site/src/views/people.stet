@@ -33,23 +33,20 @@ pub view People() {
   live table =
     data_table.table(@people, person => "{person.address}", @columns, default_sort: "name")
 
-  <DataTable
-    table={@table}
-    label="Everyone on your lists"
-    empty="Nobody is on any list yet."
-    class="everyone"
-  >
-    view cell(person, field) {
-      match field {
-        "name" => {
-          <button class="link" on.click={explain(person.address)}>{person.name}</button>
-          if person.name != "{person.address}" { <p class="hint">"{person.address}"</p> }
+  <div class="paper everyone">
+    <DataTable table={@table} label="Everyone on your lists" empty="Nobody is on any list yet.">
+      view cell(person, field) {
+        match field {
+          "name" => {
+            <button class="link" on.click={explain(person.address)}>{person.name}</button>
+            if person.name != "{person.address}" { <p class="hint">"{person.address}"</p> }
+          }
+          "status" => <span class="badge" class.success={person.batch is not none}>
+            {person.status}
+          </span>
+          else => "{@table.cell_text(person, field)}"
         }
-        "status" => <span class="badge" class.success={person.batch is not none}>
-          {person.status}
-        </span>
-        else => "{@table.cell_text(person, field)}"
       }
-    }
-  </DataTable>
+    </DataTable>
+  </div>
 }

@@ -1,6 +1,6 @@
 .review { display: grid; gap: 1.5rem; grid-template-columns: minmax(0, 1fr); outline: none }
 
-ul { list-style: none; margin: 0.6rem 0 0; padding: 0 1rem }
+ul.paper { list-style: none; margin: 0.6rem 0 0; padding: 0 1rem }
 li { align-items: center; display: flex; flex-wrap: wrap; gap: 0.5rem; margin: 0; padding-block: 0.75rem }
 li[class] + li[class] { border-top: 1px solid var(--border) }
 li > :first-child { flex: 1 1 16rem; min-width: 0; overflow-wrap: anywhere }

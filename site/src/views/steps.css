@@ -13,5 +13,5 @@ select {
 h3 { font: inherit; font-weight: 600; white-space: nowrap }
 h3 + .hint { margin-inline-start: auto; text-align: end }
 
-.tally { font-size: 0.85rem; font-variant-numeric: tabular-nums; white-space: nowrap }
+.tally { margin-inline-start: auto; font-size: 0.85rem; font-variant-numeric: tabular-nums; white-space: nowrap }
 .tally b { color: var(--ink) }

@@ -20,7 +20,7 @@ table invitation(operation: Operation) -> Str {
 
 pub view Steps() {
   <div class="stack">
-    <p class="hint">"Steps run from the top down. Drag one by its handle to change the order."</p>
+    <p class="hint">"Steps add, subtract or intersect, from the top down. Drag one to move it."</p>
     <Sortable
       class="cards"
       label="Steps"

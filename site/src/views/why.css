@@ -2,7 +2,7 @@
 .finder > :global(svg) { color: var(--muted-foreground); inset: 50% auto auto 0.65rem; position: absolute; translate: 0 -50% }
 .finder :global(input) { padding-left: 2rem; width: 100% }
 
-.identity { display: grid; min-width: 0; overflow-wrap: anywhere }
+.identity { display: grid; padding-block: 0.25rem; min-width: 0; overflow-wrap: anywhere }
 
 .why { display: grid; gap: 1.25rem; grid-template-columns: minmax(0, 1fr); overflow-wrap: anywhere }
 .why header { align-items: start; display: flex; justify-content: space-between }
