@@ -22,6 +22,13 @@ test "an address that's on no list gets an answer too" {
   expect tab.texts(css(".answer > *")) == ["Left out", "Not added by any step"]
 }
 
+test "a half-typed address finds the person, though it's an address in itself" {
+  tab = open_with(reminder("ann@firm.com"))
+  tab.type("Find a person", "ann@firm.co")
+  tab.press("enter")
+  expect tab.is_visible("In batch 1")
+}
+
 test "someone in a batch can be asked about, and put on the never-send list" {
   teams = [
     TeamDraft { id: 3, name: "Sales", text: at_x("a b c") },
