@@ -13,7 +13,7 @@ pub data TeamList { id: Int, name: Text, pasted: Pasted }
 // A mailing's lists once they've been read, and before any typo is corrected.
 pub data Lists { steps: List<StepList>, never_send: Pasted, teams: List<TeamList> }
 
-pub fn read_lists(mailing: Mailing) -> Lists {
+fn read_lists(mailing: Mailing) -> Lists {
   var lists = Lists { steps: [], never_send: parse(mailing.never_send), teams: [] }
   for at, step in mailing.steps {
     name = name_or(step.name, "Step {at + 1}")
@@ -98,6 +98,12 @@ pub fn Plan.new(lists: Lists, corrections: Corrections, limit: Limit) -> Plan {
 }
 
 pub fn Plan.of(mailing: Mailing) -> Plan {
+  // No message is too large to send, and nobody who's blocked is mailed.
+  claim every batch in result.batches { batch.size <= mailing.limit }
+  claim every blocked, _ in parse(mailing.never_send).names {
+    every batch in result.batches { not batch.has(blocked) }
+  }
+
   Plan(read_lists(mailing), mailing.corrections, mailing.limit)
 }
 
