@@ -61,6 +61,7 @@ pub proof fn a_separate_team_is_whole(
   require every other in 0..teams.size { other == at or is_outside(teams[other], teams[at]) }
   claim is_whole(batches, teams[at])
 
+  // The team could be a batch by itself.
   prove is_possible_batch(teams[at], teams, limit)
 }
 

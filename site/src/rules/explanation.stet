@@ -36,13 +36,6 @@ pub fn trail(steps: [Step], address: Email) -> List<Effect> {
   var effects = List<Effect>(), is_in = false
   for at, step in steps {
     invariant effects.size == at and is_in == is_in_after(steps[..at], address)
-    invariant every done, effect in effects {
-      effect.is_in == is_in_after(steps[..done + 1], address)
-    }
-
-    invariant every done, effect in effects {
-      effect.is_change == (effect.is_in != is_in_after(steps[..done], address))
-    }
 
     effect = effect_of(step.operation, step.addresses.has(address), is_in)
     is_in = effect.is_in

@@ -1,4 +1,7 @@
 // Brings one team's members together, as far as the limit allows.
+//
+// In the claims, a circle is any set of people who could share a batch. As long as no group crosses
+// its edge, the groups of a team inside it add up to no more than it does, and so can be joined.
 import email { Email }
 import ./packing { Group, Limit, all_fit, appearances, are_together, pack }
 

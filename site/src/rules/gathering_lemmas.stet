@@ -28,10 +28,6 @@ proof fn no_larger_than(groups: [Group], circle: Set<Email>) {
 
   everyone = groups.flat_map(group => group)
   flattening_keeps_counts(groups)
-  counted_once_is_distinct(everyone)
-  prove every address in everyone { circle.has(address) } by {
-    count_of_positive(everyone, address)
-  }
 
   pigeonhole(everyone, address => address, circle.keys())
 }
@@ -41,9 +37,4 @@ proof fn flattening_keeps_counts(groups: [Group]) {
   claim every address: Email {
     groups.flat_map(group => group).count_of(address) == appearances(groups, address)
   }
-}
-
-proof fn counted_once_is_distinct(addresses: [Email]) {
-  require every address: Email { addresses.count_of(address) <= 1 }
-  claim addresses.all_distinct(address => address)
 }

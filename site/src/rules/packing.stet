@@ -35,7 +35,6 @@ pub fn pack(groups: [Group], limit: Limit) -> List<Group> {
   var bins = List<Group>()
   largest_first = groups.sorted_by(group => -group.size)
   for at, group in largest_first {
-    invariant all_fit(bins, limit)
     invariant every address: Email {
       appearances(bins, address) == appearances(largest_first[..at], address)
     }
@@ -47,7 +46,6 @@ pub fn pack(groups: [Group], limit: Limit) -> List<Group> {
     }
 
     invariant bins.sum(bin => bin.size) == largest_first[..at].sum(done => done.size)
-    invariant if bins.sum(bin => bin.size) <= limit { bins.size <= 1 }
 
     place(edit bins, group, limit)
   }
