@@ -36,6 +36,8 @@ test "when teams that share someone can't both be whole, the page says so, and t
   expect tab.texts(css(".split-team")) == ["Blue {why}"]
 
   tab.click(role(:tab, "Teams 2"))
+  expect tab.texts(css(".seating")) == ["Red is together in batch 1.", "Blue {why}"]
+  expect tab.texts(css(".batch h4")) == ["Red", "Blue · 2 of its 3"]
   tab.focus("Move team Blue")
   for key in ["space", "up", "space"] { tab.press(key) }
   expect tab.texts(css(".split-team")) == ["Red {why}"]
