@@ -50,6 +50,18 @@ pub type Plan {
   pub readonly teams: List<Set<Email>>,
   pub readonly batches: List<Group>,
 }
+  // The steps, the never-send list and the teams have just the people who are on their lists.
+  claim @steps.size == @lists.steps.size and every at, step in @steps {
+    step.operation == @lists.steps[at].operation
+      and is_corrected(step.addresses, @lists.steps[at].pasted, @corrections)
+  }
+  claim is_corrected(@never_send, @lists.never_send, @corrections)
+  claim @teams.size == @lists.teams.size and every at, team in @teams {
+    every address: Email {
+      team.has(address)
+        == (@remaining.has(address) and is_listed(address, @lists.teams[at].pasted, @corrections))
+    }
+  }
   // Whoever the steps leave in remains, unless they're on the never-send list.
   claim every address: Email {
     @remaining.has(address) == (is_in_after(@steps, address) and not @never_send.has(address))
@@ -62,25 +74,13 @@ pub type Plan {
   claim keeps_teams(@batches, @teams, @limit)
 
 pub fn Plan.new(lists: Lists, corrections: Corrections, limit: Limit) -> Plan {
+  claim identical(result.lists, lists) and identical(result.corrections, corrections)
   claim result.limit == limit
 
   // A never-send address is in no batch, either as it was typed or as it was corrected.
   claim every typed, _ in lists.never_send.names {
     every batch in result.batches {
       not batch.has(typed) and not batch.has(corrections.apply(typed))
-    }
-  }
-
-  claim result.steps.size == lists.steps.size and every at, step in result.steps {
-    step.operation == lists.steps[at].operation
-      and is_corrected(step.addresses, lists.steps[at].pasted, corrections)
-  }
-
-  claim result.teams.size == lists.teams.size and every at, team in result.teams {
-    every address: Email {
-      team.has(address)
-        == (result.remaining.has(address)
-          and is_listed(address, lists.teams[at].pasted, corrections))
     }
   }
 
