@@ -3,9 +3,11 @@ import email { Email }
 import ./batching { has_each_once, keeps_teams, make_batches }
 import ./corrections { Corrections }
 import ./mailing { Mailing }
-import ./packing { Group, Limit, all_fit }
+import ./packing { Group, Limit, all_fit, appearances }
 import ./pasted { Pasted, parse }
-import ./selection { Operation, Step, is_in_after, select }
+import ./selection {
+  Operation, Step, in_if_added_and_never_removed, is_in_after, select, takes_out,
+}
 
 pub data StepList { id: Int, name: Text, operation: Operation, pasted: Pasted }
 pub data TeamList { id: Int, name: Text, pasted: Pasted }
@@ -13,7 +15,30 @@ pub data TeamList { id: Int, name: Text, pasted: Pasted }
 // A mailing's lists once they've been read, and before any typo is corrected.
 pub data Lists { steps: List<StepList>, never_send: Pasted, teams: List<TeamList> }
 
+// Whether each step and team was read from its own text, and they're in the order they were
+// entered.
+pub spec fn are_read_from(lists: Lists, mailing: Mailing) -> Bool {
+  are_steps_read = lists.steps.size == mailing.steps.size and every at, draft in mailing.steps {
+    step = lists.steps[at]
+    step.id == draft.id
+      and step.operation == draft.operation
+      and identical(step.pasted, parse(draft.text))
+      and (draft.name.is_blank() or step.name == draft.name.trim())
+  }
+
+  are_teams_read = lists.teams.size == mailing.teams.size and every at, draft in mailing.teams {
+    team = lists.teams[at]
+    team.id == draft.id
+      and identical(team.pasted, parse(draft.text))
+      and (draft.name.is_blank() or team.name == draft.name.trim())
+  }
+
+  are_steps_read and are_teams_read and identical(lists.never_send, parse(mailing.never_send))
+}
+
 fn read_lists(mailing: Mailing) -> Lists {
+  claim are_read_from(result, mailing)
+
   var lists = Lists { steps: [], never_send: parse(mailing.never_send), teams: [] }
   for at, step in mailing.steps {
     name = name_or(step.name, "Step {at + 1}")
@@ -98,13 +123,47 @@ pub fn Plan.new(lists: Lists, corrections: Corrections, limit: Limit) -> Plan {
 }
 
 pub fn Plan.of(mailing: Mailing) -> Plan {
+  // With these, Plan's own claims are about the mailing that was entered.
+  claim are_read_from(result.lists, mailing)
+  claim identical(result.corrections, mailing.corrections) and result.limit == mailing.limit
+
+  // Whoever should get the message gets it once, and nobody else gets it.
+  claim every address: Email {
+    appearances(result.batches, address) == Int(should_get_it(mailing, address))
+  }
+
   // No message is too large to send, and nobody who's blocked is mailed.
   claim every batch in result.batches { batch.size <= mailing.limit }
   claim every blocked, _ in parse(mailing.never_send).names {
     every batch in result.batches { not batch.has(blocked) }
   }
 
-  Plan(read_lists(mailing), mailing.corrections, mailing.limit)
+  plan = Plan(read_lists(mailing), mailing.corrections, mailing.limit)
+  prove every address: Email {
+    plan.remaining.has(address) == should_get_it(mailing, address)
+  } by {
+    in_if_added_and_never_removed(plan.steps, address)
+  }
+
+  plan
+}
+
+// Some step adds the person, no later step takes them out, and they aren't on the never-send list.
+pub spec fn should_get_it(mailing: Mailing, address: Email) -> Bool {
+  not is_in_text(mailing, mailing.never_send, address) and any at, step in mailing.steps {
+    step.operation == :add
+      and is_in_text(mailing, step.text, address)
+      and every later in at + 1..mailing.steps.size {
+        not takes_out(
+          mailing.steps[later].operation,
+          is_in_text(mailing, mailing.steps[later].text, address),
+        )
+      }
+  }
+}
+
+pub spec fn is_in_text(mailing: Mailing, text: Str, address: Email) -> Bool {
+  is_listed(address, parse(text), mailing.corrections)
 }
 
 // Whether the list has this address, or a typo for it.

@@ -1,4 +1,4 @@
-import ./helpers { address }
+import ./helpers { Somebody, address, person }
 import ./mailing { StepDraft, TeamDraft }
 
 fn invite(invited: Str, replied: Str = "", never_send: Str = "") -> Mailing {
@@ -44,4 +44,52 @@ test "only the members who remain count toward a team's size" {
   mailing.teams = [TeamDraft { id: 3, text: "b@x.io c@x.io d@x.io stranger@x.io" }]
   mailing.limit = 2
   expect batches(mailing) == ["b@x.io c@x.io", "a@x.io"]
+}
+
+// How somebody was written on a list. Each has one typo, which may or may not have been fixed.
+data Entry { who: Somebody, is_mistyped: Bool }
+
+fn mistyped(who: Int) -> Email { address("p{who}@frim.example") }
+
+fn Entry.typed(self) -> Email {
+  if @is_mistyped { mistyped(@who) } else { person(@who) }
+}
+
+fn as_text(entries: [Entry]) -> Text {
+  entries.map(entry => Text("\"Lee, No. {entry.who}\" <{entry.typed()}>")).join("; ")
+}
+
+fn meant(entries: [Entry], fixed: [Somebody]) -> List<Email> {
+  entries.map(entry => if fixed.has(entry.who) { person(entry.who) } else { entry.typed() })
+}
+
+// The claims take the parser's word for who's on a list. This starts from the people themselves.
+test "the batches and the running totals agree with plain lists" (
+  invited: List<Entry>,
+  later_steps: List<(Operation, List<Entry>)>,
+  blocked: List<Entry>,
+  fixed: List<Somebody>,
+) {
+  var mailing = Mailing { never_send: as_text(blocked), limit: 3 }
+  for who in fixed { mailing.corrections.accept(mistyped(who), person(who)) }
+
+  var model = List<Email>(), totals = List<Int>()
+  for id, (operation, entries) in [(Operation.add, invited)] + later_steps {
+    mailing.steps.push(StepDraft { id, operation, text: as_text(entries) })
+    listed = meant(entries, fixed)
+    match operation {
+      :add => for somebody in listed {
+        if not model.has(somebody) { model.push(somebody) }
+      }
+      :subtract => model.retain(somebody => not listed.has(somebody))
+      :intersect => model.retain(somebody => listed.has(somebody))
+    }
+
+    totals.push(model.size)
+  }
+
+  model.retain(somebody => not meant(blocked, fixed).has(somebody))
+  plan = Plan.of(mailing)
+  expect plan.batches == model.chunks(3).list().map(batch => batch.list())
+  expect plan.totals == totals
 }

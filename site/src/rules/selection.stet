@@ -60,3 +60,20 @@ pub proof fn the_subtracted_stay_out(steps: [Step], at: Size, address: Email) {
 
   claim not is_in_after(steps, address)
 }
+
+pub spec fn takes_out(operation: Operation, is_listed: Bool) -> Bool {
+  operation == if is_listed { :subtract } else { :intersect }
+}
+
+// Says who's in without running the steps one by one.
+pub proof fn in_if_added_and_never_removed(steps: [Step], address: Email) {
+  claim is_in_after(steps, address) == any at, step in steps {
+    step.operation == :add and step.addresses.has(address) and every later in at + 1..steps.size {
+      not takes_out(steps[later].operation, steps[later].addresses.has(address))
+    }
+  }
+
+  if steps.size > 0 {
+    in_if_added_and_never_removed(steps[..steps.size - 1], address)
+  }
+}
