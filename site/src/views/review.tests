@@ -62,3 +62,17 @@ test "ignoring an entry on one list doesn't hide it on a later one" {
   tab.type("People in Step 2", "Al Ng")
   expect tab.count(css(".unread")) == 1
 }
+
+test "a fix that reverses an earlier one takes its place" {
+  tab = open_with(reminder("a@acme.org, b@amce.org, c@amce.org"))
+  tab.click("Review 1")
+  tab.click("Fix acme.org")
+
+  // A longer list shows that the first guess was the wrong way round.
+  tab.type("People in Invited", "a@acme.org, d@acme.org, e@acme.org")
+  tab.click("Fix amce.org")
+  expect tab.count(css(".typo")) == 0
+  expect tab.texts(css(".decision p")) == ["a@amce.org is read as a@acme.org"]
+  tab.click("Batches 1")
+  expect batch(tab, 1) == ["a@acme.org", "d@acme.org", "e@acme.org"]
+}
