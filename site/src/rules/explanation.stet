@@ -26,12 +26,27 @@ table effect_of(operation: Operation, is_listed: Bool, was_in: Bool) -> Effect {
   _          | false | false => :still_out
 }
 
+// Whether the effect's sentence is true of this step.
+pub spec fn is_true_of(effect: Effect, step: Step, address: Email) -> Bool {
+  is_listed = step.addresses.has(address)
+  match effect {
+    :added | :repeated => is_listed and step.operation == :add
+    :removed => is_listed and step.operation == :subtract
+    :kept => is_listed and step.operation == :intersect
+    :dropped => not is_listed and step.operation == :intersect
+    :already_out => is_listed
+    :still_in | :still_out => not is_listed
+  }
+}
+
 pub fn trail(steps: [Step], address: Email) -> List<Effect> {
   claim result.size == steps.size
   claim every at, effect in result { effect.is_in == is_in_after(steps[..at + 1], address) }
   claim every at, effect in result {
     effect.is_change == (effect.is_in != is_in_after(steps[..at], address))
   }
+
+  claim every at, effect in result { is_true_of(effect, steps[at], address) }
 
   var effects = List<Effect>(), is_in = false
   for at, step in steps {
@@ -53,10 +68,38 @@ pub type Verdict =
   | not_kept(step: Int)
   | never_added
 
+// Whether the step at `at` is of this kind, and is the last that moved the person in or out.
+pub spec fn settles(
+  steps: [Step],
+  at: Int,
+  address: Email,
+  operation: Operation,
+  is_listed: Bool,
+) -> Bool {
+  0 <= at < steps.size
+    and steps[at].operation == operation
+    and steps[at].addresses.has(address) == is_listed
+    and is_in_after(steps[..at], address) != is_in_after(steps, address)
+    and every later in at..steps.size {
+      is_in_after(steps[..later + 1], address) == is_in_after(steps, address)
+    }
+}
+
 pub fn verdict(plan: Plan, address: Email) -> Verdict {
   claim (result is :included(_, _)) == plan.remaining.has(address)
   claim if result is :included(batch, _) { plan.batches[batch].has(address) }
   claim (result is :blocked) == plan.never_send.has(address)
+
+  // The step that's blamed did what it's said to, and no later step undid it.
+  claim match result {
+    :included(_, step) => settles(plan.steps, step, address, :add, is_listed: true)
+    :subtracted(step) => settles(plan.steps, step, address, :subtract, is_listed: true)
+    :not_kept(step) => settles(plan.steps, step, address, :intersect, is_listed: false)
+    :never_added => every step in plan.steps {
+      step.operation != :add or not step.addresses.has(address)
+    }
+    :blocked => true
+  }
 
   if plan.never_send.has(address) { return :blocked }
   effects = trail(plan.steps, address)

@@ -46,3 +46,21 @@ test "every verdict is borne out by the lists" (
     :never_added => expect not facts.has((:add, true))
   }
 }
+
+test "each step's sentence says whether the person was on its list, and what came of that" {
+  steps: List<(Operation, List<Somebody>)> = [
+    (:subtract, [1]), (:add, [2]), (:add, [1]), (:add, [1]), (:subtract, [2]), (:intersect, [1]),
+    (:subtract, [1]), (:add, [1]), (:intersect, [2]),
+  ]
+  expect trail(plan_for(steps, 0).steps, person(1)).map(effect => effect.sentence) == [
+    "On this list, but wasn’t in at this point",
+    "Not on this list",
+    "On this list, so added",
+    "On this list too, but counted once",
+    "Not on this list",
+    "On this list, so kept",
+    "On this list, so taken out",
+    "On this list, so added",
+    "Not on this list, so taken out",
+  ]
+}
