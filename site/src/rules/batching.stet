@@ -29,12 +29,35 @@ pub spec fn keeps_teams(batches: [Group], teams: [Set<Email>], limit: Limit) -> 
   }
 }
 
+// Whether these people could be a batch without splitting any of the teams that are now whole.
+pub spec fn spares(circle: Set<Email>, batches: [Group], teams: [Set<Email>]) -> Bool {
+  every team in teams {
+    not is_whole(batches, team) or is_inside(team, circle) or is_outside(team, circle)
+  }
+}
+
+// A team that fits is split only if every batch that could hold it would split a higher team that's
+// whole. It never gives way to a lower team, or to one that's split anyway.
+pub spec fn favors_higher_teams(batches: [Group], teams: [Set<Email>], limit: Limit) -> Bool {
+  every at, team in teams {
+    every circle: Set<Email> {
+      if team.size <= limit
+          and circle.size <= limit
+          and is_inside(team, circle)
+          and spares(circle, batches, teams[..at]) {
+        is_whole(batches, team)
+      }
+    }
+  }
+}
+
 // Each team has only its members who remain. Where two can't both be whole, the earlier one wins.
 pub fn make_batches(remaining: Set<Email>, teams: [Set<Email>], limit: Limit) -> List<Group> {
   proved require every team in teams { is_inside(team, remaining) }
   claim has_each_once(result, remaining)
   claim all_fit(result, limit)
   claim keeps_teams(result, teams, limit)
+  claim favors_higher_teams(result, teams, limit)
 
   var groups = gather_small_teams(remaining, teams, limit)
   spec gathered = groups
@@ -65,10 +88,28 @@ pub proof fn a_separate_team_is_whole(
   prove is_possible_batch(teams[at], teams, limit)
 }
 
+// So the highest team that fits is always whole, however many teams below it share its members.
+pub proof fn only_a_higher_team_can_split_one(
+  batches: [Group],
+  teams: [Set<Email>],
+  at: Size,
+  limit: Limit,
+) {
+  require favors_higher_teams(batches, teams, limit) and at < teams.size and teams[at].size <= limit
+  require every higher in teams[..at] {
+    not is_whole(batches, higher) or is_outside(higher, teams[at])
+  }
+
+  claim is_whole(batches, teams[at])
+
+  prove spares(teams[at], batches, teams[..at])
+}
+
 fn gather_small_teams(remaining: Set<Email>, teams: [Set<Email>], limit: Limit) -> List<Group> {
   proved require every team in teams { is_inside(team, remaining) }
   claim all_fit(result, limit) and has_each_once(result, remaining)
   claim keeps_teams(result, teams, limit)
+  claim favors_higher_teams(result, teams, limit)
 
   var groups = singles(remaining)
   for at, team in teams {
@@ -83,6 +124,11 @@ fn gather_small_teams(remaining: Set<Email>, teams: [Set<Email>], limit: Limit) 
           if done.size <= limit and is_inside(done, circle) { is_whole(groups, done) }
         }
       }
+    }
+
+    invariant favors_higher_teams(groups, teams[..at], limit)
+    invariant every circle: Set<Email> {
+      if spares(circle, groups, teams[..at]) { none_straddles(groups, circle) }
     }
 
     if team.size <= limit { groups = gather(groups, team, limit, only_if_whole: true) }

@@ -65,3 +65,35 @@ test "everyone is in one batch, however the teams overlap" (
   expect batches.all(batch => batch.size <= limit) and batches.flatten().size == 12
   for number in 0..12 { expect spread(batches, [number]) == 1 }
 }
+
+// Whether all of these teams could be whole at once, as they can unless shared members tie too many
+// people together.
+fn could_all_be_whole(teams: [Set<Int>], limit: Limit) -> Bool {
+  teams.all(team => {
+    var tied = copy team
+    for _ in teams {
+      for other in teams {
+        if tied.has_any(other) { tied.add_all(other) }
+      }
+    }
+
+    tied.size <= limit
+  })
+}
+
+type SmallTeam = List<Somebody> where it.size <= 4
+type FewTeams = List<SmallTeam> where it.size <= 8
+
+test "from the top down, each team is whole if it can be along with those above it" (
+  teams: FewTeams,
+  limit: SmallLimit,
+) {
+  numbers = teams.map(team => team.map(n => Int(n)))
+  batches = batches_of(12, numbers, limit)
+  var whole = List<Set<Int>>()
+  for team in numbers {
+    can_be_whole = could_all_be_whole(whole + [Set.of(team)], limit)
+    expect (spread(batches, team) <= 1) == can_be_whole
+    if can_be_whole { whole.push(Set.of(team)) }
+  }
+}

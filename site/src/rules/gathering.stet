@@ -64,6 +64,8 @@ pub fn gather(
     }
   }
 
+  claim if only_if_whole { is_whole(result, team) or identical(result[..], groups) }
+
   (touched, others) = divide(groups, team)
   packed = pack(touched, limit)
   proof together_in_either(packed, others)

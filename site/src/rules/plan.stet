@@ -1,6 +1,6 @@
 // Turns a mailing into its batches. The page shows and copies no batches but a Plan's.
 import email { Email }
-import ./batching { has_each_once, keeps_teams, make_batches }
+import ./batching { favors_higher_teams, has_each_once, keeps_teams, make_batches }
 import ./corrections { Corrections }
 import ./mailing { Mailing }
 import ./packing { Group, Limit, all_fit, appearances }
@@ -97,6 +97,8 @@ pub type Plan {
   claim all_fit(@batches, @limit)
   // A team is split only when no batch could hold it.
   claim keeps_teams(@batches, @teams, @limit)
+  // Where teams that share people can't all be whole, the higher ones are.
+  claim favors_higher_teams(@batches, @teams, @limit)
 
 pub fn Plan.new(lists: Lists, corrections: Corrections, limit: Limit) -> Plan {
   claim identical(result.lists, lists) and identical(result.corrections, corrections)
