@@ -4,7 +4,7 @@
 // groups that its members are in, so teams that share a member end up in one group if they fit.
 import email { Email }
 import ./gathering { gather, is_inside, is_outside, is_whole, none_straddles, separates_nobody }
-import ./packing { Group, Limit, all_fit, appearances, pack }
+import ./packing { Group, Limit, all_fit, appearances, is_tight, pack }
 
 pub spec fn has_each_once(groups: [Group], remaining: Set<Email>) -> Bool {
   every address: Email { appearances(groups, address) == Int(remaining.has(address)) }
@@ -56,6 +56,7 @@ pub fn make_batches(remaining: Set<Email>, teams: [Set<Email>], limit: Limit) ->
   proved require every team in teams { is_inside(team, remaining) }
   claim has_each_once(result, remaining)
   claim all_fit(result, limit)
+  claim is_tight(result, limit)
   claim keeps_teams(result, teams, limit)
   claim favors_higher_teams(result, teams, limit)
 

@@ -19,10 +19,18 @@ pub spec fn are_together(groups: [Group], a: Email, b: Email) -> Bool {
   any group in groups { group.has(a) and group.has(b) }
 }
 
+// Whether no two of the groups would fit in one.
+pub spec fn is_tight(groups: [Group], limit: Limit) -> Bool {
+  every later in 0..groups.size {
+    every earlier in 0..later { groups[earlier].size + groups[later].size > limit }
+  }
+}
+
 // Puts the largest groups in first, each in the first bin that has room for it.
 pub fn pack(groups: [Group], limit: Limit) -> List<Group> {
   proved require all_fit(groups, limit)
   claim all_fit(result, limit)
+  claim is_tight(result, limit)
   claim every address: Email { appearances(result, address) == appearances(groups, address) }
   claim every a: Email {
     every b: Email {
@@ -56,6 +64,7 @@ pub fn pack(groups: [Group], limit: Limit) -> List<Group> {
 fn place(edit bins: List<Group>, group: Group, limit: Limit) {
   proved require all_fit(bins, limit) and 1 <= group.size <= limit
   claim all_fit(bins, limit)
+  claim if is_tight(old bins, limit) { is_tight(bins, limit) }
   claim every address: Email {
     appearances(bins, address) == appearances(old bins, address) + group.count_of(address)
   }

@@ -3,7 +3,7 @@ import email { Email }
 import ./batching { favors_higher_teams, has_each_once, keeps_teams, make_batches }
 import ./corrections { Corrections }
 import ./mailing { Mailing }
-import ./packing { Group, Limit, all_fit, appearances }
+import ./packing { Group, Limit, all_fit, appearances, is_tight }
 import ./pasted { Pasted, parse }
 import ./selection {
   Operation, Step, in_if_added_and_never_removed, is_in_after, select, takes_out,
@@ -95,6 +95,8 @@ pub type Plan {
   claim has_each_once(@batches, @remaining)
   // No batch is empty or over the limit.
   claim all_fit(@batches, @limit)
+  // No two batches could have been one.
+  claim is_tight(@batches, @limit)
   // A team is split only when no batch could hold it.
   claim keeps_teams(@batches, @teams, @limit)
   // Where teams that share people can't all be whole, the higher ones are.
