@@ -43,7 +43,7 @@ These are **only tested**:
 ## Good to know
 
 - Addresses match whatever their case. Dots and +tags make a different address.
-- An address with letters beyond ASCII, or any of `% ! / ?` inside it, isn't read. It's listed under Review.
+- An address with letters beyond ASCII, or any of `% ! / ?` inside it, isn't read. It's listed under Review. So is `<a|b@x.io>`, since outside the angle brackets a `|` separates the columns of a table.
 - A pasted `From:` line counts as a recipient. Lines such as `Subject:` don't.
 - `Lee, Ann <…>` is taken as one person, so `Bo, Ann <…>` is too. Words that follow an address, as in a spreadsheet's other columns, are taken to be about that address.
 - The limit counts only a batch's addresses, so leave room for any that you add yourself.

@@ -18,3 +18,14 @@ test "whatever names were pasted, what's written reads back as the same addresse
   again = parse(write(names.keys(), names, style))
   expect again.names.keys() == names.keys() and again.repeats == 0 and again.leftovers.is_empty()
 }
+
+const mailbox_characters = "ab.!#$%&'*+-/=?^_`\{|}~"
+
+type Mailbox = List<u8> where 1 <= it.size <= 4
+
+// "Never send to this address" and "Subtract the copied" work by writing addresses into a list.
+test "whatever address was read, it reads back as itself" (picks: Mailbox, style: Style) {
+  mailbox = picks.map(pick => mailbox_characters[pick % mailbox_characters.size]).utf8_lossy()
+  names = parse("Ann <{mailbox}@x.io>").names
+  expect parse(write(names.keys(), names, style)).names.keys() == names.keys()
+}

@@ -107,9 +107,16 @@ fn find_closing_quote(text: Str) -> Int? {
 }
 
 fn read_address(word: Str) -> Token {
-  if Email.read(word.trim_chars(wrapping)) is some(address) {
+  if read_exactly(word.trim_chars(wrapping)) is some(address) {
     :address(address)
   } else {
     :bad_address(word)
   }
+}
+
+// The page writes addresses into lists, as when it blocks one. So this refuses one that a list
+// would read as somebody else's, as it would read al|ng@firm.com as ng@firm.com.
+pub fn read_exactly(text: Str) -> Email? {
+  if text.find_in(word_ends) is not none or text.trim_chars(wrapping) != text { return none }
+  Email.read(text)
 }

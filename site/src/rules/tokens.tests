@@ -9,6 +9,8 @@ expect tokenize("") == []
 expect tokenize(`To: "Lee, Ann" <ANN@Firm.com>;`)
   == [:word("To"), :colon, :quoted("Lee, Ann"), ann(), :semicolon]
 
+expect tokenize("|Ann|ann@firm.com|") == [:word("Ann"), ann()]
+expect read_exactly("Ann@Firm.com") == address("ann@firm.com")
 expect tokenize("'ann@firm.com', ann@firm.com.") == [ann(), :comma, ann()]
 expect tokenize("Ann [MailTo:ann@firm.com] <mailto:ann@firm.com>") == [:word("Ann"), ann()]
 expect tokenize(`"Ann \"Nan\" Lee"`) == [:quoted(`Ann "Nan" Lee`)]
@@ -16,6 +18,7 @@ expect tokenize(`"Ann \"Nan\" Lee"`) == [:quoted(`Ann "Nan" Lee`)]
 test "a damaged address isn't read as somebody else's" {
   expect tokenize("<ann lee@firm.com>") == [:bad_address("ann lee@firm.com")]
   expect tokenize("<ann,lee@firm.com>") == [:bad_address("ann,lee@firm.com")]
+  expect tokenize("<ann|lee@firm.com>") == [:bad_address("ann|lee@firm.com")]
   expect tokenize("zoë@firm.com") == [:bad_address("zoë@firm.com")]
   expect tokenize("ann@firm") == [:bad_address("ann@firm")]
 }

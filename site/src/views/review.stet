@@ -1,7 +1,7 @@
-import email { Email }
 import icons { Icon }
 import ../rules/review { Unread }
 import ../rules/roster
+import ../rules/tokens { read_exactly }
 import ../rules/typos { Typo }
 import ../state
 
@@ -102,7 +102,7 @@ view Spelling(text: Str, other: Str) {
 
 view UnreadRow(piece: Unread) {
   var typed = if piece.problem == :no_address { Text("") } else { piece.text }
-  live address = Email.read(@typed.trim())
+  live address = read_exactly(@typed.trim())
 
   <li class="unread">
     <div>

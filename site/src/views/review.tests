@@ -76,3 +76,10 @@ test "a fix that reverses an earlier one takes its place" {
   tab.click("Batches 1")
   expect batch(tab, 1) == ["a@acme.org", "d@acme.org", "e@acme.org"]
 }
+
+test "an address that its list would read as somebody else's can't be given" {
+  tab = open_with(reminder("Al Ng"))
+  tab.click("Review 1")
+  tab.type("Address for Al Ng", each("al|ng@x.io", "*al@x.io"))
+  expect tab.is_disabled("Use this address for Al Ng")
+}
