@@ -28,6 +28,10 @@ pub data Mailing is Json {
 }
 
 pub fn Mailing.unused_id(self) -> Int {
+  // An edit finds its list by id, so a repeated one would change the wrong list.
+  claim every step in @steps { step.id < result }
+  claim every team in @teams { team.id < result }
+
   ids = @steps.map(step => step.id) + @teams.map(team => team.id)
   (ids.max() else 0) + 1
 }
@@ -58,6 +62,9 @@ pub fn Mailing.remove(edit self, list: ListId) {
 // The next mailing starts with blank steps, and keeps what's true of the organization.
 pub fn Mailing.next(self) -> Mailing {
   claim result.never_send == @never_send
+  claim result.teams == @teams and identical(result.corrections, @corrections)
+  claim result.limit == @limit
+  claim every step in result.steps { step.text.is_empty() }
 
   var next = self
   for step in @steps { next.remove(:step(step.id)) }

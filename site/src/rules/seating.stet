@@ -6,6 +6,18 @@ import ./plan { Plan }
 pub data Seating { name: Text, size: Int, batches: List<Int>, is_too_large: Bool }
 
 pub fn seat_teams(plan: Plan) -> List<Seating> {
+  claim result.size == plan.teams.size and every at, seating in result {
+    members = plan.teams[at]
+    seating.name == plan.lists.teams[at].name
+      and seating.size == members.size
+      and seating.is_too_large == (members.size > plan.limit)
+      and every position: Int {
+        seating.batches.has(position)
+          == (0 <= position < plan.batches.size
+            and any address in plan.batches[position] { members.has(address) })
+      }
+  }
+
   List.filled_by(plan.teams.size, at => {
     members = plan.teams[at]
     Seating {
@@ -41,10 +53,33 @@ pub data Section { team: Int?, people: List<Email> }
 
 // Someone who's in several teams is shown once, under the first.
 pub fn sections(plan: Plan, batch: [Email]) -> List<Section> {
-  by_team = batch.group_by(address => plan.teams.find_where(team => team.has(address)))
-  by_team
-    .map((team, people) => Section { team, people })
-    .sorted_by(section => section.team else plan.teams.size)
+  // The people who are shown are the ones who are copied.
+  claim every address: Email {
+    result.sum(section => section.people.count_of(address)) == batch.count_of(address)
+  }
+
+  claim every section in result {
+    every address in section.people { section.team == first_team(plan, address) }
+  }
+
+  by_team = batch.group_by(address => first_team(plan, address))
+  unsorted = by_team.map((team, people) => Section { team, people })
+  prove every address: Email {
+    unsorted.sum(section => section.people.count_of(address)) == batch.count_of(address)
+  } by {
+    sum_by_groups(batch, other => first_team(plan, other), by_team, other => Int(other == address))
+  }
+
+  unsorted.sorted_by(section => section.team else plan.teams.size)
+}
+
+fn first_team(plan: Plan, address: Email) -> Int? {
+  claim match result {
+    some(at) => plan.teams[at].has(address)
+    none => every team in plan.teams { not team.has(address) }
+  }
+
+  plan.teams.find_where(team => team.has(address))
 }
 
 fn positions<T>(items: [T], is_wanted: fn(T) -> Bool) -> List<Int> {

@@ -1,0 +1,44 @@
+import ./helpers { person }
+import ./pasted { parse }
+
+fn texts(mailing: Mailing) -> List<Text> {
+  mailing.steps.map(step => step.text) + [mailing.never_send] + mailing.teams.map(team => team.text)
+}
+
+fn five_lists() -> Mailing {
+  Mailing {
+    steps: [StepDraft { id: 1, operation: :add }, StepDraft { id: 2, operation: :add }],
+    teams: [TeamDraft { id: 3 }, TeamDraft { id: 4 }],
+  }
+}
+
+test "a line goes on the list that it's meant for, and on no other" {
+  var mailing = five_lists()
+  mailing.add_line(:step(2), "a")
+  mailing.add_line(:never_send, "b")
+  mailing.add_line(:team(3), "c")
+  mailing.add_line(:team(3), "d")
+  expect texts(mailing) == ["", "a", "b", "c\nd", ""]
+}
+
+test "blocking one more person unblocks nobody, however the list ends" (ending: Text) {
+  var mailing = Mailing { never_send: "{person(1)}, {person(2)}{ending}" }
+  blocked = parse(mailing.never_send).names.keys()
+  mailing.add_line(:never_send, "{person(3)}")
+  expect Set.of(parse(mailing.never_send).names.keys()) == Set.of(blocked + [person(3)])
+}
+
+test "removing a list leaves the others, and what was settled about them" {
+  lists: List<ListId> = [:step(1), :step(2), :never_send, :team(3), :team(4)]
+  var mailing = five_lists()
+  for at, list in lists {
+    mailing.add_line(list, "{at}")
+    mailing.settled.push(Settled { list, text: "{at}", address: none })
+  }
+
+  mailing.remove(:step(1))
+  mailing.remove(:team(4))
+  expect texts(mailing) == ["1", "2", "3"]
+  expect mailing.settled.map(piece => piece.text) == ["1", "2", "3"]
+  expect mailing.next().settled.map(piece => piece.text) == ["2", "3"]
+}
