@@ -55,3 +55,19 @@ test "if the browser won't copy, the batch is shown to copy by hand"
   tab.click("Mark as copied")
   expect tab.count(css(".postmark")) == 1
 }
+
+test "copying a batch keeps the marks of those before it" {
+  tab = open_with(reminder(at_x("a b c d e f g")))
+  tab.click("Copy batch 1")
+  tab.click("Copy batch 3")
+  expect tab.texts(css(".progress")) == ["4 of 7 copied."]
+  expect tab.texts(css(".batch:has(.postmark) h3")) == ["Batch 1", "Batch 3"]
+}
+
+test "one person who'd be mailed twice, or be missed, is enough for a warning" {
+  (replied, still_in) = each(("a b", 1), ("a", 2))
+  tab = open_with(reminder(at_x("a b c d e f")))
+  tab.click("Copy batch 1")
+  tab.type("People in Replied", at_x(replied))
+  expect tab.is_visible("Subtract the {still_in} copied")
+}

@@ -10,7 +10,7 @@ test "a removed step comes back with Undo, and goes again with Redo" {
   tab.click("Remove Replied")
   tab.press("ctrl+z")
   expect batch(tab, 1) == ["a@x.io"]
-  tab.click("Redo")
+  if each(true, false) { tab.click("Redo") } else { tab.press("ctrl+shift+z") }
   tab.reload()
   expect batch(tab, 1) == ["a@x.io", "b@x.io"]
 }

@@ -8,6 +8,11 @@ test "a name is quoted, so that its commas don't make another recipient" {
     == `"Lee, Nan" <a@x.io>, b@x.io`
 }
 
+test "a name that ends in a backslash doesn't leave its quotation open" {
+  names = parse(`Ann\ <a@x.io>`).names
+  expect write(names.keys(), names, Style { has_names: true }) == `"Ann" <a@x.io>`
+}
+
 test "whatever names were pasted, what's written reads back as the same addresses" (
   pasted_names: List<Text>,
   style: Style,

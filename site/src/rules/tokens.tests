@@ -3,6 +3,7 @@ import ./helpers { address }
 fn ann() -> Token { :address(address("ann@firm.com")) }
 
 expect plain_text("“O’Neil”\u{a0}<\u{200b}a>\tÉ") == "\"O'Neil\" <a>\tÉ"
+expect plain_text("a，b、c；d") == "a,b,c;d"
 
 expect tokenize("") == []
 

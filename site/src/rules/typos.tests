@@ -14,6 +14,11 @@ test "a slip in a well-known domain is found with no other evidence" {
     == ["gmial.com > gmail.com", "hotmial.con > hotmail.com", "yahoo.co > yahoo.com"]
 }
 
+test "the nearest of several domains is the guess" {
+  expect guesses(["protonmail.con", "protonmail.chh"])
+    == ["protonmail.con > protonmail.com", "protonmail.chh > protonmail.ch"]
+}
+
 test "a company's usual spelling outvotes a rarer one" {
   expect guesses(["acme.org", "amce.org", "acme.org"]) == ["amce.org > acme.org"]
   expect guesses(["acme.org", "amce.org"]) == []

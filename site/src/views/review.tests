@@ -1,6 +1,7 @@
+import email { Email }
 import test_tabs { css }
 import ../helpers { at_x, batch, headline, open_with, reminder }
-import ../rules/mailing { Mailing }
+import ../rules/mailing { Mailing, Settled, TeamDraft }
 
 with test_tabs
 
@@ -82,4 +83,18 @@ test "an address that its list would read as somebody else's can't be given" {
   tab.click("Review 1")
   tab.type("Address for Al Ng", each("al|ng@x.io", "*al@x.io"))
   expect tab.is_disabled("Use this address for Al Ng")
+}
+
+test "an entry is settled on its own list alone, and only an ignored one is reviewed again" {
+  teams = [TeamDraft { id: 3, name: "Sales", text: "Al Ng" }]
+  settled = [
+    Settled { list: :step(1), text: "Al Ng", address: none },
+    Settled { list: :step(2), text: "Al Ng", address: Email.read("a@x.io") },
+  ]
+  entered = reminder("Al Ng", replied: "Al Ng; a@x.io")
+  tab = open_with(Mailing { ..entered, never_send: "Al Ng", teams, settled })
+  tab.click("Review 2")
+  expect tab.texts(css(".unread .hint")) == ["On Never send", "On Sales"]
+  tab.click("Review again")
+  expect tab.texts(css(".unread .hint")) == ["On Invited", "On Never send", "On Sales"]
 }

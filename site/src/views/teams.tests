@@ -45,3 +45,12 @@ test "when teams that share someone can't both be whole, the page says so, and t
   tab.type("Batch size", "5")
   expect tab.count(css(".split-team")) == 0 and batch(tab, 1).size == 5
 }
+
+test "typing in one team changes no other" {
+  teams = [TeamDraft { id: 3, name: "Red", text: at_x("a c") }, TeamDraft { id: 4, name: "Blue" }]
+  tab = open_with(Mailing { ..reminder(at_x("a b c d")), teams })
+  tab.click(role(:tab, "Teams 2"))
+  tab.type("People in Blue", at_x("b d"))
+  expect [batch(tab, 1), batch(tab, 2)].sorted() == [["a@x.io", "c@x.io"], ["b@x.io", "d@x.io"]]
+  expect tab.value("People in Red") == at_x("a c")
+}

@@ -65,3 +65,17 @@ test "someone who's only in because of a typo is pointed to it" {
   tab.click("Close")
   expect batch(tab, 1) == ["b@gmail.com"]
 }
+
+test "fixing a typo from its explanation mails the right address, and not the typo" {
+  tab = open_with(reminder("a@gmial.com, b@gmial.com"))
+  tab.click("a@gmial.com")
+  tab.click("Fix it")
+  tab.click("Close")
+  expect batch(tab, 1) == ["a@gmail.com", "b@gmial.com"]
+}
+
+test "a search finds only those who match every word" {
+  tab = open_with(reminder("Ann Lee <a@x.io>, Ann Ng <b@x.io>"))
+  tab.type("Find a person", "ann ng")
+  expect tab.texts(css(".identity b")) == ["Ann Ng"]
+}
