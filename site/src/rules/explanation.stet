@@ -89,6 +89,7 @@ pub fn verdict(plan: Plan, address: Email) -> Verdict {
   claim (result is :included(_, _)) == plan.remaining.has(address)
   claim if result is :included(batch, _) { plan.batches[batch].has(address) }
   claim (result is :blocked) == plan.never_send.has(address)
+  claim never panics
 
   // The step that's blamed did what it's said to, and no later step undid it.
   claim match result {
