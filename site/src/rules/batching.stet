@@ -65,7 +65,6 @@ pub fn make_batches(remaining: Set<Email>, teams: [Set<Email>], limit: Limit) ->
 
   // Teams that have to be split go last, where they can't crowd out a team that needn't be.
   for team in teams {
-    invariant all_fit(groups, limit) and has_each_once(groups, remaining)
     invariant separates_nobody(gathered, groups)
 
     groups = gather(groups, team, limit)
@@ -103,6 +102,7 @@ pub proof fn only_a_higher_team_can_split_one(
 
   claim is_whole(batches, teams[at])
 
+  // As a batch by itself, the team would split none of the higher teams that are whole.
   prove spares(teams[at], batches, teams[..at])
 }
 
@@ -114,20 +114,13 @@ fn gather_small_teams(remaining: Set<Email>, teams: [Set<Email>], limit: Limit) 
 
   var groups = singles(remaining)
   for at, team in teams {
-    invariant all_fit(groups, limit) and has_each_once(groups, remaining)
     invariant every circle: Set<Email> {
       if is_possible_batch(circle, teams, limit) { none_straddles(groups, circle) }
     }
 
-    invariant every circle: Set<Email> {
-      if is_possible_batch(circle, teams, limit) {
-        every done in teams[..at] {
-          if done.size <= limit and is_inside(done, circle) { is_whole(groups, done) }
-        }
-      }
-    }
-
     invariant favors_higher_teams(groups, teams[..at], limit)
+
+    // So far, nothing but a whole team has put two people in one group.
     invariant every circle: Set<Email> {
       if spares(circle, groups, teams[..at]) { none_straddles(groups, circle) }
     }
