@@ -22,28 +22,50 @@ The brief says that a team is split only when it's larger than a batch. That can
 
 ## The rules
 
-These are **proved** for all lists, starting from the addresses that were read from them. The claims are in [plan.stet](site/src/rules/plan.stet) and [explanation.stet](site/src/rules/explanation.stet).
+These are **proved** for every mailing. "On a list" means that the address was read from that list's text, with your fixes applied.
 
-- An address remains exactly when the steps leave it in and it isn't on the never-send list.
+*Who gets it* ([plan.stet](site/src/rules/plan.stet))
+
+- Each step and team is read from its own text, and they're used in the order you entered them.
+- An address remains exactly when a step adds it, no later step takes it out, and it isn't on the never-send list.
 - Each remaining address is in exactly one batch, and no other address is in any.
-- No batch is empty or over the limit.
 - An address on the never-send list is in no batch, whatever the order of the steps, either as it was typed or as it was corrected.
-- A team whose remaining members fit in a batch is in one batch. The one exception is the case above, where such teams share people and are together too many for a batch.
-- An explanation says "in" just for the people who remain, names a batch that has them, and is right about whether they were in after each step.
 
-These are **only tested**:
+*Batches and teams* ([batching.stet](site/src/rules/batching.stet), [seating.stet](site/src/rules/seating.stet))
 
-- Reading addresses and names from pasted text, and handing each step and team its own text.
-- Guessing typos, and recording the fixes that you accept.
-- The text that's copied, and the Copied marks.
-- Which of two overlapping teams stays whole, and that a large team that shares nobody is cut into as few pieces as possible.
-- The running totals, the wording of an explanation, and the step that it blames.
+- No batch is empty or over the limit, and no two batches would fit in one.
+- A team whose remaining members fit in a batch is in one batch, unless every batch that could hold it would split a higher team that's whole. So the highest team that fits is always whole, and so is any that fits and shares nobody.
+- The page finds just the batches that a team is in. Sorting a batch under its teams' headings loses and repeats nobody.
+
+*Fixes* ([corrections.stet](site/src/rules/corrections.stet), [mailing.stet](site/src/rules/mailing.stet))
+
+- Once you accept a fix, the typo reads as the right address, or as whatever else you've corrected that to. Anything that read as the typo follows it, and no other address changes.
+- Taking a fix back changes only that typo.
+- The next mailing keeps the never-send list, the teams, the fixes and the batch size.
+
+*Explanations* ([explanation.stet](site/src/rules/explanation.stet))
+
+- Every address has one. It says "in" just for the people who remain, and names a batch that has them.
+- It blames the never-send list just for the people on it. Otherwise it blames the last step that moved the person in or out, or says that no step adds them only if none does.
+- For each step, it's right about whether they were on its list, and whether they were in afterward.
+
+The proofs take the parser's word for which addresses a text has, and stop at the values that are handed to the page. They say what a plan is once it's been worked out, and not that working it out can't crash. These are **only tested**:
+
+- Reading addresses and names from pasted text, and reporting what couldn't be read.
+- Guessing typos, and the right address that's offered for each.
+- That each field and button changes the list or the fix that it's for. That includes **Never send to this address** and **Subtract the copied**, which write addresses into a list for it to read back.
+- The text that's copied, the Copied marks, and the warning that batches have changed.
+- That a large team that shares nobody is cut into as few pieces as possible.
+- The running totals, the search, and the wording of explanations and of where a team went.
 - All that the page draws, saves and undoes.
+
+One rule is **checked at run time**: saved lists are refused as they load if the batch size is under 1, or if one fix leads to another.
 
 ## Good to know
 
 - Addresses match whatever their case. Dots and +tags make a different address.
 - An address with letters beyond ASCII, or any of `% ! / ?` inside it, isn't read. It's listed under Review. So is `<a|b@x.io>`, since outside the angle brackets a `|` separates the columns of a table.
+- A fix that reverses an earlier one takes its place.
 - A pasted `From:` line counts as a recipient. Lines such as `Subject:` don't.
 - `Lee, Ann <…>` is taken as one person, so `Bo, Ann <…>` is too. Words that follow an address, as in a spreadsheet's other columns, are taken to be about that address.
 - The limit counts only a batch's addresses, so leave room for any that you add yourself.
