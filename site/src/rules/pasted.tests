@@ -36,6 +36,10 @@ test "a name that was wrapped in the middle" {
     == ["Ann Lee|ann.lee@firm.com", "Bo Ek|bo@firm.com"]
 }
 
+test "a word processor's line break and a page break each end an address" {
+  expect recipients("ann@firm.com\u{b}bo@firm.com\u{c}") == ["|ann@firm.com", "|bo@firm.com"]
+}
+
 test "rows from a spreadsheet" {
   text =
     "Ann Lee\tann@firm.com\tSales\nBo Ek,bek@firm.com\n\"cy@firm.com\",\"di@firm.com, ed@firm.com\""

@@ -21,7 +21,7 @@ pub fn plain_text(text: Str) -> Text {
     match character {
       '\u{ad}' | '\u{200b}'..='\u{200f}' | '\u{202a}'..='\u{202e}' | '\u{2060}'..='\u{2069}'
         | '\u{feff}' => {}
-      '\r' | '\u{2028}' | '\u{2029}' => plain.push('\n')
+      '\r' | '\u{b}' | '\u{c}' | '\u{2028}' | '\u{2029}' => plain.push('\n')
       '\u{a0}' | '\u{2000}'..='\u{200a}' | '\u{202f}' | '\u{3000}' | '•' => plain.push(' ')
       '“' | '”' | '„' => plain.push('"')
       '‘' | '’' => plain.push('\'')
