@@ -11,3 +11,20 @@ test "a paste that follows lines from Windows doesn't cut an address in two" {
 
   expect tab.texts(css(".person")) == ["a@firm.com", "b@firm.com", "c@firm.com", "d@firm.com"]
 }
+
+// A list may have been saved with any of these, as well as pasted with them.
+test "each paste goes at the caret and changes nothing else, however lines end" {
+  set_time_limit(120s)
+  ending = each("\n", "\r\n", "\r")
+  tab = open_with(reminder("a@x.io{ending}b@x.io Zoë"))
+  tab.focus("People in Invited")
+  tab.press("ctrl+end")
+  tab.paste("People in Invited", "c@x.io{ending}😀{ending}d@x.io")
+  tab.paste("People in Invited", "e@x.io")
+  expect tab.value("People in Invited") == "a@x.io\nb@x.io Zoë\nc@x.io\n😀\nd@x.io\ne@x.io"
+
+  tab.press("ctrl+home")
+  tab.paste("People in Invited", "f@x.io{ending}g@x.io")
+  tab.paste("People in Invited", "h@x.io")
+  expect tab.value("People in Invited").starts_with("f@x.io\ng@x.io\nh@x.io\na@x.io\nb@x.io Zoë\n")
+}
