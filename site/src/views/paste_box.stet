@@ -9,6 +9,9 @@ pub fn box_id(list: ListId) -> HtmlName {
   }
 }
 
+// A field turns every line end into a \n, and counts the position of its caret in that text.
+fn as_shown(text: Str) -> Text { text.replace("\r\n", "\n").replace("\r", "\n") }
+
 // A field for a list, with a line under it that says what was found there.
 pub view PasteBox(
   list: ListId,
@@ -22,10 +25,11 @@ pub view PasteBox(
 
   fn paste(clip: TextEvent) {
     (start, end) = clip.selection else return
-    apart = kept_apart(text[..start], clip.text, text[end..]) else return
+    shown = as_shown(text)
+    apart = kept_apart(shown[..start], as_shown(clip.text), shown[end..]) else return
     clip.prevent_default()
-    up_to_caret = "{text[..start]}{apart}"
-    on.edit("{up_to_caret}{text[end..]}")
+    up_to_caret = "{shown[..start]}{apart}"
+    on.edit("{up_to_caret}{shown[end..]}")
     Window.place_caret(box_id(list), up_to_caret)
   }
 
