@@ -12,6 +12,14 @@ test "a paste that follows lines from Windows doesn't cut an address in two" {
   expect tab.texts(css(".person")) == ["a@firm.com", "b@firm.com", "c@firm.com", "d@firm.com"]
 }
 
+test "a name that's pasted after a blocked address doesn't unblock it" {
+  tab = open_with(reminder("ann@firm.com, cy@firm.com"))
+  tab.paste("People never to send to", "ann@firm.com")
+  tab.paste("People never to send to", "Bo Ek")
+  expect tab.texts(css(".person")) == ["cy@firm.com"]
+  expect tab.texts(css(".never-send .found")) == ["1 address · 1 not read"]
+}
+
 // A list may have been saved with any of these, as well as pasted with them.
 test "each paste goes at the caret and changes nothing else, however lines end" {
   set_time_limit(120s)
