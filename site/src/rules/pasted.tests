@@ -119,3 +119,31 @@ expect kept_apart("a@x.io", "b@x.io", "c@x.io") == "\nb@x.io\n"
 expect kept_apart("Bo <", "b@x.io", ">") is none
 expect kept_apart("", "b@x.io", "") is none
 expect kept_apart("b@", "x.io", "") is none
+
+// Pastes one text at the start or the end of another.
+fn paste_beside(left: Str, right: Str, is_left_pasted: Bool) -> Text {
+  if is_left_pasted {
+    "{kept_apart("", left, right) else left}{right}"
+  } else {
+    "{left}{kept_apart(left, right, "") else right}"
+  }
+}
+
+test "pasting one recipient beside another loses neither" {
+  (first, second) = (each(Spelling.all), each(Spelling.all))
+  left = "{first.before}{person(1)}{first.after}"
+  right = "{second.before}{person(2)}{second.after}"
+  expect parse(paste_beside(left, right, each(true, false))).names.keys() == [person(1), person(2)]
+}
+
+test "pasting a name beside a recipient loses neither" {
+  (spelling, name) = (each(Spelling.all), each("Bo", "Bo Ek", `"Ek, Bo"`, "Bo Ek; Cy Ng"))
+  (recipient, is_name_first) = ("{spelling.before}{person(1)}{spelling.after}", each(true, false))
+  (left, right) = if is_name_first { (name, recipient[..]) } else { (recipient[..], name) }
+  pasted = parse(paste_beside(left, right, each(true, false)))
+  expect pasted.names.keys() == [person(1)]
+
+  // A name that's put in front of <…> is that address's own.
+  if is_name_first and spelling == :bracketed { return }
+  for alone in parse(name).leftovers { expect pasted.leftovers.has(alone) }
+}
