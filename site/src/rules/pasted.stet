@@ -163,17 +163,37 @@ fn is_mailbox_of(name: [Text], mailbox: Str) -> Bool {
   initial.size <= 1 and name.any(word => word.starts_with(initial))
 }
 
-// Pasting "Bo <…>" straight after "ann@firm.com" would make an address at "firm.combo". If a paste
+// Pasting "Bo" straight after "ann@firm.com" would make an address at "firm.combo". If a paste
 // would run into its neighbors like that, this returns it with line breaks to keep it apart.
-pub fn kept_apart(before: Str, paste: Str, after: Str) -> Text? {
-  if parse(paste).names.is_empty() { return none }
-  start = if runs_into(before, paste) { "\n" } else { "" }
-  end = if runs_into(paste, after) { "\n" } else { "" }
-  if start.is_empty() and end.is_empty() { none } else { "{start}{paste}{end}" }
+pub fn kept_apart(before: Str, paste: Str, after: Str, replaced: Str = "") -> Text? {
+  // Text with no address may be a piece of one, so it's only kept from one that's already whole.
+  has_address = not parse(paste).names.is_empty()
+  is_in_word = runs_into(before, "{replaced}{after}") or runs_into("{before}{replaced}", after)
+  if is_in_word and not has_address { return none }
+  breaks_before = runs_into(before, paste) and (has_address or ends_with_recipient(before))
+  breaks_after = runs_into(paste, after) and (has_address or starts_with_recipient(after))
+  if not breaks_before and not breaks_after { return none }
+  "{"\n".repeat(Int(breaks_before))}{paste}{"\n".repeat(Int(breaks_after))}"
 }
 
-const boundaries = ascii_set(" \t\r\n,;:<>[]()\"")
+const gaps_before = ascii_set(" \t\r\n,;:<[(")
+const gaps_after = ascii_set(" \t\r\n,;:<>[]()")
+const quotation_mark = ascii_set("\"")
 
-fn runs_into(left: [u8], right: [u8]) -> Bool {
-  not boundaries.has(left.last() else ' ') and not boundaries.has(right.first() else ' ')
+// A quotation mark may open a name or close one, so it's what lies beyond it that counts.
+fn runs_into(left: Str, right: Str) -> Bool {
+  not gaps_before.has(left.trim_chars(quotation_mark).bytes.last() else ' ')
+    and not gaps_after.has(right.trim_chars(quotation_mark).bytes.first() else ' ')
+}
+
+// Words may follow the address, as in "ann@firm.com (Lee, Ann)".
+fn ends_with_recipient(text: Str) -> Bool {
+  tokens = tokenize(plain_text(text).lines().last() else "")
+  text.ends_with(")")
+    or tokens.last_where(token => token is not :word(_) | :quoted(_)) is some(:address(_))
+}
+
+fn starts_with_recipient(text: Str) -> Bool {
+  tokens = tokenize(plain_text(text).lines().first() else "")
+  tokens.first_where(token => token is :address(_) | :bad_address(_)) is some(:address(_))
 }

@@ -120,6 +120,16 @@ expect kept_apart("Bo <", "b@x.io", ">") is none
 expect kept_apart("", "b@x.io", "") is none
 expect kept_apart("b@", "x.io", "") is none
 
+test "a piece of an address or a name can still be pasted into it" {
+  expect kept_apart("a@x.io, ann.", "lee", "") is none
+  expect kept_apart("", "ann", "@x.io, b@x.io") is none
+  expect kept_apart("ann@firm.co", "m.a", "u") is none
+  expect kept_apart("", "anna", ".lee@x.io", replaced: "ann") is none
+  expect kept_apart("ann@mail.firm.", "com", "", replaced: "con") is none
+  expect kept_apart("\"", "Lee, Ann", "\" <a@x.io>") is none
+  expect kept_apart("\"", "a@x.io", "\"") is none
+}
+
 // Pastes one text at the start or the end of another.
 fn paste_beside(left: Str, right: Str, is_left_pasted: Bool) -> Text {
   if is_left_pasted {

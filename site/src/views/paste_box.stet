@@ -26,10 +26,11 @@ pub view PasteBox(
   fn paste(clip: TextEvent) {
     (start, end) = clip.selection else return
     shown = as_shown(text)
-    apart = kept_apart(shown[..start], as_shown(clip.text), shown[end..]) else return
+    (before, replaced, after) = (shown[..start], shown[start..end], shown[end..])
+    apart = kept_apart(before, as_shown(clip.text), after, replaced: replaced) else return
     clip.prevent_default()
-    up_to_caret = "{shown[..start]}{apart}"
-    on.edit("{up_to_caret}{shown[end..]}")
+    up_to_caret = "{before}{apart}"
+    on.edit("{up_to_caret}{after}")
     Window.place_caret(box_id(list), up_to_caret)
   }
 
