@@ -79,3 +79,15 @@ test "a search finds only those who match every word" {
   tab.type("Find a person", "ann ng")
   expect tab.texts(css(".identity b")) == ["Ann Ng"]
 }
+
+test "blocking one person doesn't hide another whose address is missing" {
+  tab = open_with(Mailing {
+    ..reminder("Lee Park <lee@x.io>; Bo Lee <bo@x.io>"),
+    never_send: "Bo Lee",
+  })
+
+  tab.click("Lee Park")
+  tab.click("Never send to this address")
+  tab.click("Close")
+  expect tab.texts(css(".never-send .found")) == ["1 address · 1 not read"]
+}
