@@ -1,4 +1,4 @@
-import ./helpers { person }
+import ./helpers { address, person }
 import ./pasted { parse }
 
 fn texts(mailing: Mailing) -> List<Text> {
@@ -26,6 +26,26 @@ test "blocking one more person unblocks nobody, however the list ends" (ending: 
   blocked = parse(mailing.never_send).names.keys()
   mailing.add_line(:never_send, "{person(3)}")
   expect Set.of(parse(mailing.never_send).names.keys()) == Set.of(blocked + [person(3)])
+}
+
+table Piece | text: Str {
+  ann       | "Ann "
+  lee       | "Lee "
+  address   | "bo@x.io "
+  damaged   | "bo@x "
+  comma     | ", "
+  colon     | ": "
+  line      | "\n"
+  subject   | "\nSubject: Lunch"
+}
+
+test "an address that the page adds changes nothing else that was read" (pieces: List<Piece>) {
+  added = address(each("ann@x.io", "lee@x.io", "alee@x.io"))
+  var mailing = Mailing { never_send: pieces.map(piece => piece.text).join("") }
+  var expected = parse(mailing.never_send)
+  expected.names[added] = ""
+  mailing.add_line(:never_send, "{added}")
+  expect parse(mailing.never_send) == expected
 }
 
 test "removing a list leaves the others, and what was settled about them" {
