@@ -4,6 +4,7 @@ import email { Email }
 import json { Json }
 import ./corrections { Corrections }
 import ./packing { Limit }
+import ./pasted { parse }
 import ./selection { Operation }
 
 pub data StepDraft is Json { key id: Int, operation: Operation, name: Text = "", text: Text = "" }
@@ -49,7 +50,11 @@ pub fn Mailing.add_line(edit self, list: ListId, line: Str) {
 }
 
 fn append_line(edit text: Text, line: Str) {
-  text = if text.is_blank() { line } else { "{text.trim_end()}\n{line}" }
+  joined = if text.is_blank() { line } else { "{text.trim_end()}\n{line}" }
+
+  // If the list ends with "Bo Lee", a semicolon stops lee@firm.com from being taken for Bo's.
+  hides_a_name = parse(joined).leftovers.size < parse(text).leftovers.size
+  text = if hides_a_name { "{text.trim_end()}\n; {line}" } else { joined }
 }
 
 // A later list may get the same id, so what was settled about this one goes with it.
