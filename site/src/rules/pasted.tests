@@ -68,6 +68,11 @@ test "a person with no address is reported, and isn't taken for part of the next
   expect leftovers("Ann Lee: accepted") == ["no_address: Ann Lee: accepted"]
 }
 
+test "a name in front of a colon is reported" {
+  expect leftovers("To: Ann <ann@firm.com>; Bo Ek Cc: Cy <cy@firm.com>") == ["no_address: Bo Ek"]
+  expect leftovers("Ann Lee:\nBo Ek :)") == ["no_address: Ann Lee", "no_address: Bo Ek"]
+}
+
 test "a damaged address is reported once, and its name goes to nobody else" {
   text = "Lee, Ann <ann@firm>, bo@firm.com"
   expect recipients(text) == ["|bo@firm.com"] and leftovers(text) == ["bad_address: ann@firm"]
