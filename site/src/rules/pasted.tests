@@ -116,6 +116,25 @@ test "every address is found, however it's written" (entries: List<(Somebody, Sp
   expect pasted.repeats == entries.size - pasted.names.size
 }
 
+table Mark  | text: Str {
+  comma     | ", "
+  semicolon | "; "
+  colon     | ": "
+  space     | " "
+  line      | "\n"
+  header    | " Cc: "
+  recipient | " Cc: Cy <cy@firm.com>; "
+}
+
+test "every name that has no address is reported, whatever comes after it" (marks: List<Mark>) {
+  var text = ""
+  for at, mark in marks { text.add("Name{at}x{mark.text}") }
+  reported = parse(text).leftovers
+  for at in 0..marks.size {
+    expect reported.count(left => left.text.contains("Name{at}x")) == 1
+  }
+}
+
 test "no text can hide an address on the line after it" (text: Text) {
   expect parse("{text}\n{person(1)}").names.has(person(1))
 }
