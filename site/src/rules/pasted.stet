@@ -32,12 +32,16 @@ const other_headers: List<Text> = [
   "in-reply-to", "references",
 ]
 
+const recipient_headers: List<Text> = ["to", "cc", "bcc", "from", "required", "optional"]
+const name_wrapping = ascii_set(" '-*")
+
 // A field is what lies between two commas, semicolons or line breaks.
 type Reader {
   pasted: Pasted = Pasted {},
   // The words since the start of this field, or since its latest address.
   words: List<Text> = [],
-  // What came before a colon in this field, such as "Cc" or the name of a group.
+  // What came before a colon in this field. It names a group if an address follows, and otherwise
+  // may name a person.
   label: Text = "",
   latest: Email? = none,
   // The last field, if it had no address. It may be the first half of "Lee, Ann <…>".
@@ -88,6 +92,7 @@ fn Reader.add_bad(edit self, text: Str) {
   name = @take_name()
   if @is_same_person(name, text.cut('@').0) { @waiting = "" }
   @report_waiting()
+  @label = ""
   @pasted.leftovers.push(Leftover { text, problem: :bad_address })
 }
 
@@ -98,8 +103,21 @@ fn Reader.give_name(edit self, address: Email, name: Str) {
 }
 
 fn Reader.end_label(edit self) {
+  // A header starts a field even in the middle of a line, as in "Bo Ek Cc: …".
+  if @words.last() is some(word)
+      and recipient_headers.has(word.trim_chars(name_wrapping).lower_ascii()) {
+    _ = @words.pop()
+    @end_field()
+  } else {
+    name = @take_name()
+    @label = labeled(@label, name)
+  }
+
   @report_waiting()
-  @label = @take_name()
+}
+
+fn labeled(label: Str, name: Str) -> Text {
+  if label.is_empty() or name.is_empty() { "{label}{name}" } else { "{label}: {name}" }
 }
 
 fn Reader.end_field(edit self, at_comma: Bool = false) {
@@ -107,10 +125,9 @@ fn Reader.end_field(edit self, at_comma: Bool = false) {
   name = @take_name()
   if @latest.take() is some(address) {
     @give_name(address, name)
-  } else if not name.is_empty() {
+  } else if not name.is_empty() or not @label.is_empty() {
     @report_waiting()
-    is_header = ["", "to", "cc", "bcc", "from", "required", "optional"].has(@label.lower_ascii())
-    @waiting = if is_header { name } else { "{@label}: {name}" }
+    @waiting = labeled(@label, name)
   }
 
   @label = ""
@@ -119,7 +136,7 @@ fn Reader.end_field(edit self, at_comma: Bool = false) {
 // A name never has an @, so copying one can't bring a second address along with it.
 fn Reader.take_name(edit self, owner: Email? = none) -> Text {
   name = @words.take().join(" ")
-  if not name.has('@') { return name.trim_chars(ascii_set(" '-*")) }
+  if not name.has('@') { return name.trim_chars(name_wrapping) }
   @report_skipped(name, except: owner)
   ""
 }

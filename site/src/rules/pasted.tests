@@ -73,6 +73,11 @@ test "a name in front of a colon is reported" {
   expect leftovers("Ann Lee:\nBo Ek :)") == ["no_address: Ann Lee", "no_address: Bo Ek"]
 }
 
+test "a header isn't reported, and nor is the name of a group whose people are given" {
+  expect leftovers("**To:** Sales: ann@firm.com, bo@firm.com;\nCc:") == []
+  expect leftovers("Sales: ann@firm") == ["bad_address: ann@firm"]
+}
+
 test "a damaged address is reported once, and its name goes to nobody else" {
   text = "Lee, Ann <ann@firm>, bo@firm.com"
   expect recipients(text) == ["|bo@firm.com"] and leftovers(text) == ["bad_address: ann@firm"]
