@@ -53,6 +53,10 @@ test "rows from a spreadsheet" {
   expect leftovers(text) == []
 }
 
+test "a list that was typed with dashes" {
+  expect recipients("-ann@firm.com\n-bo-ek@firm.com") == ["|ann@firm.com", "|bo-ek@firm.com"]
+}
+
 test "repeats are merged whatever their case, and keep the first name" {
   text = "ann@firm.com, Ann <ANN@firm.com>, Annie <ann@FIRM.com>, bo@firm.com<mailto:bo@firm.com>"
   expect recipients(text) == ["Ann|ann@firm.com", "|bo@firm.com"]
