@@ -125,6 +125,13 @@ test "every address is found, however it's written" (entries: List<(Somebody, Sp
   expect pasted.repeats == entries.size - pasted.names.size
 }
 
+test "no bullet turns an address into another" {
+  bullet = each("-", "--", "*", "•", ">", "1)", "–", "—", "·", "▪")
+  pasted = parse("{bullet}{each("", " ", "\t")}{person(1)}")
+  is_reported = pasted.names.is_empty() and pasted.leftovers.size == 1
+  expect pasted.names.keys() == [person(1)] or is_reported
+}
+
 table Mark  | text: Str {
   comma     | ", "
   semicolon | "; "
