@@ -12,7 +12,7 @@ pub type Token =
   | tab
 
 const word_ends = ascii_set(" \t<>[]()\",;:|")
-const wrapping = ascii_set(" '.*!?")
+const wrapping = ascii_set(" '.*!?-")
 
 // Replaces the typography that mail programs and word processors add with plain characters.
 pub fn plain_text(text: Str) -> Text {
