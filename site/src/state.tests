@@ -37,6 +37,16 @@ test "Undo doesn't forget who has been copied" {
   expect tab.is_visible("You’ve already copied 2 of these.")
 }
 
+test "undoing a new mailing brings back who had been copied" {
+  tab = open_with(reminder(at_x("a b c d")))
+  tab.click("Copy batch 1")
+  tab.click("New mailing")
+  tab.click("Clear the steps")
+  tab.click("Undo")
+  tab.reload()
+  expect tab.texts(css(".progress")) == ["3 of 4 copied."]
+}
+
 test "two tabs share one mailing, and neither can undo the other's work" {
   first = open_with(reminder(at_x("a b c")))
   second = open_tab("/")
