@@ -1,3 +1,4 @@
+import random
 import test_tabs { css, open_tab, wait }
 import ./helpers { at_x, batch, headline, open_with, reminder }
 import ./rules/mailing { Mailing, TeamDraft }
@@ -45,6 +46,46 @@ test "undoing a new mailing brings back who had been copied" {
   tab.click("Undo")
   tab.reload()
   expect tab.texts(css(".progress")) == ["3 of 4 copied."]
+}
+
+type Move = copy_first | copy_second | start_next | go_back | go_forward
+
+// Opening a tab is slow, so this takes a few long walks in place of many short ones.
+test "each mailing shows just the marks that were made in it" {
+  set_time_limit(120s)
+  var rng = random.new(each(1, 2, 3))
+  tab = open_with(reminder(at_x("a b c d")))
+  var marks: List<Set<Text>> = [Set()], at = 0
+  for _ in 0..40 {
+    move = Move.all[rng.below(Move.all.size)]
+    match move {
+      :copy_first | :copy_second => {
+        number = if move == :copy_first { 1 } else { 2 }
+        tab.click("Copy batch {number}")
+        marks[at].add("Batch {number}")
+      }
+      // Starting a mailing and filling it in are two steps to undo.
+      :start_next => {
+        tab.click("New mailing")
+        tab.click("Clear the steps")
+        tab.type("People in Invited", at_x("a b c d"))
+        at += 1
+        marks.truncate(at)
+        marks.push(Set())
+      }
+      :go_back if at > 0 => {
+        for _ in 0..2 { tab.click("Undo") }
+        at -= 1
+      }
+      :go_forward if at + 1 < marks.size => {
+        for _ in 0..2 { tab.click("Redo") }
+        at += 1
+      }
+      else => {}
+    }
+
+    expect tab.texts(css(".batch:has(.postmark) h3")) == marks[at].keys().sorted()
+  }
 }
 
 test "two tabs share one mailing, and neither can undo the other's work" {
