@@ -16,7 +16,10 @@ live progress = storage.slot("progress", Progress {})
 live saved_style = storage.slot("style", Style {})
 
 pub live style = @saved_style.value
-pub live copied = state.planned.remaining.intersection(@progress.value.copied)
+
+// Everyone who has been copied, and those of them who are still in.
+pub live marks = @progress.value.copied
+pub live copied = state.planned.remaining.intersection(@marks)
 
 // Whether some batch mixes people who've been copied with people who haven't.
 pub live has_mixed_batch = state.planned.batches.any(batch => 0 < count_copied(batch) < batch.size)
@@ -47,7 +50,9 @@ pub fn close_refused(was_copied: Bool) {
 
 fn mark_copied(batch: [Email]) { @progress.change(it => it.copied.extend(batch)) }
 
-pub fn clear_marks() { @progress.set(Progress {}) }
+pub fn set_marks(people: Set<Email>) { @progress.set(Progress { copied: people }) }
+
+pub fn clear_marks() { set_marks(Set()) }
 
 pub fn subtract_copied() {
   text = output.write(@copied.keys(), state.names, Style { separator: :line })

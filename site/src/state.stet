@@ -3,6 +3,7 @@ import email { Email }
 import storage
 import extra/sortable
 import extra/undo
+import ./copying
 import ./rules/example { example }
 import ./rules/mailing { ListId, Mailing, Settled, StepDraft, TeamDraft }
 import ./rules/seating
@@ -16,9 +17,13 @@ import ./rules/selection { Operation }
 // Changes to one of these in quick succession are undone together.
 type Field = list(ListId) | limit
 
+// What Undo and Redo go back to. `number` tells one mailing from the next.
+data Version { mailing: Mailing, number: Int, marks: Set<Email> }
+
 const typing_pause = 2s
 
-var history = undo.History<Mailing>.new(max_steps: 100)
+var history = undo.History<Version>.new(max_steps: 100)
+var mailing_number = 0
 var typing_in: Field? = none
 
 // Undoing past another tab's change would erase it.
@@ -41,9 +46,9 @@ pub fn label_of(address: Email) -> Text {
 }
 
 fn change(make_change: pure fn(edit Mailing), field: Field? = none) {
-  earlier = copy @draft
+  earlier = current_version()
   @saved.change(make_change)
-  if @draft == earlier { return }
+  if @draft == earlier.mailing { return }
   if field is none or field != @typing_in { @history.record(earlier) }
   note_typing(field)
 }
@@ -61,19 +66,34 @@ fn forget_history() {
   @typing_in = none
 }
 
+fn current_version() -> Version {
+  Version { mailing: @draft, number: @mailing_number, marks: copying.marks }
+}
+
+// Undoing an edit can't unsend a message, so the marks only go back along with a whole mailing.
+fn restore(version: Version) {
+  @saved.set(version.mailing)
+  if version.number != @mailing_number { copying.set_marks(version.marks) }
+  @mailing_number = version.number
+}
+
 pub fn undo_change() {
-  var restored = copy @draft
-  if @history.undo(edit restored) { @saved.set(restored) }
+  var restored = current_version()
+  if @history.undo(edit restored) { restore(restored) }
   @typing_in = none
 }
 
 pub fn redo_change() {
-  var restored = copy @draft
-  if @history.redo(edit restored) { @saved.set(restored) }
+  var restored = current_version()
+  if @history.redo(edit restored) { restore(restored) }
   @typing_in = none
 }
 
-pub fn start_over(fresh: Mailing) { change(it => it = fresh) }
+pub fn start_over(fresh: Mailing) {
+  change(it => it = fresh)
+  @mailing_number += 1
+  copying.clear_marks()
+}
 
 // Returns the new step's id.
 pub fn add_step(operation: Operation, name: Str = "", text: Str = "") -> Int {

@@ -1,6 +1,5 @@
 import icons { Icon }
 import widgets/dialog
-import ../copying
 import ../rules/example { example }
 import ../rules/mailing { Mailing }
 import ../state
@@ -82,7 +81,6 @@ action start_next_mailing() {
 
 fn start(fresh: Mailing) {
   state.start_over(fresh)
-  copying.clear_marks()
   Window.focus(box_id(:step(fresh.steps[0].id)))
 }
 
