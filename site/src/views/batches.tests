@@ -1,4 +1,4 @@
-import test_tabs { css }
+import test_tabs { BrowserTab, css }
 import ../helpers { at_x, headline, open_with, reminder }
 import ../rules/mailing { Mailing }
 
@@ -40,4 +40,22 @@ test "a long mailing's batches are in pages, and copying them all reaches everyo
   expect tab.texts(css(".batch h3")) == ["Batch 13"]
   tab.type("Batch size", "600")
   expect tab.texts(css(".fill")) == ["600 of 600", "5 of 600"]
+}
+
+// Opens a mailing of 26 batches of two, copies the first page of them, and turns to the second.
+fn open_on_second_page() -> BrowserTab {
+  everyone = List.filled_by(52, number => Text("p{number}@x.io"))
+  tab = open_with(Mailing { ..reminder(everyone.join(", ")), limit: 2 })
+  for number in 1..=12 { tab.click("Copy batch {number}") }
+  tab.click("Page 2")
+  tab
+}
+
+test "subtracting the copied doesn't move people to an earlier page unnoticed" {
+  set_time_limit(120s)
+  tab = open_on_second_page()
+  tab.type("People in Replied", "p0@x.io")
+  tab.click("Subtract the 23 copied")
+  expect tab.texts(css(".batch h3")) == ["Batch 13", "Batch 14"]
+  expect tab.texts(css(".skipped")) == ["Earlier pages have 12 batches still to copy."]
 }
