@@ -59,3 +59,25 @@ test "subtracting the copied doesn't move people to an earlier page unnoticed" {
   expect tab.texts(css(".batch h3")) == ["Batch 13", "Batch 14"]
   expect tab.texts(css(".skipped")) == ["Earlier pages have 12 batches still to copy."]
 }
+
+type Change = nothing | reply | smaller_batches | larger_batches | marks_cleared
+
+test "whatever has changed, a later page counts the earlier batches that are still to copy" {
+  set_time_limit(120s)
+  tab = open_on_second_page()
+  change = each(Change.all)
+  match change {
+    :nothing => {}
+    :reply => tab.type("People in Replied", "p0@x.io")
+    :smaller_batches => tab.type("Batch size", "1")
+    :larger_batches => tab.type("Batch size", "3")
+    :marks_cleared => tab.click("Clear the marks")
+  }
+
+  warnings = tab.texts(css(".skipped"))
+  tab.click("Page 1")
+  to_copy = tab.count(css(".batch:not(:has(.postmark))"))
+  sentence = "Earlier pages have {to_copy.with_noun("batch", "batches")} still to copy."
+  expect warnings == if to_copy == 0 { [] } else { [sentence] }
+  expect tab.count(css(".skipped")) == 0
+}
