@@ -38,6 +38,11 @@ view Envelopes() {
   live count = state.planned.batches.size
   live page_count = max(@count.ceil_div(batches_per_page), 1)
   live page = min(@wanted_page, @page_count)
+  live start = (@page - 1) * batches_per_page
+
+  // An edit can deal people out to a page that's already been sent.
+  live skipped =
+    state.planned.batches[..@start].count(batch => copying.count_copied(batch) < batch.size)
 
   if @page_count > 1 {
     <pagination.Pagination
@@ -47,8 +52,13 @@ view Envelopes() {
       on.change={@wanted_page = value}
     />
   }
+  if @skipped > 0 {
+    <p class="caution skipped" role="status">
+      "Earlier pages have {@skipped.with_noun("batch", "batches")} still to copy."
+    </p>
+  }
   <div class="envelopes">
-    for at in (@page - 1) * batches_per_page..min(@page * batches_per_page, @count) {
+    for at in @start..min(@page * batches_per_page, @count) {
       <Batch at={at} batch={state.planned.batches[at]}/>
     }
   </div>
