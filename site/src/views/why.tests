@@ -91,3 +91,11 @@ test "blocking one person doesn't hide another whose address is missing" {
   tab.click("Close")
   expect tab.texts(css(".never-send .found")) == ["1 address · 1 not read"]
 }
+
+test "a search doesn't deny that a name is on a list" {
+  tab = open_with(reminder("Bob Smith <rs@x.io>; Al Ng", replied: "Robert Smith <rs@x.io>"))
+  tab.type("Find a person", "Robert")
+  expect tab.texts(css(".identity")) == ["Bob Smith rs@x.io"]
+  tab.type("Find a person", "Al Ng")
+  expect tab.is_visible("No address matches. A name with no address goes to Review.")
+}
