@@ -41,17 +41,21 @@ pub fn lists_with(plan: Plan, typed: Email) -> List<Text> {
   all_lists(plan).filter(list => list.pasted.names.has(typed)).map(list => Text(list.name))
 }
 
-// Returns the people whose name or address has every word of the query. A whole address is found
-// even if it's a typo that's been fixed. One that's on no list comes last, as it may be half typed.
+// Returns the people whose address, or name on some list, has every word of the query. A whole
+// address is found even if it's a typo that's been fixed. One that's on no list comes last, as it
+// may be half typed.
 pub fn search(plan: Plan, names: Map<Email, Text>, query: Str) -> List<Email> {
   if query.is_blank() { return [] }
   folded = text_search.fold(query).replace(",", " ")
   words = folded.words().list()
   spelled_out = parse(query).names.map((typed, _) => plan.corrections.apply(typed))
   var found = Set.of(spelled_out.filter(address => names.has(address)))
-  for address, name in names {
-    text = text_search.fold("{name} {address}")
-    if words.all(word => text.contains(word)) { found.add(address) }
+  for list in all_lists(plan) {
+    for typed, name in list.pasted.names {
+      address = plan.corrections.apply(typed)
+      text = text_search.fold("{name} {address}")
+      if words.all(word => text.contains(word)) { found.add(address) }
+    }
   }
 
   found.extend(spelled_out)

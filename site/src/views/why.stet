@@ -26,7 +26,7 @@ pub view PersonFinder() {
       aria-label="Find a person"
       placeholder="Why is someone in or out?"
       mode={:auto_highlight}
-      no_options="Nobody like that is on any list."
+      no_options="No address matches. A name with no address goes to Review."
       text={@query}
       options={@matches}
       on.input={@query = value}
