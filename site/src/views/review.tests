@@ -98,3 +98,11 @@ test "an entry is settled on its own list alone, and only an ignored one is revi
   tab.click("Review again")
   expect tab.texts(css(".unread .hint")) == ["On Invited", "On Never send", "On Sales"]
 }
+
+test "a typo that another fix led to still says which list it's on" {
+  tab = open_with(reminder("a@gmial.com, b@gmial.com", replied: "c@gmial.con"))
+  tab.click("Review 2")
+  tab.click("Fix gmial.con")
+  expect tab.texts(css(".typo .hint"))
+    == ["a@gmial.com, on Invited", "b@gmial.com, on Invited", "c@gmial.com, on Replied"]
+}
