@@ -19,3 +19,20 @@ test "everyone is found by the name that each list gives them" (
     expect search(planned, directory(planned), "name{at}x") == [person(number)]
   }
 }
+
+test "everyone is said to be on just the steps that use their address" (
+  listed: List<Somebody>,
+  fixes: List<(Somebody, Somebody)>,
+) {
+  var entered = Mailing {}
+  for id, number in listed {
+    entered.steps.push(StepDraft { id, operation: :add, name: "{id}", text: "{person(number)}" })
+  }
+
+  for (wrong, right) in fixes { entered.corrections.accept(person(wrong), person(right)) }
+  planned = Plan.of(entered)
+  for address, _ in directory(planned) {
+    steps = entered.steps.filter(step => planned.steps[step.id].addresses.has(address))
+    expect lists_with(planned, address) == steps.map(step => step.name)
+  }
+}
