@@ -36,9 +36,15 @@ pub fn directory(plan: Plan) -> Map<Email, Text> {
   names
 }
 
-// Returns the names of the lists that spell this address just so.
-pub fn lists_with(plan: Plan, typed: Email) -> List<Text> {
-  all_lists(plan).filter(list => list.pasted.names.has(typed)).map(list => Text(list.name))
+// Returns the names of the lists that have this spelling, or a typo that's been corrected to it.
+pub fn lists_with(plan: Plan, address: Email) -> List<Text> {
+  var spellings: List<Email> = [address]
+  for wrong, right in plan.corrections.fixes {
+    if right == address { spellings.push(wrong) }
+  }
+
+  lists = all_lists(plan).filter(list => spellings.any(typed => list.pasted.names.has(typed)))
+  lists.map(list => Text(list.name))
 }
 
 // Returns the people whose address, or name on some list, has every word of the query. A whole
