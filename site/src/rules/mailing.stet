@@ -68,7 +68,7 @@ pub fn Mailing.remove(edit self, list: ListId) {
 pub fn Mailing.next(self) -> Mailing {
   claim result.never_send == @never_send
   claim result.teams == @teams and identical(result.corrections, @corrections)
-  claim result.limit == @limit
+  claim result.limit == @limit and identical(result.trusted_domains, @trusted_domains)
   claim every step in result.steps { step.text.is_empty() }
 
   var next = self
