@@ -16,9 +16,15 @@ The page opens with an example. Press **Start with my own lists**, and then:
 
 Outside a text field, `/` goes to the search, Ctrl+Z undoes and Ctrl+Shift+Z redoes (⌘ on a Mac).
 
-## An open question about the brief
+## Open questions for the owner
 
-The brief says that a team is split only when it's larger than a batch. That can't always hold if teams share people: two teams of three with one member in common can't both be whole in batches of three, unless someone is mailed twice. Only in such a case, the page splits a team that would fit, favors the one that's higher in the list, and says so.
+Each of these can mail or miss somebody. Only the first comes with a warning on the page.
+
+1. **Which team gives way?** The brief says that a team is split only when it's larger than a batch. That can't always hold if teams share people: two teams of three with one member in common can't both be whole in batches of three, unless someone is mailed twice. Only in such a case, the page splits a team that would fit, favors the one that's higher in the list, and says so.
+2. **Should doubtful names go to Review?** `Lee, Ann <…>` is taken as one person, so `Bo, Ann <…>` is too. Words that follow an address are taken for a name or a spreadsheet's other columns, so `ann@firm.com Bo Ek` is one person as well. Either way Bo isn't added, subtracted or blocked. Asking about each would fill Review on most pastes from Outlook or a spreadsheet.
+3. **Should a fix reach "Already sent"?** Fixes apply to every list. So if you copy a typo, press **Subtract the copied** and then fix the typo, the right address is subtracted though it got nothing. The alternative is a kind of step that fixes don't touch. For now, review typos before you copy.
+4. **Should Review doubt more addresses?** `1.bo@firm.com` is read with its `1.`, a bare `a|b@x.io` as b@x.io, and `Ann (ann@old.com) <ann@new.com>` as two people. Each may be just what was meant.
+5. **How bold should typo guesses be?** Two spellings of a company's domain that are used equally often aren't questioned, even for the same mailbox. A real domain that's near a well-known one is questioned however many use it, so Review offers me.com for ge.com.
 
 ## The rules
 
@@ -41,7 +47,7 @@ These are **proved** for every mailing. "On a list" means that the address was r
 
 - Once you accept a fix, the typo reads as the right address, or as whatever else you've corrected that to. Anything that read as the typo follows it, and no other address changes.
 - Taking a fix back changes only that typo.
-- The next mailing keeps the never-send list, the teams, the fixes and the batch size.
+- The next mailing keeps the never-send list, the teams, your decisions about typos and the batch size.
 
 *Explanations* ([explanation.stet](site/src/rules/explanation.stet))
 
@@ -51,10 +57,10 @@ These are **proved** for every mailing. "On a list" means that the address was r
 
 The proofs take the parser's word for which addresses a text has, and stop at the values that are handed to the page. They say what a plan is once it's been worked out, and not that working it out can't crash. These are **only tested**:
 
-- Reading addresses and names from pasted text, and reporting what couldn't be read.
+- Putting a paste into its list, reading addresses and names from it, and reporting what couldn't be read.
 - Guessing typos, and the right address that's offered for each.
 - That each field and button changes the list or the fix that it's for. That includes **Never send to this address** and **Subtract the copied**, which write addresses into a list for it to read back.
-- The text that's copied, the Copied marks, and the warning that batches have changed.
+- The text that's copied, the Copied marks, and the warnings that batches have changed or are still to copy.
 - That a large team that shares nobody is cut into as few pieces as possible.
 - The running totals, the search, and the wording of explanations and of where a team went.
 - All that the page draws, saves and undoes.
@@ -67,10 +73,12 @@ One rule is **checked at run time**: saved lists are refused as they load if the
 - An address with letters beyond ASCII, or any of `% ! / ?` inside it, isn't read. It's listed under Review. So is `<a|b@x.io>`, since outside the angle brackets a `|` separates the columns of a table.
 - A fix that reverses an earlier one takes its place.
 - A pasted `From:` line counts as a recipient. Lines such as `Subject:` don't.
-- `Lee, Ann <…>` is taken as one person, so `Bo, Ann <…>` is too. Words that follow an address, as in a spreadsheet's other columns, are taken to be about that address.
+- A dash or an asterisk in front of an address is taken for a bullet.
+- A paste that would run into the recipient beside it gets a line of its own.
+- Words between two addresses, with no comma, semicolon or line break, are taken for the second one's name.
 - The limit counts only a batch's addresses, so leave room for any that you add yourself.
 - Batches are packed tightly, but not always into the fewest possible.
-- Undo doesn't change the Copied marks, since it can't unsend a message.
+- Undo doesn't change the Copied marks, since it can't unsend a message. Undoing **New mailing** brings back the earlier mailing with its own marks.
 - Typing gets sluggish with thousands of people. With 3,000, a keystroke took 0.2 to 0.6 seconds.
 
 ## Working on it
