@@ -1,6 +1,7 @@
-import test_tabs { css }
+import test_tabs { BrowserTab, css }
 import ./copier { Copier }
 import ./helpers { at_x, batch, headline, open_with, reminder }
+import ./rules/mailing { Mailing, StepDraft }
 
 with test_tabs
 
@@ -70,4 +71,49 @@ test "one person who'd be mailed twice, or be missed, is enough for a warning" {
   tab.click("Copy batch 1")
   tab.type("People in Replied", at_x(replied))
   expect tab.is_visible("Subtract the {still_in} copied")
+}
+
+// Copies the first two of three addresses, subtracts them, and then fixes gmial.com.
+fn open_after_bounce(invited: Str = "ann@gmial.com, bo@firm.com, cy@firm.com") -> BrowserTab {
+  steps = [StepDraft { id: 1, operation: :add, name: "Invited", text: invited }]
+  tab = open_with(Mailing { steps, limit: 2 })
+  tab.click("Copy batch 1")
+  tab.type("Batch size", "3")
+  tab.click("Subtract the 2 copied")
+  tab.click("Review 1")
+  tab.click("Fix gmial.com")
+  tab.click("Batches 1")
+  tab
+}
+
+test "someone whose copy bounced is in a batch once their typo is fixed" {
+  tab = open_after_bounce()
+  if each(false, true) { tab.reload() }
+  expect headline(tab) == "2 people in 1 batch"
+  expect batch(tab, 1) == ["ann@gmail.com", "cy@firm.com"]
+  expect tab.count(css(".postmark, .progress, .notice")) == 0
+  expect tab.texts(css(".step .tally")) == ["+3 → 3 in", "−1 → 2 in"]
+  expect tab.is_visible("Review 0")
+  tab.click("Everyone 3")
+  expect tab.texts(css("tbody td")).chunks(4).list().map(row => row.join("|")) == [
+    "ann@gmail.com|In|1|Added by “Invited”",
+    "bo@firm.com|Out||Subtracted by “Already sent”",
+    "cy@firm.com|In|1|Added by “Invited”",
+  ]
+  tab.click("ann@gmail.com")
+  expect tab.texts(css(".answer > *")) == ["In batch 1", "Added by “Invited”"]
+  expect tab.texts(css(".trail .badge")) == ["In", "Still in", "Still in"]
+  expect tab.texts(css(".remark")) == ["Typed as ann@gmial.com on Invited, which you fixed."]
+}
+
+test "after a bounce, the fix still reaches an ordinary step and the never-send list" {
+  tab = open_after_bounce()
+  tab.click("Subtract…")
+  tab.type(each("People in Step 3", "People never to send to"), "ann@gmial.com")
+  expect headline(tab) == "1 person in 1 batch" and batch(tab, 1) == ["cy@firm.com"]
+}
+
+test "someone who was copied under both spellings stays out once the typo is fixed" {
+  tab = open_after_bounce(invited: "ann@gmial.com, ann@gmail.com, cy@firm.com")
+  expect headline(tab) == "1 person in 1 batch" and batch(tab, 1) == ["cy@firm.com"]
 }
