@@ -55,6 +55,5 @@ pub fn set_marks(people: Set<Email>) { @progress.set(Progress { copied: people }
 pub fn clear_marks() { set_marks(Set()) }
 
 pub fn subtract_copied() {
-  text = output.write(@copied.keys(), state.names, Style { separator: :line })
-  _ = state.add_step(:subtract, name: "Already sent", text: text)
+  state.subtract_copied(output.write(@copied.keys(), state.names, Style { separator: :line }))
 }

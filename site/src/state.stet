@@ -96,11 +96,13 @@ pub fn start_over(fresh: Mailing) {
 }
 
 // Returns the new step's id.
-pub fn add_step(operation: Operation, name: Str = "", text: Str = "") -> Int {
+pub fn add_step(operation: Operation) -> Int {
   id = @draft.unused_id()
-  change(it => it.steps.push(StepDraft { id, operation, name, text }))
+  change(it => it.steps.push(StepDraft { id, operation }))
   id
 }
+
+pub fn subtract_copied(copied: Str) { change(it => it.subtract_copied(copied)) }
 
 pub fn set_step(step: StepDraft) {
   change(

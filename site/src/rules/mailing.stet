@@ -5,6 +5,7 @@ import json { Json }
 import ./corrections { Corrections }
 import ./packing { Limit }
 import ./pasted { parse }
+import ./plan { should_get_it }
 import ./selection { Operation }
 
 pub data StepDraft is Json { key id: Int, operation: Operation, name: Text = "", text: Text = "" }
@@ -55,6 +56,21 @@ fn append_line(edit text: Text, line: Str) {
   // If the list ends with "Bo Lee", a semicolon stops lee@firm.com from being taken for Bo's.
   hides_a_name = parse(joined).leftovers.size < parse(text).leftovers.size
   text = if hides_a_name { "{text.trim_end()}\n; {line}" } else { joined }
+}
+
+// Adds the step that "Subtract the copied" makes. `copied` is their addresses, written as a list.
+pub fn Mailing.subtract_copied(edit self, copied: Str) {
+  // Whatever is fixed, now or later, it takes out all of those addresses and no other.
+  claim every corrections: Corrections {
+    every address: Email {
+      should_get_it(Mailing { ..self, corrections }, address)
+        == (should_get_it(Mailing { ..old self, corrections }, address)
+          and not parse(copied).names.has(address))
+    }
+  }
+
+  id = @unused_id()
+  @steps.push(StepDraft { id, operation: :subtract, name: "Already sent", text: copied })
 }
 
 // A later list may get the same id, so what was settled about this one goes with it.

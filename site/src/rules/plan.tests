@@ -1,5 +1,6 @@
-import ./helpers { Somebody, address, person }
+import ./helpers { Somebody, address, people, person }
 import ./mailing { StepDraft, TeamDraft }
+import ./output { Style }
 
 fn invite(invited: Str, replied: Str = "", never_send: Str = "") -> Mailing {
   Mailing {
@@ -92,4 +93,21 @@ test "the batches and the running totals agree with plain lists" (
   plan = Plan.of(mailing)
   expect plan.batches == model.chunks(3).list().map(batch => batch.list())
   expect plan.totals == totals
+}
+
+test "subtracting the copied takes out just them, whatever is fixed before or afterward" (
+  invited: List<Somebody>,
+  fixed_before: List<(Somebody, Somebody)>,
+  picked: List<Somebody>,
+  fixed_after: List<(Somebody, Somebody)>,
+) {
+  var whole = invite(invited.map(who => Text("{person(who)}")).join(", "))
+  for (wrong, right) in fixed_before { whole.corrections.accept(person(wrong), person(right)) }
+  copied = Plan.of(whole).remaining.intersection(people(picked))
+  var rest = copy whole
+  rest.subtract_copied(output.write(copied.keys(), Map(), Style { separator: :line }))
+
+  for (wrong, right) in fixed_after { whole.corrections.accept(person(wrong), person(right)) }
+  rest.corrections = whole.corrections
+  expect Plan.of(rest).remaining == Plan.of(whole).remaining.difference(copied)
 }
