@@ -11,7 +11,7 @@ The page opens with an example. Press **Start with my own lists**, and then:
 1. **Stack steps.** Paste recipient lines into steps that *Add*, *Subtract* or *Keep only* (intersect). They run from the top down, and can be dragged. Quoted names, whole headers, spreadsheet rows and repeats are fine.
 2. **Fill in Never send and Teams,** if you have any. **New mailing** keeps both.
 3. **Review** likely domain typos, and entries that couldn't be read. Nothing is corrected until you say so.
-4. **Set the batch size, and copy each batch.** If an edit mixes people you've copied with people you haven't, the page warns you and offers to subtract them.
+4. **Set the batch size, and copy each batch.** If an edit mixes people you've copied with people you haven't, the page warns you and offers to subtract them. If one of them bounces, fix the typo in Review, and the right address goes back into a batch.
 5. **Ask why.** Click a name, or search for one, to follow that person through every step.
 
 Outside a text field, `/` goes to the search, Ctrl+Z undoes and Ctrl+Shift+Z redoes (⌘ on a Mac).
@@ -22,13 +22,12 @@ Each of these can mail or miss somebody. Only the first comes with a warning on 
 
 1. **Which team gives way?** The brief says that a team is split only when it's larger than a batch. That can't always hold if teams share people: two teams of three with one member in common can't both be whole in batches of three, unless someone is mailed twice. Only in such a case, the page splits a team that would fit, favors the one that's higher in the list, and says so.
 2. **Should doubtful names go to Review?** `Lee, Ann <…>` is taken as one person, so `Bo, Ann <…>` is too. Words that follow an address are taken for a name or a spreadsheet's other columns, so `ann@firm.com Bo Ek` is one person as well. Either way Bo isn't added, subtracted or blocked. Asking about each would fill Review on most pastes from Outlook or a spreadsheet.
-3. **Should a fix reach "Already sent"?** Fixes apply to every list. So if you copy a typo, press **Subtract the copied** and then fix the typo, the right address is subtracted though it got nothing. The alternative is a kind of step that fixes don't touch. For now, review typos before you copy.
-4. **Should Review doubt more addresses?** `1.bo@firm.com` is read with its `1.`, a bare `a|b@x.io` as b@x.io, and `Ann (ann@old.com) <ann@new.com>` as two people. Each may be just what was meant.
-5. **How bold should typo guesses be?** Two spellings of a company's domain that are used equally often aren't questioned, even for the same mailbox. A real domain that's near a well-known one is questioned however many use it, so Review offers me.com for ge.com.
+3. **Should Review doubt more addresses?** `1.bo@firm.com` is read with its `1.`, a bare `a|b@x.io` as b@x.io, and `Ann (ann@old.com) <ann@new.com>` as two people. Each may be just what was meant.
+4. **How bold should typo guesses be?** Two spellings of a company's domain that are used equally often aren't questioned, even for the same mailbox. A real domain that's near a well-known one is questioned however many use it, so Review offers me.com for ge.com.
 
 ## The rules
 
-These are **proved** for every mailing. "On a list" means that the address was read from that list's text, with your fixes applied.
+These are **proved** for every mailing. "On a list" means that the address was read from that list's text, with your fixes applied. There's one exception: fixes don't reach the step that **Subtract the copied** makes, while it's set to Subtract.
 
 *Who gets it* ([plan.stet](site/src/rules/plan.stet))
 
@@ -36,6 +35,7 @@ These are **proved** for every mailing. "On a list" means that the address was r
 - An address remains exactly when a step adds it, no later step takes it out, and it isn't on the never-send list.
 - Each remaining address is in exactly one batch, and no other address is in any.
 - An address on the never-send list is in no batch, whatever the order of the steps, either as it was typed or as it was corrected.
+- **Subtract the copied** takes out every address that's written in its step, and no other, whatever you fix before or afterward. Writing the copied people there is only tested.
 
 *Batches and teams* ([batching.stet](site/src/rules/batching.stet), [seating.stet](site/src/rules/seating.stet))
 
@@ -62,7 +62,8 @@ The proofs take the parser's word for which addresses a text has, and stop at th
 - That each field and button changes the list or the fix that it's for. That includes **Never send to this address** and **Subtract the copied**, which write addresses into a list for it to read back.
 - The text that's copied, the Copied marks, and the warnings that batches have changed or are still to copy.
 - That a large team that shares nobody is cut into as few pieces as possible.
-- The running totals, the search, and the wording of explanations and of where a team went.
+- That the step of the copied stays exact through a reload, a rename, a move and edits, and that mailings saved in an earlier layout open with the same batches.
+- The running totals, who's listed under Everyone, the search, and the wording of explanations and of where a team went.
 - All that the page draws, saves and undoes.
 
 One rule is **checked at run time**: saved lists are refused as they load if the batch size is under 1, or if one fix leads to another.
@@ -71,6 +72,8 @@ One rule is **checked at run time**: saved lists are refused as they load if the
 
 - Addresses match whatever their case. Dots and +tags make a different address.
 - An address with letters beyond ASCII, or any of `% ! / ?` inside it, isn't read. It's listed under Review. So is `<a|b@x.io>`, since outside the angle brackets a `|` separates the columns of a table.
+- The step that **Subtract the copied** makes says that fixes don't reach it. They do while it's set to Add or Keep only. A step that doesn't say so is ordinary, even an "Already sent" that an earlier version saved.
+- A typo that you've fixed isn't in Review or Everyone just because that step still has it. If you retype the address by hand instead, the typo is listed until you press **Fix**.
 - A fix that reverses an earlier one takes its place.
 - A pasted `From:` line counts as a recipient. Lines such as `Subject:` don't.
 - A dash or an asterisk in front of an address is taken for a bullet.

@@ -1,4 +1,4 @@
-import test_tabs { BrowserTab, css }
+import test_tabs { BrowserTab, css, open_tab }
 import ./copier { Copier }
 import ./helpers { at_x, batch, headline, open_with, reminder }
 import ./rules/mailing { Mailing, StepDraft }
@@ -116,4 +116,66 @@ test "after a bounce, the fix still reaches an ordinary step and the never-send 
 test "someone who was copied under both spellings stays out once the typo is fixed" {
   tab = open_after_bounce(invited: "ann@gmial.com, ann@gmail.com, cy@firm.com")
   expect headline(tab) == "1 person in 1 batch" and batch(tab, 1) == ["cy@firm.com"]
+}
+
+const exact_note =
+  "Typo fixes don’t reach this step. It takes out exactly the addresses written here."
+
+test "fixes reach the step of the copied only while it's set to Add or Keep only" {
+  (operation, expected) = each(
+    ("Add", "ann@gmail.com bo@firm.com cy@firm.com"),
+    ("Keep only", "ann@gmail.com bo@firm.com"),
+  )
+  tab = open_after_bounce()
+  tab.type("What Already sent does", operation)
+  expect batch(tab, 1).join(" ") == expected and not tab.is_visible(exact_note)
+  tab.reload()
+  tab.type("What Already sent does", "Subtract")
+  expect batch(tab, 1) == ["ann@gmail.com", "cy@firm.com"] and tab.is_visible(exact_note)
+}
+
+test "the step of the copied stays exact through a rename, an edit, a move and a reload" {
+  tab = open_after_bounce()
+  tab.click("Add…")
+  tab.type("People in Step 3", "di@firm.com, ed@firm.com")
+  tab.type("Name of step 2", "Monday")
+  tab.type("People in Monday", "di@firm.com, Ann <ann@gmial.com>, bo@firm.com")
+  tab.focus(css("li:has(.subtract) > button"))
+  for key in ["space", "down", "space"] { tab.press(key) }
+  tab.reload()
+  expect tab.texts(css(".step .tally")) == ["+3 → 3 in", "+2 → 5 in", "−2 → 3 in"]
+  expect batch(tab, 1) == ["ann@gmail.com", "cy@firm.com", "ed@firm.com"]
+  expect tab.texts(css(".exact")) == [exact_note]
+}
+
+test "a fixed typo that only the step of the copied still has is nobody" {
+  tab = open_after_bounce()
+  tab.type("People in Invited", "bo@firm.com, cy@firm.com")
+  expect tab.is_visible("Review 0") and tab.is_visible("Everyone 2")
+  tab.type("Find a person", "ann")
+  expect tab.is_visible("No address matches. A name with no address goes to Review.")
+}
+
+test "taking the fix back subtracts the typo that was copied" {
+  tab = open_after_bounce()
+  tab.click("Review 0")
+  tab.click("Take back the fix for ann@gmial.com")
+  expect tab.texts(css(".typo .hint")) == ["ann@gmial.com, on Invited and Already sent"]
+  expect headline(tab) == "1 person in 1 batch"
+}
+
+const saved_by_first_layout = `
+  {"steps": [
+    {"id": 1, "operation": "add", "name": "Invited", "text": "ann@gmial.com, bo@x.io, cy@x.io"},
+    {"id": 2, "operation": "subtract", "name": "Already sent", "text": "ann@gmial.com\nbo@x.io"}],
+  "never_send": "", "teams": [], "limit": 3, "trusted_domains": [], "settled": [],
+  "corrections": {"fixes": {"ann@gmial.com": "ann@gmail.com"}}, "is_example": false}
+  `
+
+test "an Already sent step that was saved in the first layout stays ordinary" {
+  tab = open_tab("/")
+  tab.store(:local, "mailing", saved_by_first_layout)
+  tab.reload()
+  expect headline(tab) == "1 person in 1 batch" and batch(tab, 1) == ["cy@x.io"]
+  expect not tab.is_visible(exact_note)
 }

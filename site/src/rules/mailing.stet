@@ -8,7 +8,14 @@ import ./pasted { parse }
 import ./plan { should_get_it }
 import ./selection { Operation }
 
-pub data StepDraft is Json { key id: Int, operation: Operation, name: Text = "", text: Text = "" }
+pub data StepDraft is Json {
+  key id: Int,
+  operation: Operation,
+  name: Text = "",
+  text: Text = "",
+  // Whether "Subtract the copied" made it.
+  is_from_copied: Bool = false,
+}
 
 pub data TeamDraft is Json { key id: Int, name: Text = "", text: Text = "" }
 
@@ -69,8 +76,13 @@ pub fn Mailing.subtract_copied(edit self, copied: Str) {
     }
   }
 
-  id = @unused_id()
-  @steps.push(StepDraft { id, operation: :subtract, name: "Already sent", text: copied })
+  @steps.push(StepDraft {
+    id: @unused_id(),
+    operation: :subtract,
+    name: "Already sent",
+    text: copied,
+    is_from_copied: true,
+  })
 }
 
 // A later list may get the same id, so what was settled about this one goes with it.

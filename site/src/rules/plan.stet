@@ -2,14 +2,24 @@
 import email { Email }
 import ./batching { favors_higher_teams, has_each_once, keeps_teams, make_batches }
 import ./corrections { Corrections }
-import ./mailing { Mailing }
+import ./mailing { Mailing, StepDraft }
 import ./packing { Group, Limit, all_fit, appearances, is_tight }
 import ./pasted { Pasted, parse }
 import ./selection {
   Operation, Step, in_if_added_and_never_removed, is_in_after, select, takes_out,
 }
 
-pub data StepList { id: Int, name: Text, operation: Operation, pasted: Pasted }
+pub data StepList {
+  id: Int,
+  name: Text,
+  operation: Operation,
+  is_from_copied: Bool,
+  pasted: Pasted,
+}
+
+// A message to a typo didn't reach the right address, so that mustn't be subtracted for it.
+pub fn StepList.ignores_fixes(self) -> Bool { @is_from_copied and @operation == :subtract }
+
 pub data TeamList { id: Int, name: Text, pasted: Pasted }
 
 // A mailing's lists once they've been read, and before any typo is corrected.
@@ -22,6 +32,7 @@ pub spec fn are_read_from(lists: Lists, mailing: Mailing) -> Bool {
     step = lists.steps[at]
     step.id == draft.id
       and step.operation == draft.operation
+      and step.is_from_copied == draft.is_from_copied
       and identical(step.pasted, parse(draft.text))
       and (draft.name.is_blank() or step.name == draft.name.trim())
   }
@@ -46,6 +57,7 @@ fn read_lists(mailing: Mailing) -> Lists {
       id: step.id,
       name,
       operation: step.operation,
+      is_from_copied: step.is_from_copied,
       pasted: parse(step.text),
     })
   }
@@ -66,7 +78,7 @@ pub type Plan {
   pub readonly lists: Lists,
   pub readonly corrections: Corrections,
   pub readonly limit: Limit,
-  // From here on, every address has been corrected.
+  // From here on, every address has been corrected, except in a step that ignores fixes.
   pub readonly steps: List<Step>,
   pub readonly totals: List<Int>,
   pub readonly never_send: Set<Email>,
@@ -77,8 +89,15 @@ pub type Plan {
 }
   // The steps, the never-send list and the teams have just the people who are on their lists.
   claim @steps.size == @lists.steps.size and every at, step in @steps {
-    step.operation == @lists.steps[at].operation
-      and is_corrected(step.addresses, @lists.steps[at].pasted, @corrections)
+    list = @lists.steps[at]
+    step.operation == list.operation
+      and if list.ignores_fixes() {
+        every address: Email {
+          step.addresses.has(address) == list.pasted.names.has(address)
+        }
+      } else {
+        is_corrected(step.addresses, list.pasted, @corrections)
+      }
   }
   claim is_corrected(@never_send, @lists.never_send, @corrections)
   claim @teams.size == @lists.teams.size and every at, team in @teams {
@@ -115,7 +134,11 @@ pub fn Plan.new(lists: Lists, corrections: Corrections, limit: Limit) -> Plan {
 
   steps = lists.steps.map(step => Step {
     operation: step.operation,
-    addresses: correct(step.pasted, corrections),
+    addresses: if step.ignores_fixes() {
+      Set.of(step.pasted.names.keys())
+    } else {
+      correct(step.pasted, corrections)
+    },
   })
 
   never_send = correct(lists.never_send, corrections)
@@ -163,13 +186,22 @@ pub fn Plan.of(mailing: Mailing) -> Plan {
 pub spec fn should_get_it(mailing: Mailing, address: Email) -> Bool {
   not is_in_text(mailing, mailing.never_send, address) and any at, step in mailing.steps {
     step.operation == :add
-      and is_in_text(mailing, step.text, address)
+      and is_on_step(mailing, step, address)
       and every later in at + 1..mailing.steps.size {
         not takes_out(
           mailing.steps[later].operation,
-          is_in_text(mailing, mailing.steps[later].text, address),
+          is_on_step(mailing, mailing.steps[later], address),
         )
       }
+  }
+}
+
+// Fixes apply to every list, except to a step that's subtracting the copied.
+pub spec fn is_on_step(mailing: Mailing, step: StepDraft, address: Email) -> Bool {
+  if step.is_from_copied and step.operation == :subtract {
+    parse(step.text).names.has(address)
+  } else {
+    is_in_text(mailing, step.text, address)
   }
 }
 

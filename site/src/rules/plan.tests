@@ -67,7 +67,7 @@ fn meant(entries: [Entry], fixed: [Somebody]) -> List<Email> {
 // The claims take the parser's word for who's on a list. This starts from the people themselves.
 test "the batches and the running totals agree with plain lists" (
   invited: List<Entry>,
-  later_steps: List<(Operation, List<Entry>)>,
+  later_steps: List<(Operation, Bool, List<Entry>)>,
   blocked: List<Entry>,
   fixed: List<Somebody>,
 ) {
@@ -75,9 +75,10 @@ test "the batches and the running totals agree with plain lists" (
   for who in fixed { mailing.corrections.accept(mistyped(who), person(who)) }
 
   var model = List<Email>(), totals = List<Int>()
-  for id, (operation, entries) in [(Operation.add, invited)] + later_steps {
-    mailing.steps.push(StepDraft { id, operation, text: as_text(entries) })
-    listed = meant(entries, fixed)
+  for id, (operation, is_from_copied, entries) in [(Operation.add, false, invited)] + later_steps {
+    mailing.steps.push(StepDraft { id, operation, text: as_text(entries), is_from_copied })
+    is_exact = is_from_copied and operation == :subtract
+    listed = if is_exact { entries.map(entry => entry.typed()) } else { meant(entries, fixed) }
     match operation {
       :add => for somebody in listed {
         if not model.has(somebody) { model.push(somebody) }

@@ -1,18 +1,30 @@
 // Looks people and teams up in a plan.
 import email { Email }
 import text_search
+import ./corrections { Corrections }
 import ./mailing { ListId }
 import ./pasted { Pasted, parse }
 import ./plan { Plan }
 
 pub const never_send_name = "Never send"
 
-pub data AnyList { id: ListId, name: Str, pasted: read Pasted }
+pub data AnyList { id: ListId, name: Str, pasted: read Pasted, ignores_fixes: Bool = false }
+
+// Returns the person that an address on the list stands for. Where fixes don't reach, a typo that's
+// been fixed is nobody: it doesn't match the right address, and is never in a batch itself.
+fn AnyList.person(self, typed: Email, corrections: Corrections) -> Email? {
+  if @ignores_fixes and corrections.fixes.has(typed) { none } else { corrections.apply(typed) }
+}
 
 pub fn all_lists(plan: Plan) -> List<AnyList> {
   var lists = List<AnyList>()
   for step in plan.lists.steps {
-    lists.push(AnyList { id: :step(step.id), name: step.name, pasted: step.pasted })
+    lists.push(AnyList {
+      id: :step(step.id),
+      name: step.name,
+      pasted: step.pasted,
+      ignores_fixes: step.ignores_fixes(),
+    })
   }
 
   lists.push(AnyList { id: :never_send, name: never_send_name, pasted: plan.lists.never_send })
@@ -28,7 +40,8 @@ pub fn directory(plan: Plan) -> Map<Email, Text> {
   var names = Map<Email, Text>()
   for list in all_lists(plan) {
     for typed, name in list.pasted.names {
-      edit known = names.get_or_insert(plan.corrections.apply(typed), "")
+      address = list.person(typed, plan.corrections) else continue
+      edit known = names.get_or_insert(address, "")
       if known.is_empty() { known = copy name }
     }
   }
@@ -43,7 +56,11 @@ pub fn lists_with(plan: Plan, address: Email) -> List<Text> {
     if right == address { spellings.push(wrong) }
   }
 
-  lists = all_lists(plan).filter(list => spellings.any(typed => list.pasted.names.has(typed)))
+  lists = all_lists(plan).filter(
+    list => spellings.any(
+      typed => list.pasted.names.has(typed) and list.person(typed, plan.corrections) is not none
+    )
+  )
   lists.map(list => Text(list.name))
 }
 
@@ -58,7 +75,7 @@ pub fn search(plan: Plan, names: Map<Email, Text>, query: Str) -> List<Email> {
   var found = Set.of(spelled_out.filter(address => names.has(address)))
   for list in all_lists(plan) {
     for typed, name in list.pasted.names {
-      address = plan.corrections.apply(typed)
+      address = list.person(typed, plan.corrections) else continue
       text = text_search.fold("{name} {address}")
       if words.all(word => text.contains(word)) { found.add(address) }
     }

@@ -1,5 +1,6 @@
 import ./helpers { Somebody, person }
 import ./mailing { Mailing, StepDraft, TeamDraft }
+import ./selection { Operation }
 
 test "everyone is found by the name that each list gives them" (
   steps: List<Somebody>,
@@ -21,12 +22,18 @@ test "everyone is found by the name that each list gives them" (
 }
 
 test "everyone is said to be on just the steps that use their address" (
-  listed: List<Somebody>,
+  listed: List<(Somebody, Operation, Bool)>,
   fixes: List<(Somebody, Somebody)>,
 ) {
   var entered = Mailing {}
-  for id, number in listed {
-    entered.steps.push(StepDraft { id, operation: :add, name: "{id}", text: "{person(number)}" })
+  for id, (number, operation, is_from_copied) in listed {
+    entered.steps.push(StepDraft {
+      id,
+      operation,
+      name: "{id}",
+      text: "{person(number)}",
+      is_from_copied,
+    })
   }
 
   for (wrong, right) in fixes { entered.corrections.accept(person(wrong), person(right)) }
@@ -34,5 +41,8 @@ test "everyone is said to be on just the steps that use their address" (
   for address, _ in directory(planned) {
     steps = entered.steps.filter(step => planned.steps[step.id].addresses.has(address))
     expect lists_with(planned, address) == steps.map(step => step.name)
+
+    // Review and Everyone are drawn from the directory.
+    expect not steps.is_empty() and not entered.corrections.fixes.has(address)
   }
 }

@@ -129,7 +129,10 @@ view UnreadRow(piece: Unread) {
 view Decisions() {
   if state.draft.corrections.fixes.is_empty() and state.draft.trusted_domains.is_empty() { return }
 
-  <Topic title="Your decisions" hint="These apply to every list, and to your later mailings too.">
+  <Topic
+    title="Your decisions"
+    hint="These apply to every list, and to your later mailings too. The one exception is a step that subtracts the copied."
+  >
     for wrong, right in state.draft.corrections.fixes {
       <li class="decision">
         <p>"{wrong} is read as " <b>"{right}"</b></p>

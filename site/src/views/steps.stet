@@ -94,6 +94,11 @@ view StepCard(step: StepDraft) {
     >
       <Tally earlier={earlier} now={state.planned.totals[at]}/>
     </PasteBox>
+    if list.ignores_fixes() {
+      <p class="hint exact">
+        "Typo fixes don’t reach this step. It takes out exactly the addresses written here."
+      </p>
+    }
     if step.operation != :add and earlier == 0 and not list.pasted.names.is_empty() {
       <p class="caution">
         "Nobody is in yet, so this does nothing. Move it below a step that adds people."
