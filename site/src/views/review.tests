@@ -106,3 +106,31 @@ test "a typo that another fix led to still says which list it's on" {
   expect tab.texts(css(".typo .hint"))
     == ["a@gmial.com, on Invited", "b@gmial.com, on Invited", "c@gmial.com, on Replied"]
 }
+
+test "a misspelled block is questioned, though each spelling is used once" {
+  tab = open_with(Mailing {
+    ..reminder("pat@quillworks.com, bo@firm.com"),
+    never_send: "pat@quilworks.com",
+  })
+
+  both: List<Text> = ["pat@quillworks.com", "bo@firm.com"]
+  expect batch(tab, 1) == both
+  expect tab.texts(css(".to-review p")) == ["Before you send, check 1 likely typo."]
+  tab.click("Review 1")
+  expect tab.texts(css(".typo p"))
+    == ["quilworks.com → quillworks.com", "pat@quilworks.com, on Never send"]
+  is_typo = each(true, false)
+  tab.click(if is_typo { "Fix quilworks.com" } else { "Keep quilworks.com" })
+  expect tab.is_visible("There’s nothing to review.")
+  tab.click("Batches 1")
+  expect batch(tab, 1) == if is_typo { ["bo@firm.com"] } else { both }
+}
+
+test "two spellings that are used equally often, by different people, aren't questioned" {
+  tab = open_with(Mailing {
+    ..reminder("pat@quillworks.com, bo@firm.com"),
+    never_send: "sam@quilworks.com",
+  })
+
+  expect tab.is_visible("Review 0")
+}
