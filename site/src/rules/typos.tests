@@ -46,3 +46,74 @@ test "the quick comparison of letters rules out no pair that's near" (
   ) else return
   expect is_near(Domain(first, 1), Domain(second, 2)) == (distance(first, second) <= 2)
 }
+
+// Among these are chains of slips, providers, and a pair that's a slip in one direction only.
+table Spelling | text: Str {
+  usual        | "quillworks.com"
+  dropped      | "quilworks.com"
+  further      | "qilwork.com"
+  short        | "qilwork.co"
+  shortest     | "qilwor.co"
+  provider     | "gmail.com"
+  rival        | "ymail.com"
+  swapped      | "gmial.com"
+}
+
+type Mailbox = pat | sam | bo
+
+fn addresses_of(entries: [(Mailbox, Spelling)]) -> List<Email> {
+  Set.of(entries.map(((mailbox, domain)) => address("{mailbox.name}@{domain.text}"))).into_list()
+}
+
+fn is_slip(wrong: Str, right: Str) -> Bool {
+  distance(wrong, right) <= if right.size >= 11 { 2 } else { 1 }
+}
+
+fn count_at(addresses: [Email], domain: Str) -> Int {
+  addresses.count(email => email.domain == domain)
+}
+
+// README.md's rule, worked out the slow way.
+fn plain_guess(addresses: [Email], domain: Str) -> Text? {
+  if providers.has(domain) { return none }
+  domains = addresses.map(email => email.domain)
+  uses = count_at(addresses, domain)
+  commoner = domains.filter(other => count_at(addresses, other) > uses)
+  for candidates in [providers, commoner.sorted_by(other => -count_at(addresses, other))] {
+    near = candidates.filter(other => is_slip(domain, other))
+    if not near.is_empty() { return near.min_by(other => distance(domain, other)) }
+  }
+
+  domains[..try domains.find(domain)].first_where(other => {
+    shares_mailbox = addresses.any(
+      email => email.domain == domain and addresses.has(address("{email.local_part}@{other}"))
+    )
+    count_at(addresses, other) == uses
+      and shares_mailbox
+      and (is_slip(domain, other) or is_slip(other, domain))
+  })
+}
+
+test "the guesses agree with a plain version, and keeping a domain ends just its own question" (
+  entries: List<(Mailbox, Spelling)>,
+  kept: List<Spelling>,
+) {
+  addresses = addresses_of(entries)
+  trusted = Set.of(kept.map(domain => Text(domain.text)))
+  doubted = Set.of(addresses.map(email => email.domain)).difference(trusted)
+  expect find_typos(addresses, trusted).map(typo => (typo.domain, typo.likely))
+    == doubted.filter_map(domain => (domain, try plain_guess(addresses, domain)))
+}
+
+test "one mailbox at two near spellings of a company's domain never goes unquestioned" (
+  others: List<(Mailbox, Spelling)>,
+) {
+  (one, other) = each(
+    (Spelling.usual, Spelling.dropped),
+    (Spelling.dropped, Spelling.usual),
+    (Spelling.short, Spelling.shortest),
+  )
+  addresses = addresses_of(others + [(Mailbox.pat, one), (Mailbox.pat, other)])
+  expect find_typos(addresses, Set())
+    .any(typo => typo.domain == one.text or typo.domain == other.text)
+}

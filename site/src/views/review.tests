@@ -134,3 +134,15 @@ test "two spellings that are used equally often, by different people, aren't que
 
   expect tab.is_visible("Review 0")
 }
+
+test "of two equally used spellings, the one that's offered is on the list that's read first" {
+  // These are the two steps, Never send, and then two teams.
+  (first, second) = each((0, 1), (1, 2), (2, 3), (3, 4), (0, 4))
+  var texts = List.filled(5, Text(""))
+  texts[first] = "pat@quilworks.com"
+  texts[second] = "pat@quillworks.com"
+  teams = [TeamDraft { id: 3, text: texts[3] }, TeamDraft { id: 4, text: texts[4] }]
+  tab = open_with(Mailing { ..reminder(texts[0], replied: texts[1]), never_send: texts[2], teams })
+  tab.click("Review 1")
+  expect tab.texts(css(".domains")) == ["quillworks.com → quilworks.com"]
+}
