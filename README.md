@@ -23,7 +23,7 @@ Each of these can mail or miss somebody. Only the first comes with a warning on 
 1. **Which team gives way?** The brief says that a team is split only when it's larger than a batch. That can't always hold if teams share people: two teams of three with one member in common can't both be whole in batches of three, unless someone is mailed twice. Only in such a case, the page splits a team that would fit, favors the one that's higher in the list, and says so.
 2. **Should doubtful names go to Review?** `Lee, Ann <…>` is taken as one person, so `Bo, Ann <…>` is too. Words that follow an address are taken for a name or a spreadsheet's other columns, so `ann@firm.com Bo Ek` is one person as well. Either way Bo isn't added, subtracted or blocked. Asking about each would fill Review on most pastes from Outlook or a spreadsheet.
 3. **Should Review doubt more addresses?** `1.bo@firm.com` is read with its `1.`, a bare `a|b@x.io` as b@x.io, and `Ann (ann@old.com) <ann@new.com>` as two people. Each may be just what was meant.
-4. **How bold should typo guesses be?** Two spellings of a company's domain that are used equally often aren't questioned, even for the same mailbox. A real domain that's near a well-known one is questioned however many use it, so Review offers me.com for ge.com.
+4. **How bold should typo guesses be?** A real domain that's near a well-known one is questioned however many use it, so Review offers me.com for ge.com.
 
 ## The rules
 
@@ -67,6 +67,20 @@ The proofs take the parser's word for which addresses a text has, and stop at th
 - All that the page draws, saves and undoes.
 
 One rule is **checked at run time**: saved lists are refused as they load if the batch size is under 1, or if one fix leads to another.
+
+## What Review takes for a typo
+
+Two domains are near if they differ by one letter that's added, dropped, changed or swapped, or by two if the right one has 11 characters or more. A domain's uses are its different addresses, on all the lists. Review offers, in this order:
+
+1. A well-known provider that's near.
+2. A near domain that's used more often.
+3. A near domain that's used equally often, and shares a mailbox (the part before the @). Nobody can tell which is right, so it offers the spelling that comes first, reading the steps from the top, then Never send, then the teams. That may be the wrong one: if so, retype it in its list.
+
+Its limits:
+
+- Well-known providers are never questioned, so neither is pat@ymail.com beside pat@gmail.com.
+- Two domains that are used equally often, and share no mailbox, aren't questioned.
+- **Keep** vouches for the one spelling that was questioned, and doesn't bring up the opposite guess. If you later change the lists so that it comes first or is the commoner, Review asks about the other.
 
 ## Good to know
 

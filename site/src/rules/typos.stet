@@ -16,15 +16,18 @@ const provider_names = """
 pub data Typo { key domain: Text, likely: Text, addresses: List<Email> }
 
 // `addresses` are from all the lists, so that the usual spelling of a domain can outvote a slip.
+// Their order settles a tie.
 pub fn find_typos(addresses: [Email], trusted: Set<Text>) -> List<Typo> {
   by_domain = addresses.group_by(address => address.domain)
   well_known = providers.map(name => Domain(name, 0))
   seen = by_domain.map((name, users) => Domain(name, users.size))
   commonest = seen.sorted_by(domain => -domain.uses)
+  twins = find_twins(seen, by_domain)
   seen.filter_map(domain => {
     if trusted.has(domain.name) or providers.has(domain.name) { return none }
     outvoting = commonest[..commonest.partition_point(other => other.uses > domain.uses)]
-    likely = closest(domain, well_known) else try closest(domain, outvoting)
+    likely =
+      closest(domain, well_known) else closest(domain, outvoting) else try twins.get(domain.name)
     Typo { domain: domain.name, likely, addresses: by_domain[domain.name] }
   })
 }
@@ -49,13 +52,56 @@ fn closest(domain: Domain, candidates: [Domain]) -> Text? {
   near.min_by(candidate => distance(domain.name, candidate.name))?.name
 }
 
+// Two domains are twins if either could be a slip for the other, they're used equally often, and
+// they share a mailbox. Nobody can tell which is right, so this maps each to its first twin. That's
+// always an earlier one, so that keeping a spelling can't bring up the opposite guess.
+fn find_twins(seen: [Domain], by_domain: Map<Text, List<Email>>) -> Map<Text, Text> {
+  var twins = Map<Text, Text>()
+
+  // For each mailbox and number of uses, this has the positions of the domains so far that have
+  // both.
+  var met = Map<(Text, Int), List<Int>>()
+  for at, domain in seen {
+    var first = at
+    for address in by_domain[domain.name] {
+      edit earlier = met.get_or_insert((address.local_part, domain.uses), [])
+      twin = earlier.first_where(other => are_near(domain, seen[other]))
+      first = min(first, twin else at)
+      earlier.push(at)
+    }
+
+    if first < at { twins[domain.name] = seen[first].name }
+  }
+
+  twins
+}
+
+// The longer name allows at least as many slips as the shorter.
+fn are_near(a: Domain, b: Domain) -> Bool {
+  if a.name.size <= b.name.size { is_near(a, b) } else { is_near(b, a) }
+}
+
 fn is_near(domain: Domain, candidate: Domain) -> Bool {
   // Short names are often two letters apart by chance, as ibm.com and hbo.com are.
   allowed = if candidate.name.size >= 11 { 2 } else { 1 }
 
   // One slip can lose a letter and gain another, and no more.
   if (domain.letters ^ candidate.letters).count_ones() > 2 * allowed { return false }
-  distance(domain.name, candidate.name) <= allowed
+  is_within(domain.name, candidate.name, allowed)
+}
+
+// Whether `distance(a, b) <= slips`. This gives up early, as a list of info@ addresses has all of
+// its domains compared with each other.
+fn is_within(a: [u8], b: [u8], slips: Int) -> Bool {
+  if (a.size - b.size).abs() > slips { return false }
+  at = a.common_prefix(b).size
+  if at == a.size or at == b.size { return true }
+  if slips == 0 { return false }
+  is_swap = a.get(at + 1) == b[at] and b.get(at + 1) == a[at]
+  is_within(a[at + 1..], b[at + 1..], slips - 1)
+    or is_within(a[at + 1..], b[at..], slips - 1)
+    or is_within(a[at..], b[at + 1..], slips - 1)
+    or (is_swap and is_within(a[at + 2..], b[at + 2..], slips - 1))
 }
 
 // Counts the letters that were added, dropped, changed, or swapped with a neighbor.

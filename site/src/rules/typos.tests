@@ -47,6 +47,14 @@ test "the quick comparison of letters rules out no pair that's near" (
   expect is_near(Domain(first, 1), Domain(second, 2)) == (distance(first, second) <= 2)
 }
 
+type Slips = Int where 0 <= it <= 3
+
+test "giving up early agrees with the whole distance" (a: List<Bool>, b: List<Bool>, slips: Slips) {
+  // With only two letters, most pairs are a few slips apart, and many of those are swaps.
+  (first, second) = (a.map(bit => u8(Int(bit))), b.map(bit => u8(Int(bit))))
+  expect is_within(first, second, slips) == (distance(first, second) <= slips)
+}
+
 // Among these are chains of slips, providers, and a pair that's a slip in one direction only.
 table Spelling | text: Str {
   usual        | "quillworks.com"
