@@ -128,6 +128,19 @@ test "clearing the example leaves nothing of it, and asks first if it's been typ
   expect tab.value("People never to send to") == "a@x.io"
 }
 
+test "typing over the example offers a new mailing, which keeps the never-send list and teams" {
+  tab = open_tab("/")
+  expect tab.is_visible("This is an example.") and not tab.is_visible("New mailing")
+  tab.type("People in Invited", "ann@firm.com")
+  tab.type("People never to send to", "bo@firm.com")
+  tab.click("New mailing")
+  tab.click("Clear the steps")
+  if each(false, true) { tab.reload() }
+  expect tab.texts(css(".step .found")) == ["0 addresses", "0 addresses"]
+  expect tab.value("People never to send to") == "bo@firm.com" and tab.is_visible("Teams 3")
+  expect tab.is_visible("New mailing") and not tab.is_visible("This is an example.")
+}
+
 test "the page says so if what it saved can't be read" {
   tab = open_tab("/")
   tab.store(:local, "mailing", `{"limit": 0}`)
