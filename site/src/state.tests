@@ -141,6 +141,53 @@ test "typing over the example offers a new mailing, which keeps the never-send l
   expect tab.is_visible("New mailing") and not tab.is_visible("This is an example.")
 }
 
+type Edit =
+  | step_text
+  | step_name
+  | step_operation
+  | step_added
+  | step_removed
+  | block_typed
+  | block_clicked
+  | team_text
+  | team_name
+  | team_added
+  | team_removed
+
+test "any change to the example's lists offers a new mailing, until it's undone" {
+  set_time_limit(120s)
+  tab = open_tab("/")
+
+  // These aren't changes to a list.
+  tab.type("Batch size", "9")
+  tab.click("Review 3")
+  tab.click("Fix quilworks.example")
+  tab.click("Batches 3")
+
+  for change in Edit.all {
+    expect not tab.is_visible("New mailing")
+    if change == :team_text { tab.click("Teams 3") }
+    match change {
+      :step_text => tab.type("People in Replied", "")
+      :step_name => tab.type("Name of step 1", "Mine")
+      :step_operation => tab.type("What Replied does", "Keep only")
+      :step_added => tab.click("Add…")
+      :step_removed => tab.click("Remove Replied")
+      :block_typed => tab.type("People never to send to", at_x("a"))
+      :block_clicked => for name in ["Sam Whitlock", "Never send to this address", "Close"] {
+        tab.click(name)
+      }
+      :team_text => tab.type("People in Design", at_x("a"))
+      :team_name => tab.type("Name of team 1", "Mine")
+      :team_added => tab.click("Add a team")
+      :team_removed => tab.click("Remove Design")
+    }
+
+    expect tab.is_visible("New mailing")
+    tab.click("Undo")
+  }
+}
+
 test "the page says so if what it saved can't be read" {
   tab = open_tab("/")
   tab.store(:local, "mailing", `{"limit": 0}`)

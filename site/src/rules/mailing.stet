@@ -98,6 +98,7 @@ pub fn Mailing.next(self) -> Mailing {
   claim result.teams == @teams and identical(result.corrections, @corrections)
   claim result.limit == @limit and identical(result.trusted_domains, @trusted_domains)
   claim every step in result.steps { step.text.is_empty() }
+  claim not result.is_example
 
   var next = self
   for step in @steps { next.remove(:step(step.id)) }
