@@ -6,7 +6,7 @@ It's written in Stet, whose pages are experimental, and has been tried only in C
 
 ## Using it
 
-The page opens with an example. Press **Start with my own lists**, and then:
+The page opens with an example. Press **Start with my own lists** to clear all of it, or type over it: **New mailing** appears as soon as you change any of its steps, its teams or its never-send list. Then:
 
 1. **Stack steps.** Paste recipient lines into steps that *Add*, *Subtract* or *Keep only* (intersect). They run from the top down, and can be dragged. Quoted names, whole headers, spreadsheet rows and repeats are fine.
 2. **Fill in Never send and Teams,** if you have any. **New mailing** keeps both.
@@ -47,7 +47,7 @@ These are **proved** for every mailing. "On a list" means that the address was r
 
 - Once you accept a fix, the typo reads as the right address, or as whatever else you've corrected that to. Anything that read as the typo follows it, and no other address changes.
 - Taking a fix back changes only that typo.
-- The next mailing keeps the never-send list, the teams, your decisions about typos and the batch size.
+- The next mailing keeps the never-send list, the teams, your decisions about typos and the batch size. Its steps are blank, and it's never marked as the example.
 
 *Explanations* ([explanation.stet](site/src/rules/explanation.stet))
 

@@ -48,6 +48,15 @@ pub fn example() -> Mailing {
   }
 }
 
+// Whether this is the example, with its steps, never-send list and teams just as they came.
+pub fn is_untouched_example(mailing: Mailing) -> Bool {
+  given = example()
+  mailing.is_example
+    and mailing.steps == given.steps
+    and mailing.never_send == given.never_send
+    and mailing.teams == given.teams
+}
+
 fn staff(mailboxes: Str) -> Text {
   mailboxes.words().list().map(mailbox => "{mailbox}@larkfield.example").join("\n")
 }

@@ -100,7 +100,7 @@ pub fn Mailing.next(self) -> Mailing {
   claim every step in result.steps { step.text.is_empty() }
   claim not result.is_example
 
-  var next = self
+  var next = Mailing { ..self, is_example: false }
   for step in @steps { next.remove(:step(step.id)) }
   id = @unused_id()
   next.steps = [

@@ -1,6 +1,6 @@
 import icons { Icon }
 import widgets/dialog
-import ../rules/example { example }
+import ../rules/example { example, is_untouched_example }
 import ../rules/mailing { Mailing }
 import ../state
 import ./paste_box { box_id }
@@ -35,7 +35,7 @@ pub view Masthead() {
       >
         <Icon name={icons.redo_2}/>
       </button>
-      if not state.draft.is_example {
+      if not is_untouched_example(state.draft) {
         <button on.click={start_next_mailing()}>"New mailing"</button>
       }
     </div>
