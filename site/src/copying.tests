@@ -27,6 +27,18 @@ test "a copied batch is marked once, until the marks are cleared" {
   expect tab.count(css(".postmark")) == 0
 }
 
+test "clearing the marks asks first, and Cancel changes nothing" {
+  tab = open_with(Mailing { ..reminder("ann@firm.com, bo@firm.com, cy@firm.com"), limit: 2 })
+  tab.click("Copy batch 1")
+  tab.click("Clear the marks")
+  expect tab.is_visible("Clear 2 marks?")
+  if each(true, false) { tab.click("Cancel") } else { tab.press("escape") }
+  expect tab.texts(css(".progress")) == ["2 of 3 copied."]
+  tab.click("Clear the marks")
+  tab.click("Clear")
+  expect tab.count(css(".postmark, .progress")) == 0
+}
+
 test "a reply that comes halfway through sending gets nobody missed or mailed twice" {
   tab = open_with(reminder(at_x("a b c d e f")))
   tab.click("Copy batch 1")
