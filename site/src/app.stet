@@ -7,6 +7,7 @@ import ./views/masthead { Masthead }
 import ./views/people { People }
 import ./views/why { PersonFinder, WhySheet }
 import ./copier { BrowserCopier, Copier }
+import ./copying
 import ./state
 import ./views/teams { Teams }
 import ./views/batches { Batches }
@@ -14,6 +15,17 @@ import ./views/review { Review, ReviewNotice }
 import ./views/steps { Steps }
 
 with Copier = BrowserCopier {}
+
+// Undo doesn't bring back the Copied marks, so no button may clear them without a yes. They're only
+// replaced along with a whole mailing, which Undo does bring them back with.
+claim before copying.clear_marks() { dialog.confirm returned true }
+
+claim never uses copying.set_marks except [
+  copying.clear_marks,
+  state.start_over,
+  state.undo_change,
+  state.redo_change,
+]
 
 type Shortcut = undo | redo | find
 

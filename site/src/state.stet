@@ -92,7 +92,7 @@ pub fn redo_change() {
 pub fn start_over(fresh: Mailing) {
   change(it => it = fresh)
   @mailing_number += 1
-  copying.clear_marks()
+  copying.set_marks(Set())
 }
 
 // Returns the new step's id.
