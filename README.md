@@ -55,6 +55,10 @@ These are **proved** for every mailing. "On a list" means that the address was r
 - It blames the never-send list just for the people on it. Otherwise it blames the last step that moved the person in or out, or says that no step adds them only if none does.
 - For each step, it's right about whether they were on its list, and whether they were in afterward.
 
+*Copied marks* ([app.stet](site/src/app.stet))
+
+- **Clear the marks** acts only after you've answered yes to a question. The number in that question, and which marks go, are only tested.
+
 The proofs take the parser's word for which addresses a text has, and stop at the values that are handed to the page. They say what a plan is once it's been worked out, and not that working it out can't crash. These are **only tested**:
 
 - Putting a paste into its list, reading addresses and names from it, and reporting what couldn't be read.
@@ -96,6 +100,7 @@ Its limits:
 - The limit counts only a batch's addresses, so leave room for any that you add yourself.
 - Batches are packed tightly, but not always into the fewest possible.
 - Undo doesn't change the Copied marks, since it can't unsend a message. Undoing **New mailing** brings back the earlier mailing with its own marks.
+- **Clear the marks** can't be undone. Its question counts every mark that will go, including those of people who've since been left out. Marks that another tab makes while it's open stay.
 - Typing gets sluggish with thousands of people. With 3,000, a keystroke took 0.2 to 0.6 seconds.
 
 ## Working on it

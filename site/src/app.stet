@@ -16,16 +16,11 @@ import ./views/steps { Steps }
 
 with Copier = BrowserCopier {}
 
-// Undo doesn't bring back the Copied marks, so no button may clear them without a yes. They're only
-// replaced along with a whole mailing, which Undo does bring them back with.
-claim before copying.clear_marks() { dialog.confirm returned true }
+// Undo can't bring back marks that were cleared, so no button may clear them without a yes.
+claim before copying.clear_marks(_) { dialog.confirm returned true }
 
-claim never uses copying.set_marks except [
-  copying.clear_marks,
-  state.start_over,
-  state.undo_change,
-  state.redo_change,
-]
+// Otherwise they're only replaced along with a whole mailing, and that can be undone.
+claim never uses copying.set_marks except [state.start_over, state.undo_change, state.redo_change]
 
 type Shortcut = undo | redo | find
 

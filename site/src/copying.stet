@@ -52,7 +52,7 @@ fn mark_copied(batch: [Email]) { @progress.change(it => it.copied.extend(batch))
 
 pub fn set_marks(people: Set<Email>) { @progress.set(Progress { copied: people }) }
 
-pub fn clear_marks() { set_marks(Set()) }
+pub fn clear_marks(people: Set<Email>) { @progress.change(it => it.copied.remove_all(people)) }
 
 pub fn subtract_copied() {
   state.subtract_copied(output.write(@copied.keys(), state.names, Style { separator: :line }))

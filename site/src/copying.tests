@@ -24,6 +24,7 @@ test "a copied batch is marked once, until the marks are cleared" {
   expect tab.texts(css(".progress")) == ["2 of 5 copied."]
   expect tab.texts(css(".batch:has(.postmark) h3")) == ["Batch 2"]
   tab.click("Clear the marks")
+  tab.click("Clear")
   expect tab.count(css(".postmark")) == 0
 }
 
@@ -37,6 +38,28 @@ test "clearing the marks asks first, and Cancel changes nothing" {
   tab.click("Clear the marks")
   tab.click("Clear")
   expect tab.count(css(".postmark, .progress")) == 0
+}
+
+test "the question counts the marks of people who've since been left out, as those go too" {
+  tab = open_with(reminder(at_x("a b c d")))
+  tab.click("Copy batch 1")
+  tab.type("People in Replied", at_x("a"))
+  tab.click("Clear the marks")
+  expect tab.is_visible("Clear 3 marks?")
+  expect tab.has_text(css("dialog"), "This includes 1 person now left out of the batches.")
+  tab.click("Clear")
+  tab.type("People in Replied", "")
+  expect tab.count(css(".progress")) == 0
+}
+
+test "marks that another tab makes while the question is open aren't cleared" {
+  first = open_with(reminder(at_x("a b c d")))
+  second = open_tab("/")
+  first.click("Copy batch 1")
+  first.click("Clear the marks")
+  second.click("Copy batch 2")
+  first.click("Clear")
+  for tab in [first, second] { expect tab.texts(css(".progress")) == ["1 of 4 copied."] }
 }
 
 test "a reply that comes halfway through sending gets nobody missed or mailed twice" {

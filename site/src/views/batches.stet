@@ -157,8 +157,25 @@ view Progress() {
       <span class="progress">
         "{copying.copied.size} of {state.planned.remaining.size} copied."
       </span> " "
-      <button class="link" on.click={copying.clear_marks()}>"Clear the marks"</button>
+      <button class="link" on.click={ask_to_clear_marks()}>"Clear the marks"</button>
     </p>
+  }
+}
+
+action ask_to_clear_marks() {
+  skip if running
+
+  // Another tab may copy more while the question is open. Those weren't asked about, so they stay.
+  marks = copying.marks
+  unseen = marks.size - copying.copied.size
+  var detail = "The page will forget who has been copied, and Undo won’t bring that back."
+  if unseen > 0 {
+    detail.add(" This includes {unseen.with_noun("person", "people")} now left out of the batches.")
+  }
+
+  question = "Clear {marks.size.with_noun("mark", "marks")}?"
+  if await dialog.confirm(question, detail: detail, accept: "Clear", is_destructive: true) {
+    copying.clear_marks(marks)
   }
 }
 

@@ -71,7 +71,7 @@ test "whatever has changed, a later page counts the earlier batches that are sti
     :reply => tab.type("People in Replied", "p0@x.io")
     :smaller_batches => tab.type("Batch size", "1")
     :larger_batches => tab.type("Batch size", "3")
-    :marks_cleared => tab.click("Clear the marks")
+    :marks_cleared => for name in ["Clear the marks", "Clear"] { tab.click(name) }
   }
 
   warnings = tab.texts(css(".skipped"))
