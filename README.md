@@ -16,15 +16,6 @@ The page opens with an example. Press **Start with my own lists** to clear all o
 
 Outside a text field, `/` goes to the search, Ctrl+Z undoes and Ctrl+Shift+Z redoes (⌘ on a Mac).
 
-## Open questions for the owner
-
-Each of these can mail or miss somebody. Only the first comes with a warning on the page.
-
-1. **Which team gives way?** The brief says that a team is split only when it's larger than a batch. That can't always hold if teams share people: two teams of three with one member in common can't both be whole in batches of three, unless someone is mailed twice. Only in such a case, the page splits a team that would fit, favors the one that's higher in the list, and says so.
-2. **Should doubtful names go to Review?** `Lee, Ann <…>` is taken as one person, so `Bo, Ann <…>` is too. Words that follow an address are taken for a name or a spreadsheet's other columns, so `ann@firm.com Bo Ek` is one person as well. Either way Bo isn't added, subtracted or blocked. Asking about each would fill Review on most pastes from Outlook or a spreadsheet.
-3. **Should Review doubt more addresses?** `1.bo@firm.com` is read with its `1.`, a bare `a|b@x.io` as b@x.io, and `Ann (ann@old.com) <ann@new.com>` as two people. Each may be just what was meant.
-4. **How bold should typo guesses be?** A real domain that's near a well-known one is questioned however many use it, so Review offers me.com for ge.com.
-
 ## The rules
 
 These are **proved** for every mailing. "On a list" means that the address was read from that list's text, with your fixes applied. There's one exception: fixes don't reach the step that **Subtract the copied** makes, while it's set to Subtract.
@@ -74,7 +65,7 @@ One rule is **checked at run time**: saved lists are refused as they load if the
 
 ## What Review takes for a typo
 
-Two domains are near if they differ by one letter that's added, dropped, changed or swapped, or by two if the right one has 11 characters or more. A domain's uses are its different addresses, on all the lists. Review offers, in this order:
+Two domains are near if they differ by one letter that's added, dropped, changed or swapped, or by two if the one that's offered has 11 characters or more (in a tie, either one). A domain's uses are its different addresses, on all the lists. Review offers, in this order:
 
 1. A well-known provider that's near.
 2. A near domain that's used more often.
@@ -82,7 +73,8 @@ Two domains are near if they differ by one letter that's added, dropped, changed
 
 Its limits:
 
-- Well-known providers are never questioned, so neither is pat@ymail.com beside pat@gmail.com.
+- Well-known providers are never questioned, not even pat@ymail.com beside pat@gmail.com.
+- A real domain that's near a well-known one, such as ge.com, is questioned until you press **Keep**, however many people use it.
 - Two domains that are used equally often, and share no mailbox, aren't questioned.
 - **Keep** vouches for the one spelling that was questioned, and doesn't bring up the opposite guess. If you later change the lists so that it comes first or is the commoner, Review asks about the other.
 
@@ -91,12 +83,16 @@ Its limits:
 - Addresses match whatever their case. Dots and +tags make a different address.
 - An address with letters beyond ASCII, or any of `% ! / ?` inside it, isn't read. It's listed under Review. So is `<a|b@x.io>`, since outside the angle brackets a `|` separates the columns of a table.
 - The step that **Subtract the copied** makes says that fixes don't reach it. They do while it's set to Add or Keep only. A step that doesn't say so is ordinary, even an "Already sent" that an earlier version saved.
+- That step lists the copied people who were still in when you pressed the button. If one who was out comes back, they still have their mark.
 - A typo that you've fixed isn't in Review or Everyone just because that step still has it. If you retype the address by hand instead, the typo is listed until you press **Fix**.
 - A fix that reverses an earlier one takes its place.
 - A pasted `From:` line counts as a recipient. Lines such as `Subject:` don't.
 - A dash or an asterisk in front of an address is taken for a bullet.
 - A paste that would run into the recipient beside it gets a line of its own.
 - Words between two addresses, with no comma, semicolon or line break, are taken for the second one's name.
+- `Bo, Ann <…>` is one person, as `Lee, Ann <…>` is. So is `ann@firm.com Bo Ek`, since words after an address are taken for its name or a spreadsheet's other columns. Either way Bo isn't added, subtracted or blocked, and Review doesn't ask.
+- `1.bo@firm.com` is read with its `1.`, a bare `a|b@x.io` as b@x.io, and `Ann (ann@old.com) <ann@new.com>` as two people. Review doesn't ask about these either.
+- Where teams share people and can't all be whole, the higher team wins, and the page says so. Two teams of three with one member in common can't both be whole in batches of three, unless someone is mailed twice.
 - The limit counts only a batch's addresses, so leave room for any that you add yourself.
 - Batches are packed tightly, but not always into the fewest possible.
 - Undo doesn't change the Copied marks, since it can't unsend a message. Undoing **New mailing** brings back the earlier mailing with its own marks.

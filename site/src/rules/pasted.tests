@@ -197,3 +197,14 @@ test "pasting a name beside a recipient loses neither" {
   if is_name_first and spelling == :bracketed { return }
   for alone in parse(name).leftovers { expect pasted.leftovers.has(alone) }
 }
+
+test "doubtful entries are read as README.md says, without going to Review" {
+  (text, expected) = each(
+    ("Bo, Ann <ann@firm.com>", "Bo, Ann|ann@firm.com"),
+    ("ann@firm.com Bo Ek", "Bo Ek|ann@firm.com"),
+    ("1.bo@firm.com", "|1.bo@firm.com"),
+    ("a|b@x.io", "a|b@x.io"),
+    ("Ann (ann@old.com) <ann@new.com>", "Ann|ann@old.com; |ann@new.com"),
+  )
+  expect recipients(text).join("; ") == expected and leftovers(text) == []
+}

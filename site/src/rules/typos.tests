@@ -30,6 +30,11 @@ test "real providers, trusted domains and chance likenesses are left alone" {
   expect guesses(["ibm.com", "ibm.com", "hbo.com"]) == []
 }
 
+test "a real domain that's near a well-known one is questioned until it's kept" {
+  expect guesses(["ge.com", "ge.com", "ge.com"]) == ["ge.com > me.com"]
+  expect guesses(["ge.com"], trusted: Set.of([Text("ge.com")])) == []
+}
+
 test "a fix changes only the domain" {
   wrong = address("gmial.com+x@gmial.com")
   expect find_typos([wrong], Set())[0].fixes() == [(wrong, address("gmial.com+x@gmail.com"))]
