@@ -46,7 +46,7 @@ test "the question counts the marks of people who've since been left out, as tho
   tab.type("People in Replied", at_x("a"))
   tab.click("Clear the marks")
   expect tab.is_visible("Clear 3 marks?")
-  expect tab.has_text(css("dialog"), "This includes 1 person now left out of the batches.")
+  expect tab.has_text(css("dialog"), "This includes 1 address no longer in a batch.")
   tab.click("Clear")
   tab.type("People in Replied", "")
   expect tab.count(css(".progress")) == 0

@@ -170,7 +170,7 @@ action ask_to_clear_marks() {
   unseen = marks.size - copying.copied.size
   var detail = "The page will forget who has been copied, and Undo won’t bring that back."
   if unseen > 0 {
-    detail.add(" This includes {unseen.with_noun("person", "people")} now left out of the batches.")
+    detail.add(" This includes {unseen.with_noun("address", "addresses")} no longer in a batch.")
   }
 
   question = "Clear {marks.size.with_noun("mark", "marks")}?"
