@@ -8,10 +8,10 @@ It's written in Stet, whose pages are experimental, and has been tried only in C
 
 The page opens with an example. Press **Start with my own lists** to clear all of it, or type over it: **New mailing** appears as soon as you change any of its steps, its teams or its never-send list. Then:
 
-1. **Stack steps.** Paste recipient lines into steps that *Add*, *Subtract* or *Keep only* (intersect). They run from the top down, and can be dragged. Quoted names, whole headers, spreadsheet rows and repeats are fine.
+1. **Stack steps.** Paste recipient lines into steps that *Add*, *Subtract* or *Keep only* (intersect). They run from the top down, and can be dragged. Quoted names, whole headers, spreadsheet rows and repeats are fine, and so are [names with no address](#people-who-are-listed-by-name-alone).
 2. **Fill in Never send and Teams,** if you have any. **New mailing** keeps both.
-3. **Review** likely domain typos, and entries that couldn't be read. Nothing is corrected until you say so.
-4. **Set the batch size, and copy each batch.** If an edit mixes people you've copied with people you haven't, the page warns you and offers to subtract them. If one of them bounces, fix the typo in Review, and the right address goes back into a batch.
+3. **Review** likely domain typos, names that fit several addresses, and entries that couldn't be read. Nothing is corrected until you say so.
+4. **Set the batch size, and copy each batch.** A message names the latest one that you copied. If an edit mixes people you've copied with people you haven't, the page warns you and offers to subtract them. If one of them bounces, fix the typo in Review, and the right address goes back into a batch.
 5. **Ask why.** Click a name, or search for one, to follow that person through every step.
 
 Outside a text field, `/` goes to the search, Ctrl+Z undoes and Ctrl+Shift+Z redoes (⌘ on a Mac).
@@ -62,6 +62,29 @@ The proofs take the parser's word for which addresses a text has, and stop at th
 - All that the page draws, saves and undoes.
 
 One rule is **checked at run time**: saved lists are refused as they load if the batch size is under 1, or if one fix leads to another.
+
+## People who are listed by name alone
+
+A name with no address is looked up on all your lists. **A stranger who shares a name with one person on your lists is taken for that person.**
+
+*Reading*
+
+- Between semicolons or line breaks, text with no address and just one comma is one name if either side is a single word: `Lee, Ann` or `van der Berg, Jan`. Other unquoted commas separate names: `Ann Lee, Bo Chan`.
+- In a spreadsheet row, the name to match is the first cell that isn't an address. If that cell is one word, the next is part of the name.
+
+*Fitting*
+
+- A name fits an address that came with the same name on any step, on any team or on Never send. Every name that an address came with counts, and a fixed typo counts as its right address.
+- Case, accents, quotes, periods and spacing don't matter, and `Lee, Ann` is `Ann Lee`. A note in round brackets matters only when both names have one. Nothing looser fits, and a single word never does.
+
+*What a name stands for*
+
+- If one address fits, the name stands for it, as if it were written there. The list says how many names it matched, Review lists them, and an explanation quotes them.
+- If several fit, Review asks. Until you choose, the name stands for nobody, except on Never send, where it keeps them all out.
+- If none fits, Review lists it.
+- Matches follow your edits. An address that you choose or give settles that name on that list, in place of any match, and can be undone. **Ignore** only quiets Review.
+- Names aren't looked up in the step that **Subtract the copied** makes, while it's set to Subtract.
+- **New mailing** clears the steps that supplied the addresses. So each name on Never send or a team that fits just one address keeps it, as if you had given it. Other names stay names.
 
 ## What Review takes for a typo
 
