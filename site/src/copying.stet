@@ -33,15 +33,23 @@ pub fn text_of(batch: [Email]) -> Text { output.write(batch, state.names, @style
 
 pub fn set_style(chosen: Style) { @saved_style.set(chosen) }
 
-pub action copy_batch(batch: List<Email>) {
+pub action copy_batch(number: Int, batch: List<Email>) {
   queue if running
 
   if await Copier.write(text_of(batch)) is :copied {
     mark_copied(batch)
-    toasts.show("Copied {batch.size.with_noun("address", "addresses")}.", kind: :success)
+    announce("Copied batch {number} ({batch.size.with_noun("address", "addresses")}).")
   } else {
     @refused = batch
   }
+}
+
+// A pile of messages would cover the next Copy button. Only a toast with a button goes when its
+// caller is stopped, which is how the latest takes the place of the one before.
+action announce(message: Text) {
+  restart if running
+
+  _ = await toasts.show_with_button(message, "OK", kind: :success, duration: 5s)
 }
 
 pub fn close_refused(was_copied: Bool) {

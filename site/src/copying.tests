@@ -1,4 +1,4 @@
-import test_tabs { BrowserTab, css, open_tab }
+import test_tabs { BrowserTab, css, open_tab, wait }
 import ./copier { Copier }
 import ./helpers { at_x, batch, headline, open_with, reminder }
 import ./rules/mailing { Mailing, StepDraft }
@@ -14,6 +14,16 @@ test "each batch is copied in the style that's chosen" {
   tab.reload()
   tab.click("Copy batch 2")
   expect tab.copied() == `"Lee, Eve" <e@x.io>, f@x.io`
+}
+
+test "only the latest copy has a message, which names its batch and goes by itself" {
+  tab = open_with(reminder(at_x("a b c d")))
+  tab.click("Copy batch 2")
+  expect tab.is_visible("Copied batch 2 (1 address).")
+  tab.click("Copy batch 1")
+  expect tab.count(css(".toast")) == 1 and tab.is_visible("Copied batch 1 (3 addresses).")
+  if each(true, false) { wait(6s) } else { tab.click("OK") }
+  expect tab.count(css(".toast")) == 0
 }
 
 test "a copied batch is marked once, until the marks are cleared" {

@@ -18,7 +18,7 @@ pub view Batch(at: Int, batch: [Email]) {
       <button
         class.primary={@copied < batch.size}
         aria-label="Copy batch {at + 1}"
-        on.click={copying.copy_batch(batch)}
+        on.click={copying.copy_batch(at + 1, batch)}
       >
         <Icon name={icons.clipboard_copy}/> "Copy"
       </button>
