@@ -1,0 +1,88 @@
+// Says when two ways of writing a name are the same name.
+import text_search
+
+// What's left of a name without its case, accents, quotes, periods and spacing. `letters` has the
+// given name first, and `note` is what was in round brackets.
+pub data Name { letters: Text, note: Text, has_several_words: Bool }
+
+pub fn read_name(text: Str) -> Name {
+  (main, note) = cut_note(text_search.fold(text))
+  ordered = if main.cut(',') is (family, some(given)) and not given.has(',') {
+    "{given} {family}"
+  } else {
+    main
+  }
+
+  Name {
+    letters: squeeze(ordered),
+    note: squeeze(note),
+    has_several_words: count_words(ordered) > 1,
+  }
+}
+
+pub fn Name.fits(self, other: Name) -> Bool {
+  // Nothing looser fits, and a single word never does.
+  claim if result {
+    @letters == other.letters and @has_several_words and other.has_several_words
+  }
+
+  // A note matters only when both have one.
+  claim if @letters == other.letters and @has_several_words and other.has_several_words {
+    result != (@note != "" and other.note != "" and @note != other.note)
+  }
+
+  @has_several_words
+    and other.has_several_words
+    and @letters == other.letters
+    and (@note.is_empty() or other.note.is_empty() or @note == other.note)
+}
+
+// A note's words aren't counted.
+pub fn is_single_word(text: Str) -> Bool { count_words(cut_note(text).0) == 1 }
+
+// A note's commas aren't counted.
+pub fn has_comma(text: Str) -> Bool { cut_note(text).0.has(',') }
+
+fn count_words(text: Str) -> Int {
+  text.words().list().count(word => not squeeze(word).is_empty())
+}
+
+// Returns what's outside round brackets, and what's inside. Brackets around the whole name, as in
+// "ann@firm.com (Ann Lee)", don't make it a note.
+fn cut_note(text: Str) -> (Text, Text) {
+  if not text.has('(') { return (text, "") }
+  (outside, inside) = cut_brackets(text)
+  if squeeze(outside).is_empty() { cut_brackets(inside) } else { (outside, inside) }
+}
+
+fn cut_brackets(text: Str) -> (Text, Text) {
+  var outside = "", inside = "", depth = 0
+  for character in text.chars {
+    if character == '(' and depth == 0 {
+      depth = 1
+      outside.push(' ')
+    } else if character == ')' and depth == 1 {
+      depth = 0
+      inside.push(' ')
+    } else if depth == 0 {
+      outside.push_char(character)
+    } else {
+      depth += Int(character == '(') - Int(character == ')')
+      inside.push_char(character)
+    }
+  }
+
+  (outside, inside)
+}
+
+// Curly quotes and unusual spaces have already been made plain.
+fn squeeze(text: Str) -> Text {
+  var kept = ""
+  for character in text.chars {
+    if character is not ' ' | '.' | '"' | '\'' | '`' | '´' | '‚' | '«' | '»' | '‹' | '›' {
+      kept.push_char(character)
+    }
+  }
+
+  kept
+}
