@@ -37,11 +37,9 @@ pub fn Name.fits(self, other: Name) -> Bool {
     and (@note.is_empty() or other.note.is_empty() or @note == other.note)
 }
 
-// A note's words aren't counted.
-pub fn is_single_word(text: Str) -> Bool { count_words(cut_note(text).0) == 1 }
+pub fn without_note(text: Str) -> Text { cut_note(text).0 }
 
-// A note's commas aren't counted.
-pub fn has_comma(text: Str) -> Bool { cut_note(text).0.has(',') }
+pub fn is_single_word(text: Str) -> Bool { count_words(without_note(text)) == 1 }
 
 fn count_words(text: Str) -> Int {
   text.words().list().count(word => not squeeze(word).is_empty())

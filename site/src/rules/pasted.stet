@@ -2,7 +2,9 @@
 // reported, since a silent miss in a list to subtract would mail somebody who shouldn't be.
 import email { Email }
 import text_search
-import ./tokens { plain_text, tokenize }
+import ./layout { Phrase, is_inside_name, phrase_of, without_headers }
+import ./names { without_note }
+import ./tokens { Token, plain_text, tokenize }
 
 pub table Problem | advice: Str {
   bad_address     | "isn’t a valid address"
@@ -32,20 +34,17 @@ const other_headers: List<Text> = [
   "in-reply-to", "references",
 ]
 
-const recipient_headers: List<Text> = ["to", "cc", "bcc", "from", "required", "optional"]
-const name_wrapping = ascii_set(" '-*")
-
 // A field is what lies between two commas, semicolons or line breaks.
 type Reader {
   pasted: Pasted = Pasted {},
   // The words since the start of this field, or since its latest address.
-  words: List<Text> = [],
+  words: List<Token> = [],
   // What came before a colon in this field. It names a group if an address follows, and otherwise
   // may name a person.
-  label: Text = "",
+  label: Phrase = Phrase {},
   latest: Email? = none,
   // The last field, if it had no address. It may be the first half of "Lee, Ann <…>".
-  waiting: Text = "",
+  waiting: Phrase = Phrase {},
   follows_comma: Bool = false,
 }
 
@@ -55,9 +54,11 @@ fn Reader.read_line(edit self, line: Str) {
     return @report_skipped(value)
   }
 
-  for token in tokenize(line) {
+  tokens = without_headers(tokenize(line))
+  for at, token in tokens {
     match token {
-      :word(text) | :quoted(text) => @words.push(text)
+      :word(_) | :quoted(_) | :note(_) => @words.push(token)
+      :comma if is_inside_name(tokens, at) => @words.push(token)
       :address(address) => @add(address)
       :bad_address(text) => @add_bad(text)
       :tab => {}
@@ -76,9 +77,8 @@ fn Reader.read_line(edit self, line: Str) {
 fn Reader.add(edit self, address: Email) {
   var name = @take_name(owner: address)
   if @is_same_person(name, address.local_part) {
-    gap = if @follows_comma { ", " } else { " " }
-    name = if name.is_empty() { @waiting } else { "{@waiting}{gap}{name}" }
-    @waiting = ""
+    name = @waiting.then(if @follows_comma { ", " } else { " " }, name)
+    @waiting = Phrase {}
   }
 
   @report_waiting()
@@ -90,34 +90,22 @@ fn Reader.add(edit self, address: Email) {
 
 fn Reader.add_bad(edit self, text: Str) {
   name = @take_name()
-  if @is_same_person(name, text.cut('@').0) { @waiting = "" }
+  if @is_same_person(name, text.cut('@').0) { @waiting = Phrase {} }
   @report_waiting()
-  @label = ""
+  @label = Phrase {}
   @pasted.leftovers.push(Leftover { text, problem: :bad_address })
 }
 
 // The first name that an address is given stays.
-fn Reader.give_name(edit self, address: Email, name: Str) {
+fn Reader.give_name(edit self, address: Email, name: Phrase) {
   edit known = @pasted.names.get_or_insert(address, "")
-  if known.is_empty() { known = name }
+  if known.is_empty() { known = name.shown }
 }
 
 fn Reader.end_label(edit self) {
-  // A header starts a field even in the middle of a line, as in "Bo Ek Cc: …".
-  if @words.last() is some(word)
-      and recipient_headers.has(word.trim_chars(name_wrapping).lower_ascii()) {
-    _ = @words.pop()
-    @end_field()
-  } else {
-    name = @take_name()
-    @label = labeled(@label, name)
-  }
-
+  name = @take_name()
+  @label = @label.then(": ", name)
   @report_waiting()
-}
-
-fn labeled(label: Str, name: Str) -> Text {
-  if label.is_empty() or name.is_empty() { "{label}{name}" } else { "{label}: {name}" }
 }
 
 fn Reader.end_field(edit self, at_comma: Bool = false) {
@@ -127,24 +115,24 @@ fn Reader.end_field(edit self, at_comma: Bool = false) {
     @give_name(address, name)
   } else if not name.is_empty() or not @label.is_empty() {
     @report_waiting()
-    @waiting = labeled(@label, name)
+    @waiting = @label.then(": ", name)
   }
 
-  @label = ""
+  @label = Phrase {}
 }
 
 // A name never has an @, so copying one can't bring a second address along with it.
-fn Reader.take_name(edit self, owner: Email? = none) -> Text {
-  name = @words.take().join(" ")
-  if not name.has('@') { return name.trim_chars(name_wrapping) }
-  @report_skipped(name, except: owner)
-  ""
+fn Reader.take_name(edit self, owner: Email? = none) -> Phrase {
+  name = phrase_of(@words.take())
+  if not name.shown.has('@') { return name }
+  @report_skipped(name.shown, except: owner)
+  Phrase { ..name, shown: "" }
 }
 
 fn Reader.report_waiting(edit self) {
   if @waiting.is_empty() { return }
-  @pasted.leftovers.push(Leftover { text: @waiting, problem: :no_address })
-  @waiting = ""
+  @pasted.leftovers.push(Leftover { text: @waiting.written, problem: :no_address })
+  @waiting = Phrase {}
 }
 
 fn Reader.report_skipped(edit self, text: Str, except: Email? = none) {
@@ -157,18 +145,22 @@ fn Reader.report_skipped(edit self, text: Str, except: Email? = none) {
 
 // Guesses whether the waiting field belongs to this one, as "Lee" does to "Ann <…>", or is a person
 // whose address is missing.
-fn Reader.is_same_person(self, name: Str, mailbox: Str) -> Bool {
+fn Reader.is_same_person(self, name: Phrase, mailbox: Str) -> Bool {
   if @waiting.is_empty() { return false }
-  (first, second) = (name_words(@waiting), name_words(name))
-  if @follows_comma and first.size == 1 and second.size == 1 { return true }
+  if @follows_comma and is_half_a_name(@waiting) and is_half_a_name(name) { return true }
+  (first, second) = (name_words(@waiting.shown), name_words(name.shown))
   adds_to_name = first.any(word => mailbox.contains(word) and not second.has(word))
   adds_to_name and is_mailbox_of(first + second, mailbox)
+}
+
+fn is_half_a_name(half: Phrase) -> Bool {
+  not half.is_empty() and name_words(without_note(half.written)).size == 1
 }
 
 // Leaves out initials, which nearly any mailbox would contain.
 fn name_words(name: Str) -> List<Text> {
   folded = text_search.fold(name).replace(".", " ").replace("-", " ").replace("'", "")
-  folded.words().list().filter(word => word.size > 1).map(word => Text(word))
+  folded.replace(",", " ").words().list().filter(word => word.size > 1).map(word => Text(word))
 }
 
 // Whether the mailbox is made of this name and an initial at most, as ann.lee and alee7 are of
@@ -207,7 +199,8 @@ fn runs_into(left: Str, right: Str) -> Bool {
 fn ends_with_recipient(text: Str) -> Bool {
   tokens = tokenize(plain_text(text).lines().last() else "")
   text.ends_with(")")
-    or tokens.last_where(token => token is not :word(_) | :quoted(_)) is some(:address(_))
+    or tokens.last_where(token => token is not :word(_) | :quoted(_) | :note(_))
+      is some(:address(_))
 }
 
 fn starts_with_recipient(text: Str) -> Bool {

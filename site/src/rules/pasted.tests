@@ -72,6 +72,33 @@ test "a person with no address is reported, and isn't taken for part of the next
   expect leftovers("Ann Lee: accepted") == ["no_address: Ann Lee: accepted"]
 }
 
+fn lone(text: Str) -> Text {
+  parse(text).leftovers.filter(left => left.problem == :no_address).map(left => left.text).join("|")
+}
+
+test "text with no address and just one comma is one name if either side is a single word" {
+  (text, expected) = each(
+    ("Lee, Ann; van der Berg, Jan\nEk, Bo M.", "Lee, Ann|van der Berg, Jan|Ek, Bo M."),
+    ("To: Lee,Ann Cc: Ek, Bo; cy@firm.com", "Lee, Ann|Ek, Bo"),
+    ("van der Berg, Jan (Sales, East)", "van der Berg, Jan (Sales, East)"),
+    ("Ann Lee, Bo Chan", "Ann Lee|Bo Chan"),
+    ("Ann Lee (Sales), Bo Chan (Legal)", "Ann Lee (Sales)|Bo Chan (Legal)"),
+    ("Ann, Bo, Cy Day", "Ann|Bo|Cy Day"),
+    ("Ann,\nBo", "Ann|Bo"),
+    (`"Lee, Ann", Bo`, "Lee, Ann|Bo"),
+    (`"van der Berg, Jan Willem"`, "van der Berg, Jan Willem"),
+    ("Ann Lee, Bo <bo@firm.com>", "Ann Lee"),
+    ("bo@firm.com, Ann", "Ann"),
+  )
+  expect lone(text) == expected
+}
+
+test "a note doesn't cut an address's name in two, and is shown without its brackets" {
+  text = "Lee, Ann (Legal) <al7@firm.com>; bo@firm.com (Ek, Bo)"
+  expect recipients(text) == ["Lee, Ann Legal|al7@firm.com", "Ek, Bo|bo@firm.com"]
+  expect leftovers(text) == []
+}
+
 test "a name in front of a colon is reported" {
   expect leftovers("To: Ann <ann@firm.com>; Bo Ek Cc: Cy <cy@firm.com>") == ["no_address: Bo Ek"]
   expect leftovers("Ann Lee:\nBo Ek :)") == ["no_address: Ann Lee", "no_address: Bo Ek"]

@@ -6,6 +6,7 @@ pub type Token =
   | bad_address(Text)  // It has an @, but can't be mailed.
   | word(Text)
   | quoted(Text)
+  | note(Text)  // Words that were in round brackets.
   | colon
   | comma
   | semicolon
@@ -35,8 +36,11 @@ pub fn plain_text(text: Str) -> Text {
 }
 
 pub fn tokenize(line: Str) -> List<Token> {
-  var tokens = List<Token>(), rest = line
+  var tokens = List<Token>(), rest = line, note_starts = List<Int>()
   while not rest.is_empty() {
+    if rest[0] == '(' { note_starts.push(tokens.size) }
+    if rest[0] == ')' and note_starts.pop() is some(start) { close_note(edit tokens, start) }
+
     // A quotation mark straight after a word closes something, and doesn't open a name.
     can_open_quote =
       rest.size == line.size or line[line.size - rest.size - 1] is ' ' | '\t' | ',' | ';' | ':'
@@ -48,6 +52,38 @@ pub fn tokenize(line: Str) -> List<Token> {
   }
 
   tokens
+}
+
+// Brackets that hold an address, or run on to another entry, are passed over.
+fn close_note(edit tokens: List<Token>, start: Int) {
+  inside = tokens[start..]
+  if inside.is_empty()
+      or inside.any(token => token is :address(_) | :bad_address(_) | :semicolon | :tab) {
+    return
+  }
+
+  note = Token.note(spell(inside))
+  tokens.truncate(start)
+  tokens.push(note)
+}
+
+// Writes out the words and their punctuation, without any addresses.
+pub fn spell(tokens: [Token], has_brackets: Bool = true) -> Text {
+  var text = ""
+  for token in tokens {
+    if token is :word(_) | :quoted(_) | :note(_) and not text.is_empty() { text.push(' ') }
+    match token {
+      :word(word) | :quoted(word) => text.add(word)
+      :note(note) if has_brackets => text.add("({note})")
+      :note(note) => text.add(note.replace("(", "").replace(")", ""))
+      :comma => text.push(',')
+      :colon => text.push(':')
+      :semicolon => text.push(';')
+      :address(_) | :bad_address(_) | :tab => {}
+    }
+  }
+
+  text
 }
 
 // Always consumes something, but returns none if that has no meaning, as a space hasn't.

@@ -16,6 +16,13 @@ expect tokenize("'ann@firm.com', ann@firm.com.") == [ann(), :comma, ann()]
 expect tokenize("Ann [MailTo:ann@firm.com] <mailto:ann@firm.com>") == [:word("Ann"), ann()]
 expect tokenize(`"Ann \"Nan\" Lee"`) == [:quoted(`Ann "Nan" Lee`)]
 
+test "words in round brackets are a note, unless the brackets hold more than words" {
+  expect tokenize(`Ann (Sales, "East" (old))`) == [:word("Ann"), :note("Sales, East (old)")]
+  expect tokenize("(Ann ann@firm.com) (ann@firm.com)") == [:word("Ann"), ann()]
+  expect tokenize("(Ann; Bo) () Cy) (Di")
+    == [:word("Ann"), :semicolon, :word("Bo"), :word("Cy"), :word("Di")]
+}
+
 test "a damaged address isn't read as somebody else's" {
   expect tokenize("<ann lee@firm.com>") == [:bad_address("ann lee@firm.com")]
   expect tokenize("<ann,lee@firm.com>") == [:bad_address("ann,lee@firm.com")]
