@@ -53,3 +53,45 @@ pub fn is_inside_name(tokens: [Token], at: Int) -> Bool {
 }
 
 fn ends_field(token: Token) -> Bool { token is :comma | :semicolon | :address(_) | :bad_address(_) }
+
+// Returns the cells that aren't blank, if the line is a spreadsheet's row. A tab that indents a
+// line, or follows a label or a separator as in "To:⇥Ann Lee", is only a space.
+pub fn cells_of(tokens: [Token]) -> List<[Token]>? {
+  var cells = List<[Token]>(), start = 0
+  for at, token in tokens {
+    if token is :tab and tokens[..at].last() is not some(:colon | :comma | :semicolon) {
+      cells.push(tokens[start..at])
+      start = at + 1
+    }
+  }
+
+  if cells.is_empty() { return none }
+  cells.push(tokens[start..])
+  cells.retain(cell => has_address(cell) or has_name(cell))
+
+  // A semicolon ends a name, so "Ann Lee; Bo Chan⇥" starts a list and not a row.
+  is_list = cells.first_where(has_name) is some(cell) and cell.has(:semicolon)
+  if cells.size < 2 or is_list { none } else { cells }
+}
+
+// A row's name is in its first cell that isn't an address, and in the next if that's one word. If
+// that cell is like "Ann Lee <…>", the name is just that address's own.
+pub fn name_of_row(cells: [[Token]]) -> Phrase? {
+  at = try cells.find_where(has_name)
+  if has_address(cells[at]) { return none }
+  name = phrase_of(cells[at])
+  if is_single_word(name.written) and cells.get(at + 1) is some(next) {
+    return name.then(" ", phrase_of(next))
+  }
+
+  name
+}
+
+// A damaged address counts.
+pub fn has_address(tokens: [Token]) -> Bool {
+  tokens.any(token => token is :address(_) | :bad_address(_))
+}
+
+pub fn has_name(cell: [Token]) -> Bool {
+  cell.any(token => token is :word(text) | :quoted(text) | :note(text) and not text.trim_chars(name_wrapping).is_empty())
+}

@@ -2,8 +2,10 @@
 // reported, since a silent miss in a list to subtract would mail somebody who shouldn't be.
 import email { Email }
 import text_search
-import ./layout { Phrase, is_inside_name, phrase_of, without_headers }
-import ./names { without_note }
+import ./layout {
+  Phrase, cells_of, has_name, is_inside_name, name_of_row, phrase_of, without_headers,
+}
+import ./names { Name, read_name, without_note }
 import ./tokens { Token, plain_text, tokenize }
 
 pub table Problem | advice: Str {
@@ -14,9 +16,20 @@ pub table Problem | advice: Str {
 
 pub data Leftover { text: Text, problem: Problem }
 
-// `names` has each address once, in the order it came, with its name or "".
+// An address, and a name that it came with.
+pub data Naming { name: Name, address: Email }
+
+// A name that came with no address, as it was first written. `position` counts the addresses before
+// it. `former` is how Review listed it before names were matched, with a note or a row's other
+// cells run in, since an answer may have been saved under that.
+pub data LoneName { text: Text, position: Int, former: Name }
+
+// `names` has each address once, in the order it came, with the name to show or "". Each lone name
+// is among the leftovers too.
 pub data Pasted {
   names: Map<Email, Text> = Map(),
+  namings: List<Naming> = [],
+  lone_names: Map<Name, LoneName> = Map(),
   repeats: Int = 0,
   leftovers: List<Leftover> = [],
 }
@@ -43,9 +56,12 @@ type Reader {
   // may name a person.
   label: Phrase = Phrase {},
   latest: Email? = none,
+  is_latest_named: Bool = false,
   // The last field, if it had no address. It may be the first half of "Lee, Ann <…>".
   waiting: Phrase = Phrase {},
   follows_comma: Bool = false,
+  // In a spreadsheet's row, it's the cells and not the fields that give the names to match.
+  is_in_row: Bool = false,
 }
 
 fn Reader.read_line(edit self, line: Str) {
@@ -55,6 +71,38 @@ fn Reader.read_line(edit self, line: Str) {
   }
 
   tokens = without_headers(tokenize(line))
+  if cells_of(tokens) is some(cells) { @read_row(tokens, cells) } else { @read_fields(tokens) }
+}
+
+fn Reader.read_row(edit self, tokens: [Token], cells: [[Token]]) {
+  @report_waiting()
+  @is_in_row = true
+  @read_fields(tokens)
+  @report_waiting()
+  @is_in_row = false
+
+  if name_of_row(cells) is some(name) {
+    for token in tokens {
+      if token is :address(address) { @add_naming(address, name) }
+    }
+
+    if not layout.has_address(tokens) {
+      @report_lone(name.written, former: phrase_of(tokens).shown)
+    }
+  }
+
+  // A cell such as "Bo Ek <…>; Cy Ng" has names of its own.
+  for cell in cells {
+    if not layout.has_address(cell) or not has_name(cell) { continue }
+    var inner = Reader {}
+    inner.read_fields(cell)
+    inner.report_waiting()
+    @pasted.namings.extend(inner.pasted.namings)
+    for _, lone in inner.pasted.lone_names { @report_lone(lone.text, former: lone.text) }
+  }
+}
+
+fn Reader.read_fields(edit self, tokens: [Token]) {
   for at, token in tokens {
     match token {
       :word(_) | :quoted(_) | :note(_) => @words.push(token)
@@ -85,7 +133,9 @@ fn Reader.add(edit self, address: Email) {
 
   if @pasted.names.has(address) { @pasted.repeats += 1 }
   @give_name(address, name)
+  @add_naming(address, name)
   @latest = address
+  @is_latest_named = not name.written.is_empty()
 }
 
 fn Reader.add_bad(edit self, text: Str) {
@@ -96,7 +146,12 @@ fn Reader.add_bad(edit self, text: Str) {
   @pasted.leftovers.push(Leftover { text, problem: :bad_address })
 }
 
-// The first name that an address is given stays.
+fn Reader.add_naming(edit self, address: Email, name: Phrase) {
+  if @is_in_row or name.written.is_empty() { return }
+  @pasted.namings.push(Naming { name: read_name(name.written), address })
+}
+
+// The first name that an address is given is the one that's shown.
 fn Reader.give_name(edit self, address: Email, name: Phrase) {
   edit known = @pasted.names.get_or_insert(address, "")
   if known.is_empty() { known = name.shown }
@@ -113,6 +168,9 @@ fn Reader.end_field(edit self, at_comma: Bool = false) {
   name = @take_name()
   if @latest.take() is some(address) {
     @give_name(address, name)
+
+    // In "Ann Lee <…> Bo Ek", the address didn't come with Bo's name.
+    if not @is_latest_named { @add_naming(address, name) }
   } else if not name.is_empty() or not @label.is_empty() {
     @report_waiting()
     @waiting = @label.then(": ", name)
@@ -121,7 +179,7 @@ fn Reader.end_field(edit self, at_comma: Bool = false) {
   @label = Phrase {}
 }
 
-// A name never has an @, so copying one can't bring a second address along with it.
+// A name that's shown never has an @, so copying one can't bring a second address along with it.
 fn Reader.take_name(edit self, owner: Email? = none) -> Phrase {
   name = phrase_of(@words.take())
   if not name.shown.has('@') { return name }
@@ -131,8 +189,19 @@ fn Reader.take_name(edit self, owner: Email? = none) -> Phrase {
 
 fn Reader.report_waiting(edit self) {
   if @waiting.is_empty() { return }
-  @pasted.leftovers.push(Leftover { text: @waiting.written, problem: :no_address })
-  @waiting = Phrase {}
+  name = replace(edit @waiting, Phrase {})
+  if not @is_in_row { @report_lone(name.written, former: name.shown) }
+}
+
+fn Reader.report_lone(edit self, text: Str, former: Str) {
+  @pasted.leftovers.push(Leftover { text, problem: :no_address })
+  name = read_name(text)
+  if @pasted.lone_names.has(name) { return }
+  @pasted.lone_names[name] = LoneName {
+    text,
+    position: @pasted.names.size,
+    former: if former == text { name } else { read_name(former) },
+  }
 }
 
 fn Reader.report_skipped(edit self, text: Str, except: Email? = none) {

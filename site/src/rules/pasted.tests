@@ -99,6 +99,64 @@ test "a note doesn't cut an address's name in two, and is shown without its brac
   expect leftovers(text) == []
 }
 
+// Whether the text's addresses came with just these names, which are written as "Ann Lee=ann".
+fn has_namings(text: Str, expected: Str) -> Bool {
+  pairs = expected.split('|').list().filter_map(pair => {
+    (name, mailbox) = pair.cut('=')
+    Naming { name: read_name(name), address: try Email.read("{try mailbox}@x.io") }
+  })
+
+  parse(text).namings == pairs
+}
+
+test "an address keeps every name that it came with, and no other" {
+  (text, expected) = each(
+    ("Ann Lee <a@x.io>, a@x.io, Annie Lee <A@x.io>", "Ann Lee=a|Annie Lee=a"),
+    ("Lee, Ann (Legal) <a@x.io>; b@x.io (Ek, Bo)", "Ann Lee (Legal)=a|(Ek, Bo)=b"),
+    (`"Ann Lee (a@x.io)" <a@x.io>`, "Ann Lee (a@x.io)=a"),
+    ("Ann Lee <a@x.io> Bo Ek", "Ann Lee=a"),
+    ("Sales Team: a@x.io, b@x.io;", ""),
+    ("Ann Lee; a@x.io", ""),
+    ("Ann Lee <a@x>, b@x.io", ""),
+  )
+  expect has_namings(text, expected)
+}
+
+test "a row's name is its first cell that isn't an address, and the next if that's one word" {
+  (row, expected) = each(
+    ("Ann\tLee\tSales\ta@x.io", "Ann Lee=a"),
+    ("\tAnn\t\tLee\ta@x.io\t", "Ann Lee=a"),
+    ("Ann\ta@x.io\tSales", "Ann=a"),
+    ("Bo Chan\tLegal; Tax, East\tb@x.io", "Bo Chan=b"),
+    ("c@x.io\tDay, Cy\tBo Chan", "Cy Day=c"),
+    ("Ann Lee\ta@x.io\tb@x.io", "Ann Lee=a|Ann Lee=b"),
+    ("Ann Lee <a@x.io>\tBo Chan\tb@x.io", "Ann Lee=a"),
+    ("Robert Ek\tBob Ek <b@x.io>", "Robert Ek=b|Bob Ek=b"),
+  )
+  expect has_namings(row, expected) and leftovers(row) == []
+}
+
+test "a row with no address is one lone name" {
+  rows = "Ann Lee\tRequired Attendee\tNone\nDay, Cy\tOptional, late\nBo\tEk\tSales\nek@x.io"
+  expect lone(rows) == "Ann Lee|Day, Cy|Bo Ek" and has_namings(rows, "")
+  expect leftovers("Ann Lee\tSales\tann@firm") == ["bad_address: ann@firm"]
+}
+
+test "a tab that's only a space hides no name" {
+  text = each(
+    "To:\tLee, Ann; Bo Chan",
+    "\tLee, Ann;\tBo Chan\t",
+    "•\tLee, Ann\n-\tBo Chan",
+    "Cy Day\tc@x.io; Lee, Ann; Bo Chan",
+  )
+  expect lone(text) == "Lee, Ann|Bo Chan"
+}
+
+test "a lone name is kept once, as it was first written, with its place among the addresses" {
+  found = parse("a@x.io; Lee, Ann; b@x.io; ANN LEE; Ann Lee (Sales)").lone_names.values()
+  expect found.map(name => "{name.position} {name.text}") == ["1 Lee, Ann", "2 Ann Lee (Sales)"]
+}
+
 test "a name in front of a colon is reported" {
   expect leftovers("To: Ann <ann@firm.com>; Bo Ek Cc: Cy <cy@firm.com>") == ["no_address: Bo Ek"]
   expect leftovers("Ann Lee:\nBo Ek :)") == ["no_address: Ann Lee", "no_address: Bo Ek"]
