@@ -2,7 +2,8 @@
 import email { Email }
 import ./batching { favors_higher_teams, has_each_once, keeps_teams, make_batches }
 import ./corrections { Corrections }
-import ./mailing { Mailing, StepDraft }
+import ./mailing { ListId, Mailing, StepDraft }
+import ./matching { AddressBook, Lookup, look_up }
 import ./packing { Group, Limit, all_fit, appearances, is_tight }
 import ./pasted { Pasted, parse }
 import ./selection {
@@ -15,15 +16,21 @@ pub data StepList {
   operation: Operation,
   is_from_copied: Bool,
   pasted: Pasted,
+  lookups: List<Lookup> = [],
 }
 
 // A message to a typo didn't reach the right address, so that mustn't be subtracted for it.
 pub fn StepList.ignores_fixes(self) -> Bool { @is_from_copied and @operation == :subtract }
 
-pub data TeamList { id: Int, name: Text, pasted: Pasted }
+pub data TeamList { id: Int, name: Text, pasted: Pasted, lookups: List<Lookup> = [] }
 
-// A mailing's lists once they've been read, and before any typo is corrected.
-pub data Lists { steps: List<StepList>, never_send: Pasted, teams: List<TeamList> }
+// A mailing's lists once they've been read. What was pasted has no typo corrected.
+pub data Lists {
+  steps: List<StepList>,
+  never_send: Pasted,
+  never_send_lookups: List<Lookup> = [],
+  teams: List<TeamList>,
+}
 
 // Whether each step and team was read from its own text, and they're in the order they were
 // entered.
@@ -65,6 +72,25 @@ fn read_lists(mailing: Mailing) -> Lists {
   for at, team in mailing.teams {
     name = name_or(team.name, "Team {at + 1}")
     lists.teams.push(TeamList { id: team.id, name, pasted: parse(team.text) })
+  }
+
+  lists
+}
+
+fn with_lookups(take lists: Lists, mailing: Mailing) -> Lists {
+  namings = lists.steps.flat_map(step => step.pasted.namings)
+    + lists.never_send.namings
+    + lists.teams.flat_map(team => team.pasted.namings)
+  book = AddressBook(namings, mailing.corrections)
+  blank = AddressBook([], mailing.corrections)
+  for edit step in lists.steps {
+    source = if step.ignores_fixes() { blank } else { book }
+    step.lookups = look_up(:step(step.id), step.pasted, source, mailing.settled)
+  }
+
+  lists.never_send_lookups = look_up(:never_send, lists.never_send, book, mailing.settled)
+  for edit team in lists.teams {
+    team.lookups = look_up(:team(team.id), team.pasted, book, mailing.settled)
   }
 
   lists
@@ -137,14 +163,17 @@ pub fn Plan.new(lists: Lists, corrections: Corrections, limit: Limit) -> Plan {
     addresses: if step.ignores_fixes() {
       Set.of(step.pasted.names.keys())
     } else {
-      correct(step.pasted, corrections)
+      people_on(:step(step.id), step.pasted, step.lookups, corrections)
     },
   })
 
-  never_send = correct(lists.never_send, corrections)
+  never_send = people_on(:never_send, lists.never_send, lists.never_send_lookups, corrections)
   selection = select(steps, never_send)
   (remaining, totals) = (selection.remaining, selection.totals)
-  teams = lists.teams.map(team => correct(team.pasted, corrections).intersection(remaining))
+  teams = lists.teams.map(
+    team => people_on(:team(team.id), team.pasted, team.lookups, corrections)
+      .intersection(remaining)
+  )
   batches = make_batches(remaining, teams, limit)
 
   // Batches have only corrected addresses, so blocking the right spelling keeps its typo out too.
@@ -172,7 +201,7 @@ pub fn Plan.of(mailing: Mailing) -> Plan {
     every batch in result.batches { not batch.has(blocked) }
   }
 
-  plan = Plan(read_lists(mailing), mailing.corrections, mailing.limit)
+  plan = Plan(with_lookups(read_lists(mailing), mailing), mailing.corrections, mailing.limit)
   prove every address: Email {
     plan.remaining.has(address) == should_get_it(mailing, address)
   } by {
@@ -220,9 +249,24 @@ pub spec fn is_corrected(addresses: Set<Email>, pasted: Pasted, corrections: Cor
   }
 }
 
-fn correct(pasted: Pasted, corrections: Corrections) -> Set<Email> {
+// A name's address goes where the name is, so that it's batched as if it were written there.
+fn people_on(
+  list: ListId,
+  pasted: Pasted,
+  lookups: [Lookup],
+  corrections: Corrections,
+) -> Set<Email> {
   claim is_corrected(result, pasted, corrections)
   claim every address in result { not corrections.fixes.has(address) }
 
-  Set.of(pasted.names.keys().map(typed => corrections.apply(typed)))
+  written = pasted.names.keys().map(typed => corrections.apply(typed))
+  var people = Set<Email>(), done = 0
+  for lookup in lookups {
+    people.extend(written[done..lookup.lone.position])
+    done = lookup.lone.position
+    people.extend(lookup.stands_for(list))
+  }
+
+  people.extend(written[done..])
+  people
 }

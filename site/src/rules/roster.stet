@@ -3,12 +3,19 @@ import email { Email }
 import text_search
 import ./corrections { Corrections }
 import ./mailing { ListId }
+import ./matching { Lookup }
 import ./pasted { Pasted, parse }
 import ./plan { Plan }
 
 pub const never_send_name = "Never send"
 
-pub data AnyList { id: ListId, name: Str, pasted: read Pasted, ignores_fixes: Bool = false }
+pub data AnyList {
+  id: ListId,
+  name: Str,
+  pasted: read Pasted,
+  lookups: [Lookup],
+  ignores_fixes: Bool = false,
+}
 
 // Returns the person that an address on the list stands for. Where fixes don't reach, a typo that's
 // been fixed is nobody: it doesn't match the right address, and is never in a batch itself.
@@ -23,13 +30,25 @@ pub fn all_lists(plan: Plan) -> List<AnyList> {
       id: :step(step.id),
       name: step.name,
       pasted: step.pasted,
+      lookups: step.lookups,
       ignores_fixes: step.ignores_fixes(),
     })
   }
 
-  lists.push(AnyList { id: :never_send, name: never_send_name, pasted: plan.lists.never_send })
+  lists.push(AnyList {
+    id: :never_send,
+    name: never_send_name,
+    pasted: plan.lists.never_send,
+    lookups: plan.lists.never_send_lookups,
+  })
+
   for team in plan.lists.teams {
-    lists.push(AnyList { id: :team(team.id), name: team.name, pasted: team.pasted })
+    lists.push(AnyList {
+      id: :team(team.id),
+      name: team.name,
+      pasted: team.pasted,
+      lookups: team.lookups,
+    })
   }
 
   lists
@@ -46,10 +65,20 @@ pub fn directory(plan: Plan) -> Map<Email, Text> {
     }
   }
 
+  // A name may have got its address from a typo on a list that fixes don't reach.
+  for list in all_lists(plan) {
+    for lookup in list.lookups {
+      for address in lookup.fits {
+        if not names.has(address) { names[address] = lookup.lone.text }
+      }
+    }
+  }
+
   names
 }
 
-// Returns the names of the lists that have this spelling, or a typo that's been corrected to it.
+// Returns the names of the lists that have this spelling, a typo that's been corrected to it,
+// or a name that stands for it.
 pub fn lists_with(plan: Plan, address: Email) -> List<Text> {
   var spellings: List<Email> = [address]
   for wrong, right in plan.corrections.fixes {
@@ -59,7 +88,7 @@ pub fn lists_with(plan: Plan, address: Email) -> List<Text> {
   lists = all_lists(plan).filter(
     list => spellings.any(
       typed => list.pasted.names.has(typed) and list.person(typed, plan.corrections) is not none
-    )
+    ) or list.lookups.any(lookup => lookup.stands_for(list.id).has(address))
   )
   lists.map(list => Text(list.name))
 }
@@ -78,6 +107,11 @@ pub fn search(plan: Plan, names: Map<Email, Text>, query: Str) -> List<Email> {
       address = list.person(typed, plan.corrections) else continue
       text = text_search.fold("{name} {address}")
       if words.all(word => text.contains(word)) { found.add(address) }
+    }
+
+    for lookup in list.lookups {
+      text = text_search.fold(lookup.lone.text)
+      if words.all(word => text.contains(word)) { found.extend(lookup.fits) }
     }
   }
 

@@ -58,6 +58,7 @@ view StepCard(step: StepDraft) {
   at = state.draft.steps.find_where(other => other.id == step.id) else return
   list = state.planned.lists.steps[at]
   earlier = state.planned.totals[..at].last() else 0
+  has_nobody = state.planned.steps[at].addresses.is_empty()
 
   <div class="paper list-card step {step.operation.name}">
     <header>
@@ -99,11 +100,11 @@ view StepCard(step: StepDraft) {
         "Typo fixes don’t reach this step. It takes out exactly the addresses written here."
       </p>
     }
-    if step.operation != :add and earlier == 0 and not list.pasted.names.is_empty() {
+    if step.operation != :add and earlier == 0 and not has_nobody {
       <p class="caution">
         "Nobody is in yet, so this does nothing. Move it below a step that adds people."
       </p>
-    } else if step.operation == :intersect and earlier > 0 and list.pasted.names.is_empty() {
+    } else if step.operation == :intersect and earlier > 0 and has_nobody {
       <p class="caution">"This list is empty, so it keeps nobody."</p>
     }
   </div>
