@@ -29,3 +29,21 @@ pub fn batch(tab: BrowserTab, number: Int) -> List<Text> {
 }
 
 pub fn headline(tab: BrowserTab) -> Text { tab.texts(css(".headline")).join("") }
+
+pub const five_invited =
+  `Ann Lee <ann@firm.com>; "Chan, Bo" <bo@firm.com>; José Núñez <jn@firm.com>; Jan van der Berg <jan@firm.com>; dee.park@firm.com`
+
+pub const second_ann = `; "Lee, Ann (Legal)" <alee@firm.com>`
+
+// Returns the part before the @ of each address in the batches, with a | between batches.
+pub fn mailed(tab: BrowserTab) -> Text {
+  batches = List.filled_by(tab.count(css(".batch")), at => {
+    people = ".batch:nth-child({at + 1}) li"
+    addresses = List.filled_by(tab.count(css(people)), place => {
+      tab.attribute(css("{people}:nth-child({place + 1}) .person"), "data-tip") else ""
+    })
+    addresses.map(address => Text(address.cut('@').0)).join(" ")
+  })
+
+  batches.join(" | ")
+}

@@ -9,7 +9,7 @@ import ./rules/mailing { ListId, Mailing, Settled, StepDraft, TeamDraft }
 import ./rules/seating
 import ./rules/packing { Limit }
 import ./rules/plan { Plan }
-import ./rules/review { Unread, find_unread }
+import ./rules/review { find_matches, find_unread }
 import ./rules/typos { find_typos }
 import ./rules/roster
 import ./rules/selection { Operation }
@@ -39,6 +39,7 @@ pub live names = roster.directory(@planned)
 pub live seatings = seating.seat_teams(@planned)
 pub live likely_typos = find_typos(@names.keys(), @draft.trusted_domains)
 pub live unread = find_unread(@planned, @draft.settled)
+pub live matches = find_matches(@planned)
 
 // Returns the person's name, or their address if no list gives one.
 pub fn label_of(address: Email) -> Text {
@@ -153,11 +154,11 @@ pub fn trust_domain(domain: Str) { change(it => it.trusted_domains.add(domain)) 
 
 pub fn doubt_domain(domain: Str) { change(it => it.trusted_domains.swap_remove(domain)) }
 
-// Stops asking about the piece, and adds its address to its list if one is given.
-pub fn settle(piece: Unread, address: Email?) {
+// Stops asking about a piece of a list, and adds its address to the list if one is given.
+pub fn settle(list: ListId, text: Str, address: Email?) {
   change(it => {
-    it.settled.push(Settled { list: piece.list, text: piece.text, address })
-    if address is some(given) { it.add_line(piece.list, "{given}") }
+    it.settled.push(Settled { list, text, address })
+    if address is some(given) { it.add_line(list, "{given}") }
   })
 }
 

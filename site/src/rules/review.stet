@@ -1,12 +1,21 @@
 // Lists what the user should look at before sending.
+import email { Email }
 import ./mailing { ListId, Settled }
+import ./names { Name, read_name }
 import ./pasted { Problem }
 import ./plan { Plan }
-import ./roster { all_lists }
+import ./roster { AnyList, all_lists }
 
-pub data Unread { list: ListId, list_name: Text, text: Text, problem: Problem }
+// `choices` has the addresses that a name fits, if there are several.
+pub data Unread {
+  list: ListId,
+  list_name: Text,
+  text: Text,
+  problem: Problem,
+  choices: List<Email> = [],
+}
 
-// Returns each piece of a list that couldn't be read, unless the user has dealt with it.
+// Returns each piece of a list that couldn't be read or matched, unless the user has dealt with it.
 pub fn find_unread(plan: Plan, settled: [Settled]) -> List<Unread> {
   var found = List<Unread>()
   for list in all_lists(plan) {
@@ -17,6 +26,7 @@ pub fn find_unread(plan: Plan, settled: [Settled]) -> List<Unread> {
       if piece.list == list.id and not is_lost { seen.add(piece.text) }
     }
 
+    open = open_names(list, settled)
     for leftover in list.pasted.leftovers {
       if not seen.add(leftover.text) { continue }
       found.push(Unread {
@@ -24,9 +34,38 @@ pub fn find_unread(plan: Plan, settled: [Settled]) -> List<Unread> {
         list_name: list.name,
         text: leftover.text,
         problem: leftover.problem,
+        choices: if leftover.problem == :no_address { open.get(leftover.text) else continue } else { [] },
       })
     }
   }
 
   found
+}
+
+// Returns the names that are still to ask about, each with the addresses that it fits.
+fn open_names(list: AnyList, settled: [Settled]) -> Map<Text, List<Email>> {
+  var ignored = Set<Name>(), open = Map<Text, List<Email>>()
+  for piece in settled {
+    if piece.list == list.id and piece.address is none { ignored.add(read_name(piece.text)) }
+  }
+
+  for lookup in list.lookups {
+    is_ignored = ignored.has(lookup.name) or ignored.has(lookup.lone.former)
+    if lookup.given is none and lookup.fits.size != 1 and not is_ignored {
+      open[lookup.lone.text] = lookup.fits
+    }
+  }
+
+  open
+}
+
+// A name on a list, and the address that it stands for.
+pub data Match { list: ListId, list_name: Text, text: Text, address: Email }
+
+// Returns the names that fit just one address.
+pub fn find_matches(plan: Plan) -> List<Match> {
+  all_lists(plan).flat_map(list => list.lookups.filter_map(lookup => {
+    [address] = lookup.fits else return none
+    Match { list: list.id, list_name: list.name, text: lookup.lone.text, address }
+  }))
 }

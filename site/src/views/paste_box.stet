@@ -21,7 +21,9 @@ pub view PasteBox(
   children: view(),
   ...textarea,
 ) {
-  live unread_count = state.unread.count(piece => piece.list == list)
+  live unread_count = state.unread.count(piece => piece.list == list and piece.choices.is_empty())
+  live unsure_count = state.unread.count(piece => piece.list == list and not piece.choices.is_empty())
+  live match_count = state.matches.count(found => found.list == list)
 
   fn paste(clip: TextEvent) {
     (start, end) = clip.selection else return
@@ -47,6 +49,10 @@ pub view PasteBox(
     <p class="hint found">
       {pasted.names.size.with_noun("address", "addresses")}
       if pasted.repeats > 0 { " · {pasted.repeats.with_noun("repeat", "repeats")} merged" }
+      if @match_count > 0 { " · {@match_count.with_noun("name", "names")} matched" }
+      if @unsure_count > 0 {
+        " · " <strong class="warning">"{@unsure_count} to choose"</strong>
+      }
       if @unread_count > 0 {
         " · " <strong class="warning">"{@unread_count} not read"</strong>
       }

@@ -8,6 +8,9 @@ li > :first-child { flex: 1 1 16rem; min-width: 0; overflow-wrap: anywhere }
 form { display: flex; flex-direction: row; gap: 0.5rem; min-width: 0 }
 form input { min-width: 0; width: 14rem }
 
+.choices { display: flex; flex: 1 1 100%; flex-wrap: wrap; gap: 0.5rem; min-width: 0 }
+.choices button { height: auto; max-width: 100%; overflow-wrap: anywhere; white-space: normal }
+
 .domains { font-family: ui-monospace, Menlo, Consolas, monospace }
 .domains > :first-child { --ink: var(--red) }
 .domains > :last-child { --ink: var(--green) }

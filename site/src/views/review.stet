@@ -1,5 +1,6 @@
 import icons { Icon }
-import ../rules/review { Unread }
+import ../rules/mailing { ListId }
+import ../rules/review { Match, Unread }
 import ../rules/roster
 import ../rules/tokens { read_exactly }
 import ../rules/typos { Typo }
@@ -7,22 +8,23 @@ import ../state
 
 pub live open_count = state.likely_typos.size + state.unread.size
 
+live unsure = state.unread.filter(piece => not piece.choices.is_empty())
+live unreadable = state.unread.filter(piece => piece.choices.is_empty())
+
 pub view ReviewNotice(on.open) {
   if @open_count == 0 { return }
 
-  (typo_count, unread_count) = (state.likely_typos.size, state.unread.size)
+  topics = [
+    (state.likely_typos.size, "likely typo", "likely typos"),
+    (@unsure.size, "name that fits several addresses", "names that fit several addresses"),
+    (@unreadable.size, "entry that couldn’t be read", "entries that couldn’t be read"),
+  ]
+  to_check =
+    topics.filter(topic => topic.0 > 0).map(((count, one, many)) => count.with_noun(one, many))
 
   <div class="notice to-review">
     <Icon name={icons.triangle_alert}/>
-    <p>
-      "Before you send, check "
-      if typo_count > 0 { {typo_count.with_noun("likely typo", "likely typos")} }
-      if typo_count > 0 and unread_count > 0 { " and " }
-      if unread_count > 0 {
-        "{unread_count.with_noun("entry", "entries")} that couldn’t be read"
-      }
-      "."
-    </p>
+    <p>"Before you send, check {to_check.join(" and ")}."</p>
     <button on.click={on.open()}>"Review now"</button>
   </div>
 }
@@ -40,18 +42,29 @@ pub view Review() {
         for typo in state.likely_typos { <TypoRow typo={typo}/> }
       </Topic>
     }
-    if not state.unread.is_empty() {
+    if not @unsure.is_empty() {
+      <Topic
+        title="Who did you mean?"
+        hint="Until you choose, a name stands for nobody. On Never send, it keeps out everyone it fits."
+      >
+        for piece in @unsure key (piece.list, piece.text) row_height 112 {
+          <UnreadRow piece={piece}/>
+        }
+      </Topic>
+    }
+    if not @unreadable.is_empty() {
       <Topic
         title="Couldn’t be read"
         hint="These aren’t being added, subtracted or blocked. If one is a person, give their address."
       >
-        for piece in state.unread key (piece.list, piece.text) row_height 68 {
+        for piece in @unreadable key (piece.list, piece.text) row_height 68 {
           <UnreadRow piece={piece}/>
         }
       </Topic>
     }
     <Decisions/>
     <Ignored/>
+    <Matches/>
   </div>
 }
 
@@ -101,28 +114,88 @@ view Spelling(text: Str, other: Str) {
 }
 
 view UnreadRow(piece: Unread) {
-  var typed = if piece.problem == :no_address { Text("") } else { piece.text }
-  live address = read_exactly(@typed.trim())
+  advice = if piece.choices.is_empty() {
+    Text(piece.problem.advice)
+  } else {
+    "fits {piece.choices.size} addresses"
+  }
 
   <li class="unread">
     <div>
-      <p><b>{piece.text}</b> " {piece.problem.advice}"</p>
+      <p><b>{piece.text}</b> " {advice}"</p>
       <p class="hint">"On {piece.list_name}"</p>
     </div>
-    <form on.submit={if @address is some(address) { state.settle(piece, address) }}>
-      <input
-        inputmode="email"
-        aria-label="Address for {piece.text}"
-        placeholder="name@company.com"
-        value={edit @typed}
-      />
-      <button aria-label="Use this address for {piece.text}" disabled={@address is none}>
-        "Use"
-      </button>
-      <button type="button" aria-label="Ignore {piece.text}" on.click={state.settle(piece, none)}>
+    <AddressForm
+      list={piece.list}
+      text={piece.text}
+      start={if piece.problem == :no_address { "" } else { piece.text }}
+    >
+      <button
+        type="button"
+        aria-label="Ignore {piece.text}"
+        on.click={state.settle(piece.list, piece.text, none)}
+      >
         "Ignore"
       </button>
-    </form>
+    </AddressForm>
+    if not piece.choices.is_empty() {
+      <div class="choices">
+        for address in piece.choices key address {
+          <button
+            aria-label="Use {address} for {piece.text}"
+            data-tip={state.label_of(address)}
+            on.click={state.settle(piece.list, piece.text, address)}
+          >
+            "{address}"
+          </button>
+        }
+      </div>
+    }
+  </li>
+}
+
+view AddressForm(
+  list: ListId,
+  text: Str,
+  children: view(),
+  start: Str = "",
+  placeholder: Str = "name@company.com",
+) {
+  var typed = Text(start)
+  live address = read_exactly(@typed.trim())
+
+  <form on.submit={if @address is some(address) { state.settle(list, text, address) }}>
+    <input
+      inputmode="email"
+      aria-label="Address for {text}"
+      placeholder={placeholder}
+      value={edit @typed}
+    />
+    <button aria-label="Use this address for {text}" disabled={@address is none}>"Use"</button>
+    children()
+  </form>
+}
+
+view Matches() {
+  if state.matches.is_empty() { return }
+
+  <Topic
+    title="Matched by name"
+    hint="Each of these names fits one address on your lists, and stands for it. If it’s somebody else, give their address."
+  >
+    for found in state.matches key (found.list, found.text) row_height 68 {
+      <MatchRow found={found}/>
+    }
+  </Topic>
+}
+
+view MatchRow(found: Match) {
+  <li class="match">
+    <div>
+      <p><b>{found.text}</b> " is {found.address}"</p>
+      <p class="hint">"On {found.list_name}"</p>
+    </div>
+    <AddressForm list={found.list} text={found.text} placeholder="Another address"/>
   </li>
 }
 

@@ -89,7 +89,8 @@ test "blocking one person doesn't hide another whose address is missing" {
   tab.click("Lee Park")
   tab.click("Never send to this address")
   tab.click("Close")
-  expect tab.texts(css(".never-send .found")) == ["1 address · 1 not read"]
+  expect tab.texts(css(".never-send .found")) == ["1 address · 1 name matched"]
+  expect tab.texts(css(".never-send .tally")) == ["−2 → 0 in"]
 }
 
 test "a search doesn't deny that a name is on a list" {
