@@ -137,3 +137,35 @@ test "the step of the copied looks up no names while it subtracts" {
   tab.type("What Already sent does", "Keep only")
   expect who_is_in(tab) == "ann bo jn"
 }
+
+// Returns the reason that the person is in or out, and the remarks under it.
+fn explanation_of(tab: BrowserTab, query: Str) -> List<Text> {
+  tab.type("Find a person", query)
+  tab.press("enter")
+  lines = tab.texts(css(".answer p, .remark"))
+  tab.click("Close")
+  lines
+}
+
+test "an explanation blames the step that has the name, and quotes it" {
+  tab = open_reminder(five_invited, replied: "Lee, Ann; BO CHAN; jose nunez; van der Berg, Jan")
+  expect explanation_of(tab, "ann@firm.com")
+    == ["Subtracted by “Replied”", "“Lee, Ann” on Replied was matched to this address."]
+  expect explanation_of(tab, "dee.park@firm.com") == ["Added by “Invited”"]
+}
+
+test "an explanation says what a name that fits several addresses does" {
+  tab = open_reminder("{five_invited}{second_ann}", replied: "Lee, Ann", never_send: "Ann Lee")
+  undecided =
+    "“Lee, Ann” on Replied fits 2 addresses, and stands for nobody until you choose one in Review."
+  expect explanation_of(tab, "alee@firm.com") == [
+    "On the never-send list",
+    undecided,
+    "“Ann Lee” on Never send fits 2 addresses, and keeps them all out until you choose one in Review.",
+  ]
+  tab.click("Review 2")
+  tab.click("Use ann@firm.com for Ann Lee")
+  expect explanation_of(tab, "alee@firm.com") == ["Added by “Invited”", undecided]
+  expect explanation_of(tab, "ann@firm.com")
+    == ["On the never-send list", undecided, "“Ann Lee” on Never send is settled as this address."]
+}

@@ -1,6 +1,7 @@
 // Says why one person is in or out.
 import email { Email }
 import ./plan { Plan }
+import ./roster { all_lists }
 import ./selection { Operation, Step, is_in_after }
 
 // What one step did with the person, and whether they were in afterward.
@@ -126,6 +127,21 @@ pub fn Verdict.reason(self, plan: Plan) -> Text {
     :not_kept(step) => "Not on “{plan.lists.steps[step].name}”"
     :never_added => "Not added by any step"
   }
+}
+
+// Says what came of each lone name that fits the person, or that they were given for.
+pub fn name_remarks(plan: Plan, address: Email) -> List<Text> {
+  all_lists(plan).flat_map(list => list.lookups.filter_map(lookup => {
+    name = "“{lookup.lone.text}” on {list.name}"
+    if lookup.given is some(given) and list.person(given, plan.corrections) == address {
+      return Text("{name} is settled as this address.")
+    }
+
+    if not lookup.fits.has(address) { return none }
+    if lookup.fits.size == 1 { return Text("{name} was matched to this address.") }
+    outcome = if list.id == :never_send { "keeps them all out" } else { "stands for nobody" }
+    Text("{name} fits {lookup.fits.size} addresses, and {outcome} until you choose one in Review.")
+  }))
 }
 
 // If no step after the first `count` moves the person, they end up as those steps left them.

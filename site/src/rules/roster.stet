@@ -19,7 +19,7 @@ pub data AnyList {
 
 // Returns the person that an address on the list stands for. Where fixes don't reach, a typo that's
 // been fixed is nobody: it doesn't match the right address, and is never in a batch itself.
-fn AnyList.person(self, typed: Email, corrections: Corrections) -> Email? {
+pub fn AnyList.person(self, typed: Email, corrections: Corrections) -> Email? {
   if @ignores_fixes and corrections.fixes.has(typed) { none } else { corrections.apply(typed) }
 }
 

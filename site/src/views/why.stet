@@ -2,7 +2,7 @@ import email { Email }
 import icons { Icon }
 import widgets/combobox
 import widgets/dialog
-import ../rules/explanation { Verdict, trail, verdict }
+import ../rules/explanation { Verdict, name_remarks, trail, verdict }
 import ../rules/roster
 import ../rules/seating { teams_of }
 import ../state
@@ -124,6 +124,7 @@ view Stop(heading: Str, detail: Str, is_in: Bool, is_change: Bool, children: vie
 }
 
 view Remarks(address: Email) {
+  for at, remark in name_remarks(state.planned, address) key at { <p class="remark">{remark}</p> }
   for wrong, right in state.planned.corrections.fixes {
     if right != address { continue }
     lists = roster.lists_with(state.planned, wrong)
