@@ -169,3 +169,30 @@ test "an explanation says what a name that fits several addresses does" {
   expect explanation_of(tab, "ann@firm.com")
     == ["On the never-send list", undecided, "“Ann Lee” on Never send is settled as this address."]
 }
+
+test "a new mailing keeps the addresses that names on Never send and teams were matched to" {
+  tab = open_with(Mailing {
+    ..reminder(five_invited),
+    teams: [TeamDraft { id: 3, text: "Ann Lee; Jan van der Berg" }],
+    never_send: "Bo Chan",
+    limit: 2,
+  })
+
+  expect mailed(tab) == "ann jan | jn dee.park"
+  tab.click("New mailing")
+  tab.click("Clear the steps")
+  if each(false, true) { tab.reload() }
+  tab.type("People in Invited", "ann@firm.com, bo@firm.com, cy@firm.com, jan@firm.com")
+  expect mailed(tab) == "ann jan | cy" and tab.is_visible("Review 0")
+  expect explanation_of(tab, "bo@firm.com")
+    == ["On the never-send list", "“Bo Chan” on Never send is settled as this address."]
+}
+
+test "a name that fits several addresses, or none, is still a name in a new mailing" {
+  tab = open_reminder("{five_invited}{second_ann}", never_send: "Ann Lee; Eve Park")
+  tab.click("New mailing")
+  tab.click("Clear the steps")
+  expect tab.value("People never to send to") == "Ann Lee; Eve Park" and tab.is_visible("Review 2")
+  tab.type("People in Invited", "Ann Lee <a@x.io>, Eve Park <e@x.io>, ann@firm.com")
+  expect mailed(tab) == "ann"
+}

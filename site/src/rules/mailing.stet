@@ -3,9 +3,10 @@
 import email { Email }
 import json { Json }
 import ./corrections { Corrections }
+import ./matching { Lookup }
 import ./packing { Limit }
 import ./pasted { parse }
-import ./plan { should_get_it }
+import ./plan { Plan, should_get_it }
 import ./selection { Operation }
 
 pub data StepDraft is Json {
@@ -94,18 +95,50 @@ pub fn Mailing.remove(edit self, list: ListId) {
 
 // The next mailing starts with blank steps, and keeps what's true of the organization.
 pub fn Mailing.next(self) -> Mailing {
-  claim result.never_send == @never_send
-  claim result.teams == @teams and identical(result.corrections, @corrections)
+  claim is_carried_over(@never_send, result.never_send)
+  claim result.teams.size == @teams.size and every at, team in @teams {
+    kept = result.teams[at]
+    kept.id == team.id and kept.name == team.name and is_carried_over(team.text, kept.text)
+  }
+
+  claim identical(result.corrections, @corrections)
   claim result.limit == @limit and identical(result.trusted_domains, @trusted_domains)
   claim every step in result.steps { step.text.is_empty() }
   claim not result.is_example
 
   var next = Mailing { ..self, is_example: false }
   for step in @steps { next.remove(:step(step.id)) }
+
+  // The steps supplied the addresses that names were matched to.
+  lists = Plan.of(self).lists
+  keep_matches(:never_send, lists.never_send_lookups, edit next.never_send, edit next.settled)
+  for at, team in lists.teams {
+    keep_matches(:team(team.id), team.lookups, edit next.teams[at].text, edit next.settled)
+  }
+
   id = @unused_id()
   next.steps = [
     StepDraft { id, operation: :add, name: "Invited" },
     StepDraft { id: id + 1, operation: :subtract, name: "Replied" },
   ]
   next
+}
+
+// The text is only added to, and is just as it was if it has no lone names.
+pub spec fn is_carried_over(text: Str, later: Str) -> Bool {
+  later == text
+    or (not parse(text).lone_names.is_empty()
+      and (text.is_blank() or later.starts_with(text.trim_end())))
+}
+
+// Gives each name that fits just one address that address, as the user could have in Review.
+fn keep_matches(list: ListId, lookups: [Lookup], edit text: Text, edit settled: List<Settled>) {
+  var lines = List<Text>()
+  for lookup in lookups {
+    [address] = lookup.fits else continue
+    settled.push(Settled { list, text: lookup.lone.text, address })
+    lines.push("{address}")
+  }
+
+  if not lines.is_empty() { append_line(edit text, lines.join("\n")) }
 }

@@ -1,5 +1,6 @@
 import ./helpers { address }
 import ./mailing { Mailing, StepDraft, TeamDraft }
+import ./pasted { parse }
 import ./plan { Plan }
 import ./roster
 import ./selection { Operation }
@@ -195,4 +196,30 @@ test "someone who's only known by a fixed typo among the copied can be matched, 
   expect plan.batches == [[address("ann@gmail.com")]] and everyone.keys() == plan.batches[0]
   expect roster.lists_with(plan, address("ann@gmail.com")) == ["Step 1"]
   expect roster.search(plan, everyone, "lee") == plan.batches[0]
+}
+
+test "a new mailing's lists keep those who were written or matched there, and gain nobody" (
+  invited: List<Entry>,
+  listed: List<Entry>,
+) {
+  longest = each(2, 4, 100)
+  step = PlainList { id: :step(1), entries: invited.first_items(longest).list() }
+  team = PlainList { id: :team(2), entries: listed.first_items(longest).list() }
+  text = team.text()
+  mailing = Mailing { ..adding(step.text(), never_send: text), teams: [TeamDraft { id: 2, text }] }
+
+  // With no answers saved, the addresses that were given are just addresses on the list.
+  unanswered = team.entries.map(entry => if entry is :alone(called, form, _) {
+    Entry.alone(called, form, :unanswered)
+  } else {
+    entry
+  })
+
+  plain = PlainList { ..team, entries: unanswered + team.given().map(typed => Entry.bare(typed)) }
+  next = mailing.next()
+  for kept in [next.never_send, next.teams[0].text] {
+    expect Set.of(parse(kept).names.keys()) == Set.of(plain.people([step, team], []))
+    expect parse(kept).lone_names == parse(text).lone_names
+    expect parse(kept).namings == parse(text).namings
+  }
 }
