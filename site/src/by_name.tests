@@ -196,3 +196,20 @@ test "a name that fits several addresses, or none, is still a name in a new mail
   tab.type("People in Invited", "Ann Lee <a@x.io>, Eve Park <e@x.io>, ann@firm.com")
   expect mailed(tab) == "ann"
 }
+
+test "a choice can be taken back after a reload, or undone by deleting its address" {
+  tab = open_reminder("{five_invited}{second_ann}", never_send: "Ann Lee")
+  tab.click("Review 1")
+  tab.click("Use alee@firm.com for Ann Lee")
+  tab.reload()
+  expect who_is_in(tab) == "ann bo jn jan dee.park"
+  expect tab.texts(css(".given p")) == ["Ann Lee is alee@firm.com", "On Never send"]
+  if each(true, false) {
+    tab.click("Take back the address for Ann Lee")
+  } else {
+    tab.type("People never to send to", "Ann Lee")
+  }
+
+  expect tab.value("People never to send to") == "Ann Lee" and tab.count(css(".given")) == 0
+  expect who_is_in(tab) == "bo jn jan dee.park" and tab.is_visible("Review 1")
+}

@@ -9,7 +9,7 @@ import ./rules/mailing { ListId, Mailing, Settled, StepDraft, TeamDraft }
 import ./rules/seating
 import ./rules/packing { Limit }
 import ./rules/plan { Plan }
-import ./rules/review { find_matches, find_unread }
+import ./rules/review { Match, find_given, find_matches, find_unread }
 import ./rules/typos { find_typos }
 import ./rules/roster
 import ./rules/selection { Operation }
@@ -40,6 +40,7 @@ pub live seatings = seating.seat_teams(@planned)
 pub live likely_typos = find_typos(@names.keys(), @draft.trusted_domains)
 pub live unread = find_unread(@planned, @draft.settled)
 pub live matches = find_matches(@planned)
+pub live given_names = find_given(@planned)
 
 // Returns the person's name, or their address if no list gives one.
 pub fn label_of(address: Email) -> Text {
@@ -160,6 +161,10 @@ pub fn settle(list: ListId, text: Str, address: Email?) {
     it.settled.push(Settled { list, text, address })
     if address is some(given) { it.add_line(list, "{given}") }
   })
+}
+
+pub fn take_back(given: Match) {
+  change(it => it.take_back(given.list, [given.name, given.lone.former], given.address))
 }
 
 pub fn reopen_ignored() {

@@ -48,6 +48,44 @@ test "an address that the page adds changes nothing else that was read" (pieces:
   expect parse(mailing.never_send) == expected
 }
 
+test "taking an address back leaves all else as it was read" (
+  before: List<Piece>,
+  after: List<Piece>,
+) {
+  given = address(each("ann@x.io", "lee@x.io", "bo@x.io", "o@x.io"))
+  (start, end) = (before.map(piece => piece.text).join(""), after.map(piece => piece.text).join(""))
+  var mailing = Mailing { never_send: start }
+  mailing.add_line(:never_send, "{given}")
+  mailing.never_send.add("\n{end}")
+  mailing.take_back(:never_send, [], given)
+  (left, expected) = (parse(mailing.never_send), parse("{start}\n;\n{end}"))
+  expect Set.of(left.names.keys()) == Set.of(expected.names.keys())
+  expect left.repeats == expected.repeats
+
+  // The semicolon has a name reported a line sooner.
+  expect left.leftovers.sorted_by(piece => piece.text)
+    == expected.leftovers.sorted_by(piece => piece.text)
+}
+
+test "an address isn't taken back from a line that's skipped" {
+  var mailing = Mailing { never_send: "bo@x.io\nSubject: Lunch, bo@x.io" }
+  mailing.take_back(:never_send, [], address("bo@x.io"))
+  expect mailing.never_send == "Subject: Lunch, bo@x.io"
+}
+
+test "taking back one name's address leaves every other answer" {
+  (a, b) = (address("a@x.io"), address("ba@x.io"))
+  others = [
+    Settled { list: :never_send, text: "Bo Ek", address: a },
+    Settled { list: :never_send, text: "Al Ng", address: none },
+    Settled { list: :step(1), text: "Al Ng", address: a },
+  ]
+  var mailing = Mailing { never_send: "Al Ng; Bo Ek\n{a}\n{a}\n{b}", settled: others }
+  mailing.settled.push(Settled { list: :never_send, text: "Ng, Al", address: a })
+  mailing.take_back(:never_send, [read_name("Al Ng")], a)
+  expect mailing.settled == others and mailing.never_send == "Al Ng; Bo Ek\n{a}\n{b}"
+}
+
 test "removing a list leaves the others, and what was settled about them" {
   lists: List<ListId> = [:step(1), :step(2), :never_send, :team(3), :team(4)]
   var mailing = five_lists()

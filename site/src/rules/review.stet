@@ -1,8 +1,9 @@
 // Lists what the user should look at before sending.
 import email { Email }
 import ./mailing { ListId, Settled }
+import ./matching { Lookup }
 import ./names { Name, read_name }
-import ./pasted { Problem }
+import ./pasted { LoneName, Problem }
 import ./plan { Plan }
 import ./roster { AnyList, all_lists }
 
@@ -60,12 +61,22 @@ fn open_names(list: AnyList, settled: [Settled]) -> Map<Text, List<Email>> {
 }
 
 // A name on a list, and the address that it stands for.
-pub data Match { list: ListId, list_name: Text, text: Text, address: Email }
+pub data Match { list: ListId, list_name: Text, name: Name, lone: LoneName, address: Email }
 
 // Returns the names that fit just one address.
 pub fn find_matches(plan: Plan) -> List<Match> {
-  all_lists(plan).flat_map(list => list.lookups.filter_map(lookup => {
-    [address] = lookup.fits else return none
-    Match { list: list.id, list_name: list.name, text: lookup.lone.text, address }
+  pair_names(plan, lookup => if lookup.fits.size == 1 { lookup.fits.first() } else { none })
+}
+
+// Returns the names that an address was chosen or given for.
+pub fn find_given(plan: Plan) -> List<Match> { pair_names(plan, lookup => lookup.given) }
+
+fn pair_names(plan: Plan, address_of: fn(Lookup) -> Email?) -> List<Match> {
+  all_lists(plan).flat_map(list => list.lookups.filter_map(lookup => Match {
+    list: list.id,
+    list_name: list.name,
+    name: lookup.name,
+    lone: lookup.lone,
+    address: try address_of(lookup),
   }))
 }

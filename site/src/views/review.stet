@@ -65,6 +65,7 @@ pub view Review() {
     <Decisions/>
     <Ignored/>
     <Matches/>
+    <GivenNames/>
   </div>
 }
 
@@ -183,7 +184,7 @@ view Matches() {
     title="Matched by name"
     hint="Each of these names fits one address on your lists, and stands for it. If it’s somebody else, give their address."
   >
-    for found in state.matches key (found.list, found.text) row_height 68 {
+    for found in state.matches key (found.list, found.name) row_height 68 {
       <MatchRow found={found}/>
     }
   </Topic>
@@ -191,12 +192,38 @@ view Matches() {
 
 view MatchRow(found: Match) {
   <li class="match">
-    <div>
-      <p><b>{found.text}</b> " is {found.address}"</p>
-      <p class="hint">"On {found.list_name}"</p>
-    </div>
-    <AddressForm list={found.list} text={found.text} placeholder="Another address"/>
+    <Pairing found={found}/>
+    <AddressForm list={found.list} text={found.lone.text} placeholder="Another address"/>
   </li>
+}
+
+view GivenNames() {
+  if state.given_names.is_empty() { return }
+
+  <Topic
+    title="Settled names"
+    hint="Each of these addresses is written in its list. Take one back, and the name is looked up again."
+  >
+    for given in state.given_names key (given.list, given.name) row_height 68 {
+      <li class="given">
+        <Pairing found={given}/>
+        <button
+          class="ghost"
+          aria-label="Take back the address for {given.lone.text}"
+          on.click={state.take_back(given)}
+        >
+          "Take back"
+        </button>
+      </li>
+    }
+  </Topic>
+}
+
+view Pairing(found: Match) {
+  <div>
+    <p><b>{found.lone.text}</b> " is {found.address}"</p>
+    <p class="hint">"On {found.list_name}"</p>
+  </div>
 }
 
 view Decisions() {
