@@ -10,10 +10,10 @@ const name_wrapping = ascii_set(" '-*")
 pub data Phrase { written: Text = "", shown: Text = "" }
 
 pub fn phrase_of(tokens: [Token]) -> Phrase {
-  Phrase {
-    written: spell(tokens).trim_chars(name_wrapping),
-    shown: spell(tokens, has_brackets: false).trim_chars(name_wrapping),
-  }
+  if tokens.is_empty() { return Phrase {} }
+  written = Text(spell(tokens).trim_chars(name_wrapping))
+  if not written.has('(') { return Phrase { written, shown: written } }
+  Phrase { written, shown: spell(tokens, has_brackets: false).trim_chars(name_wrapping) }
 }
 
 pub fn Phrase.is_empty(self) -> Bool { @shown.is_empty() }
@@ -27,6 +27,7 @@ pub fn Phrase.then(self, gap: Str, next: Phrase) -> Phrase {
 // A header starts a field even in the middle of a line, as in "Bo Ek Cc: …", so it's read as a
 // semicolon.
 pub fn without_headers(take tokens: List<Token>) -> List<Token> {
+  if not tokens.any(token => token is :colon) { return tokens }
   var kept = List<Token>()
   for token in take tokens {
     if token is :colon

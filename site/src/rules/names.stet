@@ -42,7 +42,9 @@ pub fn without_note(text: Str) -> Text { cut_note(text).0 }
 pub fn is_single_word(text: Str) -> Bool { count_words(without_note(text)) == 1 }
 
 fn count_words(text: Str) -> Int {
-  text.words().list().count(word => not squeeze(word).is_empty())
+  var count = 0
+  for word in text.words() { count += Int(has_letters(word)) }
+  count
 }
 
 // Returns what's outside round brackets, and what's inside. Brackets around the whole name, as in
@@ -50,7 +52,7 @@ fn count_words(text: Str) -> Int {
 fn cut_note(text: Str) -> (Text, Text) {
   if not text.has('(') { return (text, "") }
   (outside, inside) = cut_brackets(text)
-  if squeeze(outside).is_empty() { cut_brackets(inside) } else { (outside, inside) }
+  if not has_letters(outside) { cut_brackets(inside) } else { (outside, inside) }
 }
 
 fn cut_brackets(text: Str) -> (Text, Text) {
@@ -73,14 +75,24 @@ fn cut_brackets(text: Str) -> (Text, Text) {
   (outside, inside)
 }
 
-// Curly quotes and unusual spaces have already been made plain.
 fn squeeze(text: Str) -> Text {
   var kept = ""
   for character in text.chars {
-    if character is not ' ' | '.' | '"' | '\'' | '`' | '´' | '‚' | '«' | '»' | '‹' | '›' {
-      kept.push_char(character)
-    }
+    if matters(character) { kept.push_char(character) }
   }
 
   kept
+}
+
+fn has_letters(text: Str) -> Bool {
+  for character in text.chars {
+    if matters(character) { return true }
+  }
+
+  false
+}
+
+// Curly quotes and unusual spaces have already been made plain.
+fn matters(character: Char) -> Bool {
+  character is not ' ' | '.' | '"' | '\'' | '`' | '´' | '‚' | '«' | '»' | '‹' | '›'
 }
