@@ -30,8 +30,7 @@ pub fn batch(tab: BrowserTab, number: Int) -> List<Text> {
 
 pub fn headline(tab: BrowserTab) -> Text { tab.texts(css(".headline")).join("") }
 
-pub const five_invited =
-  `Ann Lee <ann@firm.com>; "Chan, Bo" <bo@firm.com>; José Núñez <jn@firm.com>; Jan van der Berg <jan@firm.com>; dee.park@firm.com`
+pub const five_invited = `Ann Lee <ann@firm.com>; "Chan, Bo" <bo@firm.com>; José Núñez <jn@firm.com>; Jan van der Berg <jan@firm.com>; dee.park@firm.com`
 
 pub const second_ann = `; "Lee, Ann (Legal)" <alee@firm.com>`
 
@@ -42,6 +41,7 @@ pub fn mailed(tab: BrowserTab) -> Text {
     addresses = List.filled_by(tab.count(css(people)), place => {
       tab.attribute(css("{people}:nth-child({place + 1}) .person"), "data-tip") else ""
     })
+
     addresses.map(address => Text(address.cut('@').0)).join(" ")
   })
 

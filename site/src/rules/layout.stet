@@ -94,5 +94,8 @@ pub fn has_address(tokens: [Token]) -> Bool {
 }
 
 pub fn has_name(cell: [Token]) -> Bool {
-  cell.any(token => token is :word(text) | :quoted(text) | :note(text) and not text.trim_chars(name_wrapping).is_empty())
+  cell.any(
+    token => token is :word(text) | :quoted(text) | :note(text)
+      and not text.trim_chars(name_wrapping).is_empty()
+  )
 }

@@ -7,7 +7,7 @@ import ./matching { Lookup }
 import ./names { Name, read_name }
 import ./packing { Limit }
 import ./pasted { parse }
-import ./plan { Plan, should_get_it }
+import ./plan { Plan, should_get_it, subtracts_exactly }
 import ./selection { Operation }
 
 pub data StepDraft is Json {
@@ -64,6 +64,8 @@ pub fn Mailing.add_line(edit self, list: ListId, line: Str) {
 }
 
 fn append_line(edit text: Text, line: Str) {
+  claim (old text).is_blank() or text.starts_with((old text).trim_end())
+
   joined = if text.is_blank() { line } else { "{text.trim_end()}\n{line}" }
 
   // If the list ends with "Bo Lee", a semicolon stops lee@firm.com from being taken for Bo's.
@@ -115,8 +117,16 @@ fn count_addresses(text: Str) -> Int {
 
 // Adds the step that "Subtract the copied" makes. `copied` is their addresses, written as a list.
 pub fn Mailing.subtract_copied(edit self, copied: Str) {
-  // Whatever is fixed, now or later, it takes out all of those addresses and no other.
+  // Whatever is fixed, now or later, it takes out all of those addresses.
   claim every corrections: Corrections {
+    every address: Email {
+      not (should_get_it(Mailing { ..self, corrections }, address)
+        and parse(copied).names.has(address))
+    }
+  }
+
+  // It takes out no other, given bare addresses. Names would change what other lists' names fit.
+  claim not parse(copied).namings.is_empty() or every corrections: Corrections {
     every address: Email {
       should_get_it(Mailing { ..self, corrections }, address)
         == (should_get_it(Mailing { ..old self, corrections }, address)
@@ -124,6 +134,7 @@ pub fn Mailing.subtract_copied(edit self, copied: Str) {
     }
   }
 
+  spec earlier = self
   @steps.push(StepDraft {
     id: @unused_id(),
     operation: :subtract,
@@ -131,6 +142,24 @@ pub fn Mailing.subtract_copied(edit self, copied: Str) {
     text: copied,
     is_from_copied: true,
   })
+
+  prove every corrections: Corrections {
+    every address: Email {
+      (before, after) = (Mailing { ..earlier, corrections }, Mailing { ..self, corrections })
+      if parse(copied).names.has(address) {
+        not should_get_it(after, address)
+      } else if parse(copied).namings.is_empty() {
+        should_get_it(after, address) == should_get_it(before, address)
+      }
+    }
+  } by {
+    subtracts_exactly(
+      Mailing { ..earlier, corrections },
+      Mailing { ..self, corrections },
+      @steps[earlier.steps.size],
+      address,
+    )
+  }
 }
 
 // A later list may get the same id, so what was settled about this one goes with it.
@@ -160,6 +189,17 @@ pub fn Mailing.next(self) -> Mailing {
   lists = Plan.of(self).lists
   keep_matches(:never_send, lists.never_send_lookups, edit next.never_send, edit next.settled)
   for at, team in lists.teams {
+    invariant next.teams.size == @teams.size and every place, kept in next.teams {
+      earlier = @teams[place]
+      kept.id == earlier.id
+        and kept.name == earlier.name
+        and if place < at {
+          is_carried_over(earlier.text, kept.text)
+        } else {
+          kept.text == earlier.text
+        }
+    }
+
     keep_matches(:team(team.id), team.lookups, edit next.teams[at].text, edit next.settled)
   }
 
@@ -180,6 +220,10 @@ pub spec fn is_carried_over(text: Str, later: Str) -> Bool {
 
 // Gives each name that fits just one address that address, as the user could have in Review.
 fn keep_matches(list: ListId, lookups: [Lookup], edit text: Text, edit settled: List<Settled>) {
+  claim text == old text
+    or (not lookups.is_empty()
+      and ((old text).is_blank() or text.starts_with((old text).trim_end())))
+
   var lines = List<Text>()
   for lookup in lookups {
     [address] = lookup.fits else continue

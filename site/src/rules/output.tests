@@ -22,6 +22,9 @@ test "whatever names were pasted, what's written reads back as the same addresse
   names = parse(text).names
   again = parse(write(names.keys(), names, style))
   expect again.names.keys() == names.keys() and again.repeats == 0 and again.leftovers.is_empty()
+
+  // "Subtract the copied" relies on this, as a name in its step could change a match elsewhere.
+  expect style.has_names or again.namings.is_empty()
 }
 
 const mailbox_characters = "ab.!#$%&'*+-/=?^_`\{|}~"

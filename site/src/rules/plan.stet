@@ -3,9 +3,13 @@ import email { Email }
 import ./batching { favors_higher_teams, has_each_once, keeps_teams, make_batches }
 import ./corrections { Corrections }
 import ./mailing { ListId, Mailing, StepDraft }
-import ./matching { AddressBook, Lookup, look_up }
+import ./matching {
+  AddressBook, Lookup, are_lookups_of, fits, is_book_of, is_matched, is_named, is_on_a_list,
+  is_only_fit, is_settled, look_up, look_up_in,
+}
+import ./names { Name }
 import ./packing { Group, Limit, all_fit, appearances, is_tight }
-import ./pasted { Pasted, parse }
+import ./pasted { Naming, Pasted, parse }
 import ./selection {
   Operation, Step, in_if_added_and_never_removed, is_in_after, select, takes_out,
 }
@@ -77,23 +81,65 @@ fn read_lists(mailing: Mailing) -> Lists {
   lists
 }
 
+pub spec fn are_looked_up(lists: Lists, mailing: Mailing) -> Bool {
+  are_steps_done = every step in lists.steps { is_step_looked_up(step, mailing) }
+  are_teams_done = every team in lists.teams {
+    are_lookups_of(team.lookups, mailing, :team(team.id), team.pasted)
+  }
+
+  are_steps_done
+    and are_teams_done
+    and are_lookups_of(lists.never_send_lookups, mailing, :never_send, lists.never_send)
+}
+
+pub spec fn is_step_looked_up(step: StepList, mailing: Mailing) -> Bool {
+  if step.ignores_fixes() {
+    every address: Email { not is_matched(address, :step(step.id), step.lookups) }
+  } else {
+    are_lookups_of(step.lookups, mailing, :step(step.id), step.pasted)
+  }
+}
+
+fn address_book(lists: Lists, mailing: Mailing) -> AddressBook {
+  proved require are_read_from(lists, mailing)
+  claim is_book_of(result, mailing)
+
+  on_steps = lists.steps.flat_map(step => step.pasted.namings)
+  on_teams = lists.teams.flat_map(team => team.pasted.namings)
+  prove every naming: Naming {
+    on_steps.has(naming) == any step in mailing.steps { parse(step.text).namings.has(naming) }
+  }
+
+  prove every naming: Naming {
+    on_teams.has(naming) == any team in mailing.teams { parse(team.text).namings.has(naming) }
+  }
+
+  namings = on_steps + lists.never_send.namings + on_teams
+  prove every naming: Naming { namings.has(naming) == is_on_a_list(mailing, naming) }
+  AddressBook(namings, mailing.corrections)
+}
+
 fn with_lookups(take lists: Lists, mailing: Mailing) -> Lists {
-  namings = lists.steps.flat_map(step => step.pasted.namings)
-    + lists.never_send.namings
-    + lists.teams.flat_map(team => team.pasted.namings)
-  book = AddressBook(namings, mailing.corrections)
-  blank = AddressBook([], mailing.corrections)
-  for edit step in lists.steps {
-    source = if step.ignores_fixes() { blank } else { book }
-    step.lookups = look_up(:step(step.id), step.pasted, source, mailing.settled)
-  }
+  proved require are_read_from(lists, mailing)
+  claim are_read_from(result, mailing) and are_looked_up(result, mailing)
 
-  lists.never_send_lookups = look_up(:never_send, lists.never_send, book, mailing.settled)
-  for edit team in lists.teams {
-    team.lookups = look_up(:team(team.id), team.pasted, book, mailing.settled)
-  }
+  book = address_book(lists, mailing)
+  steps = lists.steps.map(step => StepList {
+    ..step,
+    lookups: if step.ignores_fixes() {
+      look_up_in(AddressBook([], mailing.corrections), :step(step.id), step.pasted, mailing.settled)
+    } else {
+      look_up(book, mailing, :step(step.id), step.pasted)
+    },
+  })
 
-  lists
+  teams = lists.teams.map(team => TeamList {
+    ..team,
+    lookups: look_up(book, mailing, :team(team.id), team.pasted),
+  })
+
+  never_send_lookups = look_up(book, mailing, :never_send, lists.never_send)
+  Lists { ..lists, steps, never_send_lookups, teams }
 }
 
 fn name_or(name: Str, default: Str) -> Text {
@@ -122,14 +168,19 @@ pub type Plan {
           step.addresses.has(address) == list.pasted.names.has(address)
         }
       } else {
-        is_corrected(step.addresses, list.pasted, @corrections)
+        has_people_of(step.addresses, :step(list.id), list.pasted, list.lookups, @corrections)
       }
   }
-  claim is_corrected(@never_send, @lists.never_send, @corrections)
+  claim has_people_of(
+    @never_send, :never_send, @lists.never_send, @lists.never_send_lookups, @corrections,
+  )
   claim @teams.size == @lists.teams.size and every at, team in @teams {
+    list = @lists.teams[at]
     every address: Email {
       team.has(address)
-        == (@remaining.has(address) and is_listed(address, @lists.teams[at].pasted, @corrections))
+        == (@remaining.has(address)
+          and (is_listed(address, list.pasted, @corrections)
+            or is_matched(address, :team(list.id), list.lookups)))
     }
   }
   // Whoever the steps leave in remains, unless they're on the never-send list.
@@ -148,6 +199,10 @@ pub type Plan {
   claim favors_higher_teams(@batches, @teams, @limit)
 
 pub fn Plan.new(lists: Lists, corrections: Corrections, limit: Limit) -> Plan {
+  proved require every address, _ in corrections.fixes {
+    every step in lists.steps { not is_matched(address, :step(step.id), step.lookups) }
+  }
+
   claim identical(result.lists, lists) and identical(result.corrections, corrections)
   claim result.limit == limit
 
@@ -187,7 +242,7 @@ pub fn Plan.new(lists: Lists, corrections: Corrections, limit: Limit) -> Plan {
 
 pub fn Plan.of(mailing: Mailing) -> Plan {
   // With these, Plan's own claims are about the mailing that was entered.
-  claim are_read_from(result.lists, mailing)
+  claim are_read_from(result.lists, mailing) and are_looked_up(result.lists, mailing)
   claim identical(result.corrections, mailing.corrections) and result.limit == mailing.limit
 
   // Whoever should get the message gets it once, and nobody else gets it.
@@ -201,7 +256,37 @@ pub fn Plan.of(mailing: Mailing) -> Plan {
     every batch in result.batches { not batch.has(blocked) }
   }
 
+  // A name on the never-send list keeps out everyone it fits, until the user says who was meant.
+  claim every name, lone in parse(mailing.never_send).lone_names {
+    is_settled(mailing.settled, :never_send, parse(mailing.never_send), name, lone)
+      or every batch in result.batches {
+        every address in batch { not fits(mailing, name, address) }
+      }
+  }
+
+  // Nobody is mailed on a guess. They're written in a step that adds, or are all that a name there
+  // fits.
+  claim every batch in result.batches {
+    every address in batch {
+      any step in mailing.steps {
+        step.operation == :add
+          and (is_listed(address, parse(step.text), mailing.corrections)
+            or any name, _ in parse(step.text).lone_names { is_only_fit(mailing, name, address) })
+      }
+    }
+  }
+
   plan = Plan(with_lookups(read_lists(mailing), mailing), mailing.corrections, mailing.limit)
+  prove every at, step in mailing.steps {
+    every address: Email {
+      plan.steps[at].addresses.has(address) == is_on_step(mailing, step, address)
+    }
+  }
+
+  prove every address: Email {
+    plan.never_send.has(address) == is_in_text(mailing, :never_send, mailing.never_send, address)
+  }
+
   prove every address: Email {
     plan.remaining.has(address) == should_get_it(mailing, address)
   } by {
@@ -213,29 +298,58 @@ pub fn Plan.of(mailing: Mailing) -> Plan {
 
 // Some step adds the person, no later step takes them out, and they aren't on the never-send list.
 pub spec fn should_get_it(mailing: Mailing, address: Email) -> Bool {
-  not is_in_text(mailing, mailing.never_send, address) and any at, step in mailing.steps {
-    step.operation == :add
-      and is_on_step(mailing, step, address)
-      and every later in at + 1..mailing.steps.size {
-        not takes_out(
-          mailing.steps[later].operation,
-          is_on_step(mailing, mailing.steps[later], address),
-        )
-      }
+  not is_in_text(mailing, :never_send, mailing.never_send, address)
+    and any at, step in mailing.steps {
+      step.operation == :add
+        and is_on_step(mailing, step, address)
+        and every later in at + 1..mailing.steps.size {
+          not takes_out(
+            mailing.steps[later].operation,
+            is_on_step(mailing, mailing.steps[later], address),
+          )
+        }
+    }
+}
+
+// A last step that subtracts copied addresses takes them out. If they have no names, that's all.
+pub proof fn subtracts_exactly(earlier: Mailing, later: Mailing, step: StepDraft, address: Email) {
+  require later.steps == earlier.steps + [step]
+    and identical(later, Mailing { ..earlier, steps: later.steps })
+  require step.is_from_copied and step.operation == :subtract
+  claim if parse(step.text).names.has(address) { not should_get_it(later, address) }
+  claim if parse(step.text).namings.is_empty() and not parse(step.text).names.has(address) {
+    should_get_it(later, address) == should_get_it(earlier, address)
+  }
+
+  prove later.steps[earlier.steps.size] == step
+  prove every at, other in earlier.steps { later.steps[at] == other }
+
+  if parse(step.text).namings.is_empty() {
+    prove every naming: Naming { is_on_a_list(later, naming) == is_on_a_list(earlier, naming) }
+    prove every name: Name {
+      every other: Email { fits(later, name, other) == fits(earlier, name, other) }
+    }
+
+    prove is_in_text(later, :never_send, later.never_send, address)
+      == is_in_text(earlier, :never_send, earlier.never_send, address)
+    prove every other in earlier.steps {
+      is_on_step(later, other, address) == is_on_step(earlier, other, address)
+    }
   }
 }
 
-// Fixes apply to every list, except to a step that's subtracting the copied.
+// Fixes and lookups apply to every list, except to a step that's subtracting the copied.
 pub spec fn is_on_step(mailing: Mailing, step: StepDraft, address: Email) -> Bool {
   if step.is_from_copied and step.operation == :subtract {
     parse(step.text).names.has(address)
   } else {
-    is_in_text(mailing, step.text, address)
+    is_in_text(mailing, :step(step.id), step.text, address)
   }
 }
 
-pub spec fn is_in_text(mailing: Mailing, text: Str, address: Email) -> Bool {
+pub spec fn is_in_text(mailing: Mailing, list: ListId, text: Str, address: Email) -> Bool {
   is_listed(address, parse(text), mailing.corrections)
+    or is_named(mailing, list, parse(text), address)
 }
 
 // Whether the list has this address, or a typo for it.
@@ -243,9 +357,16 @@ pub spec fn is_listed(address: Email, pasted: Pasted, corrections: Corrections) 
   any typed, _ in pasted.names { corrections.apply(typed) == address }
 }
 
-pub spec fn is_corrected(addresses: Set<Email>, pasted: Pasted, corrections: Corrections) -> Bool {
+pub spec fn has_people_of(
+  addresses: Set<Email>,
+  list: ListId,
+  pasted: Pasted,
+  lookups: [Lookup],
+  corrections: Corrections,
+) -> Bool {
   every address: Email {
-    addresses.has(address) == is_listed(address, pasted, corrections)
+    addresses.has(address)
+      == (is_listed(address, pasted, corrections) or is_matched(address, list, lookups))
   }
 }
 
@@ -256,12 +377,19 @@ fn people_on(
   lookups: [Lookup],
   corrections: Corrections,
 ) -> Set<Email> {
-  claim is_corrected(result, pasted, corrections)
-  claim every address in result { not corrections.fixes.has(address) }
+  claim has_people_of(result, list, pasted, lookups, corrections)
+  claim every address in result {
+    not corrections.fixes.has(address) or is_matched(address, list, lookups)
+  }
 
   written = pasted.names.keys().map(typed => corrections.apply(typed))
   var people = Set<Email>(), done = 0
-  for lookup in lookups {
+  for at, lookup in lookups {
+    invariant 0 <= done <= written.size and every address: Email {
+      people.has(address)
+        == (written[..done].has(address) or is_matched(address, list, lookups[..at]))
+    }
+
     people.extend(written[done..lookup.lone.position])
     done = lookup.lone.position
     people.extend(lookup.stands_for(list))

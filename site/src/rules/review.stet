@@ -35,7 +35,11 @@ pub fn find_unread(plan: Plan, settled: [Settled]) -> List<Unread> {
         list_name: list.name,
         text: leftover.text,
         problem: leftover.problem,
-        choices: if leftover.problem == :no_address { open.get(leftover.text) else continue } else { [] },
+        choices: if leftover.problem == :no_address {
+          open.get(leftover.text) else continue
+        } else {
+          []
+        },
       })
     }
   }

@@ -22,7 +22,8 @@ pub view PasteBox(
   ...textarea,
 ) {
   live unread_count = state.unread.count(piece => piece.list == list and piece.choices.is_empty())
-  live unsure_count = state.unread.count(piece => piece.list == list and not piece.choices.is_empty())
+  live unsure_count =
+    state.unread.count(piece => piece.list == list and not piece.choices.is_empty())
   live match_count = state.matches.count(found => found.list == list)
 
   fn paste(clip: TextEvent) {
