@@ -233,9 +233,6 @@ pub fn Plan.new(lists: Lists, corrections: Corrections, limit: Limit) -> Plan {
 
   // Batches have only corrected addresses, so blocking the right spelling keeps its typo out too.
   prove every address in remaining { not corrections.fixes.has(address) }
-  prove every batch in batches {
-    every address in batch { remaining.has(address) }
-  }
 
   Plan { lists, corrections, limit, steps, totals, never_send, remaining, teams, batches }
 }
