@@ -18,7 +18,7 @@ Outside a text field, `/` goes to the search, Ctrl+Z undoes and Ctrl+Shift+Z red
 
 ## The rules
 
-These are **proved** for every mailing. "On a list" means that the address was read from that list's text, with your fixes applied. There's one exception: fixes don't reach the step that **Subtract the copied** makes, while it's set to Subtract.
+These are **proved** for every mailing. "On a list" means that the address was read from that list's text, with your fixes applied, or that a name there stands for it. There's one exception: fixes and lookups don't reach the step that **Subtract the copied** makes, while it's set to Subtract.
 
 *Who gets it* ([plan.stet](site/src/rules/plan.stet))
 
@@ -26,7 +26,14 @@ These are **proved** for every mailing. "On a list" means that the address was r
 - An address remains exactly when a step adds it, no later step takes it out, and it isn't on the never-send list.
 - Each remaining address is in exactly one batch, and no other address is in any.
 - An address on the never-send list is in no batch, whatever the order of the steps, either as it was typed or as it was corrected.
-- **Subtract the copied** takes out every address that's written in its step, and no other, whatever you fix before or afterward. Writing the copied people there is only tested.
+- **Subtract the copied** takes out every address that's written in its step, whatever you fix before or afterward. If they're written without names, it changes nobody else's place in the mailing. Writing the copied people there, without names, is only tested.
+
+*Names with no address* ([matching.stet](site/src/rules/matching.stet), [plan.stet](site/src/rules/plan.stet))
+
+- On a step or a team, a name that you haven't settled stands for an address exactly when that's the only one that came with the name, on any list. The page never picks one of several.
+- A name on Never send keeps everyone it fits out of every batch, whatever the steps and their order, until you've given an address for it there.
+- Ignoring a name changes neither of those. Once you've given an address, and while it's in the list, the name stands for no other.
+- Nobody is in a batch unless an Add step has their address, or a name that fits them alone.
 
 *Batches and teams* ([batching.stet](site/src/rules/batching.stet), [seating.stet](site/src/rules/seating.stet))
 
@@ -38,7 +45,7 @@ These are **proved** for every mailing. "On a list" means that the address was r
 
 - Once you accept a fix, the typo reads as the right address, or as whatever else you've corrected that to. Anything that read as the typo follows it, and no other address changes.
 - Taking a fix back changes only that typo.
-- The next mailing keeps the never-send list, the teams, your decisions about typos and the batch size. Its steps are blank, and it's never marked as the example.
+- The next mailing keeps your decisions about typos and the batch size. It keeps the never-send list and the teams too: one with no lone names is unchanged, and any other is only added to. Its steps are blank, and it's never marked as the example.
 
 *Explanations* ([explanation.stet](site/src/rules/explanation.stet))
 
@@ -50,9 +57,12 @@ These are **proved** for every mailing. "On a list" means that the address was r
 
 - **Clear the marks** acts only after you've answered yes to a question. The number in that question, and which marks go, are only tested.
 
-The proofs take the parser's word for which addresses a text has, and stop at the values that are handed to the page. They say what a plan is once it's been worked out, and not that working it out can't crash. These are **only tested**:
+The proofs take the parser's word for which addresses and names a text has, and for which spellings are the same name, and stop at the values that are handed to the page. They say what a plan is once it's been worked out, and not that working it out can't crash. These are **only tested**:
 
 - Putting a paste into its list, reading addresses and names from it, and reporting what couldn't be read.
+- That case, accents, quotes, periods, spacing and `Lee, Ann` make no difference to a name, and what counts as a note or a single word.
+- That a matched address is batched at its name's place, that **New mailing** writes in the right addresses, and that **Take back** takes out the right one.
+- The matches and questions that Review lists, each list's count of them, and the names that an explanation quotes.
 - Guessing typos, and the right address that's offered for each.
 - That each field and button changes the list or the fix that it's for. That includes **Never send to this address** and **Subtract the copied**, which write addresses into a list for it to read back.
 - The text that's copied, the Copied marks, and the warnings that batches have changed or are still to copy.
@@ -86,6 +96,17 @@ A name with no address is looked up on all your lists. **A stranger who shares a
 - Names aren't looked up in the step that **Subtract the copied** makes, while it's set to Subtract.
 - **New mailing** clears the steps that supplied the addresses. So each name on Never send or a team that fits just one address keeps it, as if you had given it. Other names stay names.
 
+*The finer points*
+
+- An address that you choose or give, or that New mailing keeps, is written at the end of its list. Undo it, press **Take back** in Review or delete it, and the name is looked up again. If you delete only the name, the address stays.
+- Spellings of one name on one list, such as `Ann Lee; LEE, ANN`, are counted and asked about once.
+- Spacing is ignored altogether, so `JR Ek` is `J. R. Ek`, and `Anna Lee` is `Ann Alee`. But `Ann.Lee` is a single word. Hyphens count.
+- A comma inside a note doesn't separate names. Brackets around a whole name, as in `ann@firm.com (Ann Lee)`, don't make it a note.
+- A row is a line with two or more cells that aren't blank, and blank cells are skipped. Its name goes with every address in it, and its other cells aren't looked up or listed. A tab after a colon, a comma or a semicolon, as in `To:⇥Ann Lee; Bo Chan`, is only a space.
+- An address's name is still guessed as it was, and a wrong guess now feeds the matching. A name just before an address whose mailbox is made of it, with only a line break or a comma between, is that address's name and isn't looked up. So `Bo Lee` on the line above `lee@firm.com` doesn't block another Bo Lee, unless you put a semicolon between them.
+- An unquoted `van der Berg, Jan <jan@firm.com>` is still read as Jan, and Review lists `van der Berg`.
+- An earlier version listed `Lee, Ann` as two entries. An address that you gave for either half stays in the list, but doesn't settle the whole name, which is looked up.
+
 ## What Review takes for a typo
 
 Two domains are near if they differ by one letter that's added, dropped, changed or swapped, or by two if the one that's offered has 11 characters or more (in a tie, either one). A domain's uses are its different addresses, on all the lists. Review offers, in this order:
@@ -105,7 +126,7 @@ Its limits:
 
 - Addresses match whatever their case. Dots and +tags make a different address.
 - An address with letters beyond ASCII, or any of `% ! / ?` inside it, isn't read. It's listed under Review. So is `<a|b@x.io>`, since outside the angle brackets a `|` separates the columns of a table.
-- The step that **Subtract the copied** makes says that fixes don't reach it. They do while it's set to Add or Keep only. A step that doesn't say so is ordinary, even an "Already sent" that an earlier version saved.
+- The step that **Subtract the copied** makes says that fixes don't reach it. They and lookups do while it's set to Add or Keep only. A step that doesn't say so is ordinary, even an "Already sent" that an earlier version saved.
 - That step lists the copied people who were still in when you pressed the button. If one who was out comes back, they still have their mark.
 - A typo that you've fixed isn't in Review or Everyone just because that step still has it. If you retype the address by hand instead, the typo is listed until you press **Fix**.
 - A fix that reverses an earlier one takes its place.
@@ -120,7 +141,7 @@ Its limits:
 - Batches are packed tightly, but not always into the fewest possible.
 - Undo doesn't change the Copied marks, since it can't unsend a message. Undoing **New mailing** brings back the earlier mailing with its own marks.
 - **Clear the marks** can't be undone. Its question counts every mark that will go, including those of people who've since been left out. Marks that another tab makes while it's open stay.
-- Typing gets sluggish with thousands of people. With 3,000, a keystroke took 0.2 to 0.6 seconds.
+- Typing slows with thousands of people. With 3,000 people and 1,000 names, a keystroke took about 0.04 seconds on the built site, or 0.06 if they were all spreadsheet rows.
 
 ## Working on it
 
@@ -134,6 +155,7 @@ site/src/rules/ has the rules, with no vars or views. state.stet and copying.ste
 The page uses Stet's look, icons, data_table, sortable, undo, dialog, toasts, tabs, tooltips, shortcuts and combobox. It leaves out these parts that might have fit:
 
 - **MultiSelect** ends a chip at each unquoted comma, which would cut Outlook's `Lee, Ann <…>` in two. Lists stay as the text that was pasted.
+- **data_table** draws Everyone, but not Review's matches, which are rows with a form each, like the rest of Review.
 - **uploads,** since the lists come from emails by the clipboard, and not as files.
 - **menus,** since the few choices fit plain selects and buttons.
 - **panes,** since the page scrolls as one sheet, and its two columns stack on a phone.
