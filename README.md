@@ -73,6 +73,21 @@ The proofs take the parser's word for which addresses and names a text has, and 
 
 One rule is **checked at run time**: saved lists are refused as they load if the batch size is under 1, or if one fix leads to another.
 
+## Your own copy
+
+**Send a copy to** takes one plain address, whatever its case and the spaces around it. Blank means no copy. If it holds anything else, it says so, and no copy is added.
+
+- The address goes at the end of each batch's text, with no name. Each batch shows it, and the Copied message counts it.
+- It isn't one of the mailing's people. It's in no count of them, gets no Copied mark, and isn't written by **Subtract the copied**. Review doesn't question it, and fixes don't change it.
+- It's saved, can be undone, and is kept by **New mailing** and **Start with my own lists**.
+
+The rules in SPEC.md come first, and the page says so whenever one of them costs you a copy:
+
+- **The copy counts toward the batch size.** A batch of 50 has at most 49 people and your copy. With a size of 1, there's no room for it.
+- **A team isn't split to make room.** If a team is exactly as large as a batch, that batch has no copy, and the others do. The same goes for teams that share people, and fill a batch between them. Raise the size by one to get it.
+- **An address on Never send gets no copy,** whether it's there as typed, as corrected or by name.
+- **Someone who's still in the mailing gets no copies,** since each remaining address is in exactly one batch. So if you were invited yourself, subtract your address, and you get every batch. Steps don't otherwise affect the copy.
+
 ## People who are listed by name alone
 
 A name with no address is looked up on all your lists. **A stranger who shares a name with one person on your lists is taken for that person.**
@@ -137,7 +152,7 @@ Its limits:
 - `Bo, Ann <…>` is one person, as `Lee, Ann <…>` is. So is `ann@firm.com Bo Ek`, since words after an address are taken for its name or a spreadsheet's other columns. Either way Bo isn't added, subtracted or blocked, and Review doesn't ask.
 - `1.bo@firm.com` is read with its `1.`, a bare `a|b@x.io` as b@x.io, and `Ann (ann@old.com) <ann@new.com>` as two people. Review doesn't ask about these either.
 - Where teams share people and can't all be whole, the higher team wins, and the page says so. Two teams of three with one member in common can't both be whole in batches of three, unless someone is mailed twice.
-- The limit counts only a batch's addresses, so leave room for any that you add yourself.
+- The limit counts only a batch's people and your copy, so leave room for any addresses that you add by hand.
 - Batches are packed tightly, but not always into the fewest possible.
 - Undo doesn't change the Copied marks, since it can't unsend a message. Undoing **New mailing** brings back the earlier mailing with its own marks.
 - **Clear the marks** can't be undone. Its question counts every mark that will go, including those of people who've since been left out. Marks that another tab makes while it's open stay.
