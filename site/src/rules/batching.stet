@@ -52,11 +52,18 @@ pub spec fn favors_higher_teams(batches: [Group], teams: [Set<Email>], limit: Li
 }
 
 // Each team has only its members who remain. Where two can't both be whole, the earlier one wins.
-pub fn make_batches(remaining: Set<Email>, teams: [Set<Email>], limit: Limit) -> List<Group> {
+// A batch is filled only up to `room`, unless keeping a team whole takes more of the limit.
+pub fn make_batches(
+  remaining: Set<Email>,
+  teams: [Set<Email>],
+  limit: Limit,
+  room: Limit,
+) -> List<Group> {
+  proved require room <= limit
   proved require every team in teams { is_inside(team, remaining) }
   claim has_each_once(result, remaining)
   claim all_fit(result, limit)
-  claim is_tight(result, limit)
+  claim is_tight(result, room)
   claim keeps_teams(result, teams, limit)
   claim favors_higher_teams(result, teams, limit)
 
@@ -67,10 +74,10 @@ pub fn make_batches(remaining: Set<Email>, teams: [Set<Email>], limit: Limit) ->
   for team in teams {
     invariant separates_nobody(gathered, groups)
 
-    groups = gather(groups, team, limit)
+    groups = gather(groups, team, room)
   }
 
-  pack(groups, limit)
+  pack(groups, room)
 }
 
 // In the usual case, a team shares nobody, and is split only when it's larger than a batch.

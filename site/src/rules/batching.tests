@@ -2,8 +2,9 @@ import ./helpers { Somebody, people, person }
 
 type SmallLimit = Int where 1 <= it <= 7
 
-fn batches_of(count: Int, teams: [List<Int>], limit: Limit) -> List<Group> {
-  make_batches(people(List.filled_by(count, n => n)), teams.map(team => people(team)), limit)
+fn batches_of(count: Int, teams: [List<Int>], limit: Limit, spare: Int = 0) -> List<Group> {
+  everyone = people(List.filled_by(count, n => n))
+  make_batches(everyone, teams.map(team => people(team)), limit, max(limit - spare, 1))
 }
 
 // Returns the number of batches that these people are spread over.
@@ -47,6 +48,31 @@ test "a department that's too large doesn't split the teams inside it" {
   expect spread(batches, [0, 5]) == 1 and spread(batches, [2, 3]) == 1 and batches.size == 2
 }
 
+test "a spare place is left in each batch, but no team is split for it" {
+  expect batches_of(9, [], 4, spare: 1).map(batch => batch.size) == [3, 3, 3]
+  batches = batches_of(9, [[1, 3, 5, 7]], 4, spare: 1)
+  expect batches.map(batch => batch.size) == [4, 3, 2] and spread(batches, [1, 3, 5, 7]) == 1
+}
+
+test "teams that share a member take the spare place if they need it to be whole" {
+  batches = batches_of(10, [[0, 4, 5], [5, 8, 9]], 5, spare: 1)
+  expect batches.map(batch => batch.size) == [5, 4, 1] and spread(batches, [0, 4, 5, 8, 9]) == 1
+}
+
+test "of teams that share nobody, only one that's exactly the limit takes the spare place" (
+  team_of: List<SmallLimit>,
+  room: SmallLimit,
+) {
+  limit = room + 1
+  everyone = List.filled_by(team_of.size, n => n)
+  teams = List.filled_by(4, team => everyone.filter(n => team_of[n] == team))
+  batches = batches_of(everyone.size, teams, limit, spare: 1)
+  expect batches.count(batch => batch.size > room) == teams.count(team => team.size == limit)
+  for team in teams {
+    expect spread(batches, team) == if team.size == limit { 1 } else { team.size.ceil_div(room) }
+  }
+}
+
 test "a team that shares nobody is in as few batches as can hold it" (
   team_of: List<SmallLimit>,
   limit: SmallLimit,
@@ -61,7 +87,7 @@ test "everyone is in one batch, however the teams overlap" (
   teams: List<List<Somebody>>,
   limit: SmallLimit,
 ) {
-  batches = batches_of(12, teams.map(team => team.map(n => Int(n))), limit)
+  batches = batches_of(12, teams.map(team => team.map(n => Int(n))), limit, spare: each(0, 1))
   expect batches.all(batch => batch.size <= limit) and batches.flatten().size == 12
   for number in 0..12 { expect spread(batches, [number]) == 1 }
 }
@@ -89,7 +115,7 @@ test "from the top down, each team is whole if it can be along with those above 
   limit: SmallLimit,
 ) {
   numbers = teams.map(team => team.map(n => Int(n)))
-  batches = batches_of(12, numbers, limit)
+  batches = batches_of(12, numbers, limit, spare: each(0, 1))
   var whole = List<Set<Int>>()
   for team in numbers {
     can_be_whole = could_all_be_whole(whole + [Set.of(team)], limit)

@@ -3,7 +3,7 @@
 // In the claims, a circle is any set of people who could share a batch. As long as no group crosses
 // its edge, the groups of a team inside it add up to no more than it does, and so can be joined.
 import email { Email }
-import ./packing { Group, Limit, all_fit, appearances, are_together, pack }
+import ./packing { Group, Limit, appearances, are_together, fit_or_are_from, pack }
 
 part gathering_lemmas
 
@@ -46,10 +46,10 @@ pub fn gather(
   limit: Limit,
   only_if_whole: Bool = false,
 ) -> List<Group> {
-  proved require all_fit(groups, limit)
+  proved require every group in groups { group.size >= 1 }
   proved require every address: Email { appearances(groups, address) <= 1 }
   proved require every member in team { appearances(groups, member) == 1 }
-  claim all_fit(result, limit)
+  claim fit_or_are_from(result, limit, groups)
   claim every address: Email { appearances(result, address) == appearances(groups, address) }
   claim separates_nobody(groups, result)
   claim every circle: Set<Email> {

@@ -26,10 +26,16 @@ pub spec fn is_tight(groups: [Group], limit: Limit) -> Bool {
   }
 }
 
-// Puts the largest groups in first, each in the first bin that has room for it.
+// Whether each group fits, or else is just as it was among the earlier ones.
+pub spec fn fit_or_are_from(groups: [Group], limit: Limit, earlier: [Group]) -> Bool {
+  every group in groups { 1 <= group.size <= limit or earlier.has(group) }
+}
+
+// Puts the largest groups in first, each in the first bin that has room for it. One that's over the
+// limit gets a bin to itself.
 pub fn pack(groups: [Group], limit: Limit) -> List<Group> {
-  proved require all_fit(groups, limit)
-  claim all_fit(result, limit)
+  proved require every group in groups { group.size >= 1 }
+  claim fit_or_are_from(result, limit, groups)
   claim is_tight(result, limit)
   claim every address: Email { appearances(result, address) == appearances(groups, address) }
   claim every a: Email {
@@ -43,6 +49,7 @@ pub fn pack(groups: [Group], limit: Limit) -> List<Group> {
   var bins = List<Group>()
   largest_first = groups.sorted_by(group => -group.size)
   for at, group in largest_first {
+    invariant fit_or_are_from(bins, limit, groups)
     invariant every address: Email {
       appearances(bins, address) == appearances(largest_first[..at], address)
     }
@@ -62,8 +69,11 @@ pub fn pack(groups: [Group], limit: Limit) -> List<Group> {
 }
 
 fn place(edit bins: List<Group>, group: Group, limit: Limit) {
-  proved require all_fit(bins, limit) and 1 <= group.size <= limit
-  claim all_fit(bins, limit)
+  proved require group.size >= 1
+  claim every bin in bins {
+    1 <= bin.size <= limit or bin == group or (old bins).has(bin)
+  }
+
   claim if is_tight(old bins, limit) { is_tight(bins, limit) }
   claim every address: Email {
     appearances(bins, address) == appearances(old bins, address) + group.count_of(address)

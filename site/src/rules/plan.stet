@@ -229,7 +229,7 @@ pub fn Plan.new(lists: Lists, corrections: Corrections, limit: Limit) -> Plan {
     team => people_on(:team(team.id), team.pasted, team.lookups, corrections)
       .intersection(remaining)
   )
-  batches = make_batches(remaining, teams, limit)
+  batches = make_batches(remaining, teams, limit, limit)
 
   // Batches have only corrected addresses, so blocking the right spelling keeps its typo out too.
   prove every address in remaining { not corrections.fixes.has(address) }
