@@ -32,6 +32,8 @@ pub data Mailing is Json {
   never_send: Text = "",
   teams: List<TeamDraft> = [],
   limit: Limit = 50,
+  // What's in "Send a copy to", as it was typed.
+  copy_to: Text = "",
   corrections: Corrections = Corrections(),
   trusted_domains: Set<Text> = Set(),
   settled: List<Settled> = [],
@@ -179,6 +181,7 @@ pub fn Mailing.next(self) -> Mailing {
 
   claim identical(result.corrections, @corrections)
   claim result.limit == @limit and identical(result.trusted_domains, @trusted_domains)
+  claim result.copy_to == @copy_to
   claim every step in result.steps { step.text.is_empty() }
   claim not result.is_example
 

@@ -8,6 +8,7 @@ import ./matching {
   is_only_fit, is_settled, look_up, look_up_in,
 }
 import ./names { Name }
+import ./own_copy { OwnCopy }
 import ./packing { Group, Limit, all_fit, appearances, is_tight }
 import ./pasted { Naming, Pasted, parse }
 import ./selection {
@@ -157,7 +158,9 @@ pub type Plan {
   pub readonly remaining: Set<Email>,
   // Each team's members who remain.
   pub readonly teams: List<Set<Email>>,
+  // These have only the mailing's people. `copy_for` says which of them also go to the sender.
   pub readonly batches: List<Group>,
+  pub readonly own_copy: OwnCopy,
 }
   // The steps, the never-send list and the teams have just the people who are on their lists.
   claim @steps.size == @lists.steps.size and every at, step in @steps {
@@ -191,14 +194,14 @@ pub type Plan {
   claim has_each_once(@batches, @remaining)
   // No batch is empty or over the limit.
   claim all_fit(@batches, @limit)
-  // No two batches could have been one.
-  claim is_tight(@batches, @limit)
+  // No two batches could have been one, with a place left for any copy.
+  claim is_tight(@batches, @own_copy.room(@limit))
   // A team is split only when no batch could hold it.
   claim keeps_teams(@batches, @teams, @limit)
   // Where teams that share people can't all be whole, the higher ones are.
   claim favors_higher_teams(@batches, @teams, @limit)
 
-pub fn Plan.new(lists: Lists, corrections: Corrections, limit: Limit) -> Plan {
+pub fn Plan.new(lists: Lists, corrections: Corrections, limit: Limit, copy_to: Str) -> Plan {
   proved require every address, _ in corrections.fixes {
     every step in lists.steps { not is_matched(address, :step(step.id), step.lookups) }
   }
@@ -229,12 +232,29 @@ pub fn Plan.new(lists: Lists, corrections: Corrections, limit: Limit) -> Plan {
     team => people_on(:team(team.id), team.pasted, team.lookups, corrections)
       .intersection(remaining)
   )
-  batches = make_batches(remaining, teams, limit, limit)
+  sender = own_copy.decide(copy_to, lists.never_send, never_send, remaining)
+  batches = make_batches(remaining, teams, limit, sender.room(limit))
 
   // Batches have only corrected addresses, so blocking the right spelling keeps its typo out too.
   prove every address in remaining { not corrections.fixes.has(address) }
 
-  Plan { lists, corrections, limit, steps, totals, never_send, remaining, teams, batches }
+  Plan {
+    lists,
+    corrections,
+    limit,
+    steps,
+    totals,
+    never_send,
+    remaining,
+    teams,
+    batches,
+    own_copy: sender,
+  }
+}
+
+// Returns the address that goes after the batch's people, if there's one and it has room.
+pub fn Plan.copy_for(self, batch: [Email]) -> Email? {
+  if @own_copy is :sent_to(address) and batch.size < @limit { address } else { none }
 }
 
 pub fn Plan.of(mailing: Mailing) -> Plan {
@@ -273,7 +293,8 @@ pub fn Plan.of(mailing: Mailing) -> Plan {
     }
   }
 
-  plan = Plan(with_lookups(read_lists(mailing), mailing), mailing.corrections, mailing.limit)
+  lists = with_lookups(read_lists(mailing), mailing)
+  plan = Plan(lists, mailing.corrections, mailing.limit, mailing.copy_to)
   prove every at, step in mailing.steps {
     every address: Email {
       plan.steps[at].addresses.has(address) == is_on_step(mailing, step, address)
