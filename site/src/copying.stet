@@ -12,6 +12,11 @@ import ./state
 
 data Progress is Json { copied: Set<Email> = Set() }
 
+// A batch as it was when Copy was pressed. Only its people get marks.
+pub data Outgoing { people: List<Email>, copy_to: Email? }
+
+pub fn Outgoing.size(self) -> Int { @people.size + Int(@copy_to is not none) }
+
 live progress = storage.slot("progress", Progress {})
 live saved_style = storage.slot("style", Style {})
 
@@ -25,20 +30,22 @@ pub live copied = state.planned.remaining.intersection(@marks)
 pub live has_mixed_batch = state.planned.batches.any(batch => 0 < count_copied(batch) < batch.size)
 
 // The batch that the browser wouldn't copy, while it's shown for copying by hand.
-pub var refused: List<Email>? = none
+pub var refused: Outgoing? = none
 
 pub fn count_copied(batch: [Email]) -> Int { batch.count(address => @copied.has(address)) }
 
-pub fn text_of(batch: [Email]) -> Text { output.write(batch, state.names, @style) }
+pub fn text_of(batch: Outgoing) -> Text {
+  output.write(batch.people, state.names, @style, copy_to: batch.copy_to)
+}
 
 pub fn set_style(chosen: Style) { @saved_style.set(chosen) }
 
-pub action copy_batch(number: Int, batch: List<Email>) {
+pub action copy_batch(number: Int, batch: Outgoing) {
   queue if running
 
   if await Copier.write(text_of(batch)) is :copied {
-    mark_copied(batch)
-    announce("Copied batch {number} ({batch.size.with_noun("address", "addresses")}).")
+    mark_copied(batch.people)
+    announce("Copied batch {number} ({batch.size().with_noun("address", "addresses")}).")
   } else {
     @refused = batch
   }
@@ -53,7 +60,7 @@ action announce(message: Text) {
 }
 
 pub fn close_refused(was_copied: Bool) {
-  if @refused.take() is some(batch) and was_copied { mark_copied(batch) }
+  if @refused.take() is some(batch) and was_copied { mark_copied(batch.people) }
 }
 
 fn mark_copied(batch: [Email]) { @progress.change(it => it.copied.extend(batch)) }

@@ -102,6 +102,16 @@ test "if the browser won't copy, the batch is shown to copy by hand"
   expect tab.count(css(".postmark")) == 1
 }
 
+test "the text to copy by hand ends with the sender's copy, which gets no mark"
+    with Copier = RefusingClipboard {} {
+  tab = open_with(Mailing { ..reminder(at_x("a b")), copy_to: "pat@x.io" })
+  tab.click("Copy batch 1")
+  expect tab.value("Select it and copy it yourself") == "a@x.io; b@x.io; pat@x.io"
+  tab.click("Mark as copied")
+  tab.click("Clear the marks")
+  expect tab.is_visible("Clear 2 marks?")
+}
+
 test "copying a batch keeps the marks of those before it" {
   tab = open_with(reminder(at_x("a b c d e f g")))
   tab.click("Copy batch 1")

@@ -15,7 +15,7 @@ import ./rules/roster
 import ./rules/selection { Operation }
 
 // Changes to one of these in quick succession are undone together.
-type Field = list(ListId) | limit
+type Field = list(ListId) | limit | copy_to
 
 // What Undo and Redo go back to. `number` tells one mailing from the next.
 data Version { mailing: Mailing, number: Int, marks: Set<Email> }
@@ -144,6 +144,8 @@ pub fn set_never_send(text: Str) {
 pub fn never_send_to(address: Email) { change(it => it.add_line(:never_send, "{address}")) }
 
 pub fn set_limit(limit: Limit) { change(it => it.limit = limit, field: :limit) }
+
+pub fn set_copy_to(text: Str) { change(it => it.copy_to = text, field: :copy_to) }
 
 pub fn accept_fixes(fixes: [(Email, Email)]) {
   change(it => for (wrong, right) in fixes { it.corrections.accept(wrong, right) })

@@ -12,10 +12,17 @@ pub Separator is Json
 
 pub data Style is Json { separator: Separator = :semicolon, has_names: Bool = false }
 
-pub fn write(addresses: [Email], names: Map<Email, Text>, style: Style) -> Text {
-  recipients = addresses.map(
+// The sender's copy goes last, and never has a name.
+pub fn write(
+  addresses: [Email],
+  names: Map<Email, Text>,
+  style: Style,
+  copy_to: Email? = none,
+) -> Text {
+  var recipients = addresses.map(
     address => recipient(address, if style.has_names { names.get(address) else "" } else { "" })
   )
+  if copy_to is some(sender) { recipients.push("{sender}") }
   recipients.join(style.separator.text)
 }
 

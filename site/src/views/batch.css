@@ -27,6 +27,8 @@ li { margin: 0 }
 
 .person:hover { background: color-mix(in srgb, var(--ink) 26%, var(--paper)) }
 
+.own-copy { border-top: 1px dashed var(--border); overflow-wrap: anywhere; padding-top: 0.6rem }
+
 .postmark {
   border: 3px double;
   border-radius: 0.3rem;

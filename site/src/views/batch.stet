@@ -1,6 +1,6 @@
 import email { Email }
 import icons { Icon }
-import ../copying
+import ../copying { Outgoing }
 import ../rules/seating { Section, sections }
 import ../state
 import ./teams { team_color }
@@ -9,16 +9,17 @@ import ./why { explain }
 pub view Batch(at: Int, batch: [Email]) {
   live parts = sections(state.planned, batch)
   live copied = copying.count_copied(batch)
+  live outgoing = Outgoing { people: batch, copy_to: state.planned.copy_for(batch) }
 
   <article class="paper batch" aria-label="Batch {at + 1}">
     <header>
       <h3>"Batch {at + 1}"</h3>
-      <p class="hint fill">"{batch.size} of {state.planned.limit}"</p>
+      <p class="hint fill">"{@outgoing.size()} of {state.planned.limit}"</p>
       if @copied == batch.size { <span class="postmark">"Copied"</span> }
       <button
         class.primary={@copied < batch.size}
         aria-label="Copy batch {at + 1}"
-        on.click={copying.copy_batch(at + 1, batch)}
+        on.click={copying.copy_batch(at + 1, @outgoing)}
       >
         <Icon name={icons.clipboard_copy}/> "Copy"
       </button>
@@ -31,10 +32,14 @@ pub view Batch(at: Int, batch: [Email]) {
         percent = 100.0 * F64(section.people.size) / F64(state.planned.limit)
         <span class="team-{team_color(section.team)}" style.width="{percent}%"></span>
       }
+      if @outgoing.copy_to is not none {
+        <span class="team-0" style.width="{100.0 / F64(state.planned.limit)}%"></span>
+      }
     </div>
     <div class="sections">
       for section in @parts key section.team { <TeamSection section={section}/> }
     </div>
+    if @outgoing.copy_to is some(sender) { <p class="hint own-copy">"Copy to " <b>"{sender}"</b></p> }
   </article>
 }
 

@@ -1,9 +1,8 @@
-import email { Email }
 import icons { Icon }
 import extra/data_table/pagination
 import widgets/dialog
 import ../rules/packing { Limit }
-import ../copying
+import ../copying { Outgoing }
 import ../rules/output { Separator, Style }
 import ../state
 import ./batch { Batch }
@@ -12,7 +11,7 @@ const batches_per_page = 12
 
 pub view Batches() {
   <div class="stack">
-    <div class="settings"><LimitField/><StyleFields/><Progress/></div>
+    <div class="settings"><LimitField/><CopyToField/><StyleFields/><Progress/></div>
     <ReshuffleNotice/>
     if copying.refused is some(batch) { <CopyByHand batch={batch}/> }
     if state.planned.batches.is_empty() { <NoBatches/> }
@@ -103,6 +102,28 @@ view LimitField() {
 
 fn read_limit(text: Str) -> Limit? { Limit.of(try text.trim().to_int()) }
 
+view CopyToField() {
+  live is_wrong = state.planned.own_copy is :unreadable
+
+  <label>
+    "Send a copy to"
+    <input
+      class="copy-to"
+      inputmode="email"
+      spellcheck="false"
+      autocapitalize="off"
+      aria-invalid={@is_wrong}
+      value={state.draft.copy_to}
+      on.input={state.set_copy_to(value)}
+    />
+  </label>
+  if @is_wrong {
+    <p class="caution" role="alert">
+      "“Send a copy to” needs one address, such as name@company.com. No copy is added."
+    </p>
+  }
+}
+
 view NoBatches() {
   <div class="empty">
     <Icon name={icons.mails}/>
@@ -179,7 +200,7 @@ action ask_to_clear_marks() {
   }
 }
 
-view CopyByHand(batch: [Email]) {
+view CopyByHand(batch: Outgoing) {
   <dialog.Dialog aria-label="Copy by hand" on.close={copying.close_refused(false)}>
     <form on.submit={copying.close_refused(true)}>
       <h2>"Your browser wouldn’t copy this"</h2>

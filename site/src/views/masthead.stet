@@ -66,7 +66,8 @@ action clear_example() {
         detail: "What you’ve typed into its steps, teams and never-send list goes too.",
         accept: "Clear it all",
       ) {
-    start(Mailing {}.next())
+    // The example has no copy, so any address there is the user's own.
+    start(Mailing { copy_to: state.draft.copy_to }.next())
   }
 }
 
