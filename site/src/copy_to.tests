@@ -117,6 +117,55 @@ test "adding a copy halfway through sending warns that the batches have changed"
   expect mailed(tab) == "ann bo | cy dee | eve fay" and tab.is_visible("Subtract the 3 copied")
 }
 
+test "a team that fills a batch stays whole, and only that batch says it has no copy" {
+  teams = [TeamDraft { id: 3, text: "ann@firm.com; bo@firm.com; cy@firm.com" }]
+  tab = open_with_copy(people: "{invited}; {three_more}", teams: teams)
+  tab.type("Batch size", "3")
+  expect tab.texts(css(".fill")) == ["3 of 3", "3 of 3", "2 of 3"]
+  expect tab.texts(css(".own-copy")) == [
+    "No room for a copy to pat@firm.com without splitting a team. Raise the batch size to fit it in.",
+    "Copy to pat@firm.com",
+    "Copy to pat@firm.com",
+  ]
+  expect copy_of(tab, 1) == "ann@firm.com; bo@firm.com; cy@firm.com"
+  expect tab.is_visible("Copied batch 1 (3 addresses).")
+  expect copy_of(tab, 2) == "dee@firm.com; eve@firm.com; pat@firm.com"
+  tab.type("Batch size", "4")
+  expect tab.texts(css(".own-copy")) == ["Copy to pat@firm.com", "Copy to pat@firm.com"]
+  expect cautions(tab) == ["You’ve already copied 2 of these."]
+  expect copy_of(tab, 1) == "ann@firm.com; bo@firm.com; cy@firm.com; pat@firm.com"
+}
+
+test "the field says that a batch size of 1 has no room for the copy" {
+  tab = open_with_copy()
+  tab.type("Batch size", "1")
+  expect cautions(tab) == ["A batch size of 1 leaves no room for your copy."]
+  expect headline(tab) == "3 people in 3 batches" and copy_of(tab, 1) == "ann@firm.com"
+}
+
+test "the field says that an address on Never send gets no copy" {
+  tab = open_with_copy()
+  tab.type("People never to send to", "Pat@firm.com")
+  expect cautions(tab) == ["pat@firm.com is on the never-send list, so no copy is added."]
+  expect copy_of(tab, 1) == "ann@firm.com; bo@firm.com; cy@firm.com"
+}
+
+test "a sender who was invited is in one batch, and is told how to get them all" {
+  tab = open_with_copy(people: "pat@firm.com; {invited}")
+  tab.type("Batch size", "3")
+  expect cautions(tab) == [
+    "pat@firm.com is in this mailing, where everyone is in just one batch, so no copy is added. Subtract that address to get a copy of every batch.",
+  ]
+  expect copy_of(tab, 1) == "pat@firm.com; ann@firm.com; bo@firm.com"
+  expect copy_of(tab, 2) == "cy@firm.com"
+  tab.type("People in Replied", "pat@firm.com")
+  expect cautions(tab) == [] and copy_of(tab, 2) == "cy@firm.com; pat@firm.com"
+  tab.click("Everyone 4")
+  tab.click("pat@firm.com")
+  expect tab.texts(css(".remark"))
+    == ["Your copy goes to this address, in each batch that has room for it."]
+}
+
 const saved_by_second_layout = `
   {"steps": [{"id": 1, "operation": "add", "name": "Invited", "text": "a@x.io, b@x.io, c@x.io",
     "is_from_copied": false}],

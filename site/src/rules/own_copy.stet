@@ -28,3 +28,14 @@ pub fn decide(text: Str, typed: Pasted, never_send: Set<Email>, remaining: Set<E
 pub fn OwnCopy.room(self, limit: Limit) -> Limit {
   if self is :sent_to(_) and limit > 1 { limit - 1 } else { limit }
 }
+
+// Says why no batch has the copy, if one was asked for.
+pub fn OwnCopy.warning(self, limit: Limit) -> Text? {
+  match self {
+    :unreadable => "“Send a copy to” needs one address, such as name@company.com. No copy is added."
+    :blocked(address) => "{address} is on the never-send list, so no copy is added."
+    :already_in(address) => "{address} is in this mailing, where everyone is in just one batch, so no copy is added. Subtract that address to get a copy of every batch."
+    :sent_to(_) if limit == 1 => "A batch size of 1 leaves no room for your copy."
+    :sent_to(_) | :unwanted => none
+  }
+}

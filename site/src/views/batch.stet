@@ -39,7 +39,13 @@ pub view Batch(at: Int, batch: [Email]) {
     <div class="sections">
       for section in @parts key section.team { <TeamSection section={section}/> }
     </div>
-    if @outgoing.copy_to is some(sender) { <p class="hint own-copy">"Copy to " <b>"{sender}"</b></p> }
+    if @outgoing.copy_to is some(sender) {
+      <p class="hint own-copy">"Copy to " <b>"{sender}"</b></p>
+    } else if state.planned.own_copy is :sent_to(sender) and state.planned.limit > 1 {
+      <p class="caution own-copy">
+        "No room for a copy to {sender} without splitting a team. Raise the batch size to fit it in."
+      </p>
+    }
   </article>
 }
 

@@ -1,5 +1,5 @@
 .settings { align-items: end; display: flex; flex-wrap: wrap; gap: 0.5rem 1rem }
-.settings .caution { flex-basis: 100%; order: 1 }
+.settings .caution { flex-basis: 100%; order: 1; overflow-wrap: anywhere }
 .limit { font-weight: 600; width: 6.5rem }
 .copy-to { width: 13rem }
 

@@ -103,8 +103,6 @@ view LimitField() {
 fn read_limit(text: Str) -> Limit? { Limit.of(try text.trim().to_int()) }
 
 view CopyToField() {
-  live is_wrong = state.planned.own_copy is :unreadable
-
   <label>
     "Send a copy to"
     <input
@@ -112,15 +110,13 @@ view CopyToField() {
       inputmode="email"
       spellcheck="false"
       autocapitalize="off"
-      aria-invalid={@is_wrong}
+      aria-invalid={state.planned.own_copy is :unreadable}
       value={state.draft.copy_to}
       on.input={state.set_copy_to(value)}
     />
   </label>
-  if @is_wrong {
-    <p class="caution" role="alert">
-      "“Send a copy to” needs one address, such as name@company.com. No copy is added."
-    </p>
+  if state.planned.own_copy.warning(state.planned.limit) is some(warning) {
+    <p class="caution" role="alert">{warning}</p>
   }
 }
 

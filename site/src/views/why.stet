@@ -132,6 +132,9 @@ view Remarks(address: Email) {
       <p class="remark">"Typed as {wrong} on {lists.join(" and ")}, which you fixed."</p>
     }
   }
+  if state.planned.own_copy == :sent_to(address) {
+    <p class="remark">"Your copy goes to this address, in each batch that has room for it."</p>
+  }
   for team in teams_of(state.planned, address) {
     <p class="remark">{state.seatings[team].sentence()}</p>
   }
