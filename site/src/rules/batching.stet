@@ -4,7 +4,7 @@
 // groups that its members are in, so teams that share a member end up in one group if they fit.
 import email { Email }
 import ./gathering { gather, is_inside, is_outside, is_whole, none_straddles, separates_nobody }
-import ./packing { Group, Limit, all_fit, appearances, is_tight, pack }
+import ./packing { Group, Limit, all_fit, appearances, fit_or_are_from, is_tight, pack }
 
 pub spec fn has_each_once(groups: [Group], remaining: Set<Email>) -> Bool {
   every address: Email { appearances(groups, address) == Int(remaining.has(address)) }
@@ -51,6 +51,23 @@ pub spec fn favors_higher_teams(batches: [Group], teams: [Set<Email>], limit: Li
   }
 }
 
+// Whether there's no way to cut the batch in two without splitting a team that's now whole.
+pub spec fn is_tied_by_teams(batch: Group, batches: [Group], teams: [Set<Email>]) -> Bool {
+  every circle: Set<Email> {
+    if spares(circle, batches, teams) {
+      every a in batch {
+        every b in batch { circle.has(a) == circle.has(b) }
+      }
+    }
+  }
+}
+
+pub spec fn stay_within(batches: [Group], teams: [Set<Email>], room: Limit) -> Bool {
+  every batch in batches {
+    batch.size <= room or is_tied_by_teams(batch, batches, teams)
+  }
+}
+
 // Each team has only its members who remain. Where two can't both be whole, the earlier one wins.
 // A batch is filled only up to `room`, unless keeping a team whole takes more of the limit.
 pub fn make_batches(
@@ -63,6 +80,7 @@ pub fn make_batches(
   proved require every team in teams { is_inside(team, remaining) }
   claim has_each_once(result, remaining)
   claim all_fit(result, limit)
+  claim stay_within(result, teams, room)
   claim is_tight(result, room)
   claim keeps_teams(result, teams, limit)
   claim favors_higher_teams(result, teams, limit)
@@ -73,6 +91,7 @@ pub fn make_batches(
   // Teams that have to be split go last, where they can't crowd out a team that needn't be.
   for team in teams {
     invariant separates_nobody(gathered, groups)
+    invariant fit_or_are_from(groups, room, gathered)
 
     groups = gather(groups, team, room)
   }
@@ -118,6 +137,9 @@ fn gather_small_teams(remaining: Set<Email>, teams: [Set<Email>], limit: Limit) 
   claim all_fit(result, limit) and has_each_once(result, remaining)
   claim keeps_teams(result, teams, limit)
   claim favors_higher_teams(result, teams, limit)
+  claim every circle: Set<Email> {
+    if spares(circle, result, teams) { none_straddles(result, circle) }
+  }
 
   var groups = singles(remaining)
   for at, team in teams {

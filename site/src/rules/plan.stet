@@ -1,6 +1,8 @@
 // Turns a mailing into its batches. The page shows and copies no batches but a Plan's.
 import email { Email }
-import ./batching { favors_higher_teams, has_each_once, keeps_teams, make_batches }
+import ./batching {
+  favors_higher_teams, has_each_once, is_tied_by_teams, keeps_teams, make_batches, stay_within,
+}
 import ./corrections { Corrections }
 import ./mailing { ListId, Mailing, StepDraft }
 import ./matching {
@@ -194,6 +196,8 @@ pub type Plan {
   claim has_each_once(@batches, @remaining)
   // No batch is empty or over the limit.
   claim all_fit(@batches, @limit)
+  // A place is left for any copy, unless a team needs it.
+  claim stay_within(@batches, @teams, @own_copy.room(@limit))
   // No two batches could have been one, with a place left for any copy.
   claim is_tight(@batches, @own_copy.room(@limit))
   // A team is split only when no batch could hold it.
@@ -208,6 +212,8 @@ pub fn Plan.new(lists: Lists, corrections: Corrections, limit: Limit, copy_to: S
 
   claim identical(result.lists, lists) and identical(result.corrections, corrections)
   claim result.limit == limit
+  claim result.own_copy
+    == own_copy.decide(copy_to, lists.never_send, result.never_send, result.remaining)
 
   // A never-send address is in no batch, either as it was typed or as it was corrected.
   claim every typed, _ in lists.never_send.names {
@@ -293,6 +299,30 @@ pub fn Plan.of(mailing: Mailing) -> Plan {
     }
   }
 
+  // A copy goes to the address that was entered, and nowhere else. It puts no message over the
+  // limit, and doesn't reach anyone who's blocked or who's in a batch already.
+  claim every batch in result.batches {
+    if result.copy_for(batch) is some(sender) {
+      own_copy.read_address(mailing.copy_to) == sender
+        and batch.size + 1 <= mailing.limit
+        and may_get_copies(mailing, sender)
+    }
+  }
+
+  // Any other address misses a batch only if that's full, and can't be cut without splitting a
+  // team.
+  claim if own_copy.read_address(mailing.copy_to) is some(sender)
+      and may_get_copies(mailing, sender) {
+    every batch in result.batches {
+      result.copy_for(batch) == sender
+        or (batch.size == mailing.limit and is_tied_by_teams(batch, result.batches, result.teams))
+    }
+  }
+
+  // No place is left for a copy that isn't sent.
+  claim (own_copy.read_address(mailing.copy_to) is some(sender) and may_get_copies(mailing, sender))
+    or is_tight(result.batches, mailing.limit)
+
   lists = with_lookups(read_lists(mailing), mailing)
   plan = Plan(lists, mailing.corrections, mailing.limit, mailing.copy_to)
   prove every at, step in mailing.steps {
@@ -327,6 +357,13 @@ pub spec fn should_get_it(mailing: Mailing, address: Email) -> Bool {
           )
         }
     }
+}
+
+// The address isn't on the never-send list in any way, and isn't one of the mailing's people.
+pub spec fn may_get_copies(mailing: Mailing, address: Email) -> Bool {
+  not parse(mailing.never_send).names.has(address)
+    and not is_in_text(mailing, :never_send, mailing.never_send, address)
+    and not should_get_it(mailing, address)
 }
 
 // A last step that subtracts copied addresses takes them out. If they have no names, that's all.
