@@ -11,7 +11,7 @@ The page opens with an example. Press **Start with my own lists** to clear all o
 1. **Stack steps.** Paste recipient lines into steps that *Add*, *Subtract* or *Keep only* (intersect). They run from the top down, and can be dragged. Quoted names, whole headers, spreadsheet rows and repeats are fine, and so are [names with no address](#people-who-are-listed-by-name-alone).
 2. **Fill in Never send and Teams,** if you have any. **New mailing** keeps both.
 3. **Review** likely domain typos, names that fit several addresses, and entries that couldn't be read. Nothing is corrected until you say so.
-4. **Set the batch size, and copy each batch.** A message names the latest one that you copied. If an edit mixes people you've copied with people you haven't, the page warns you and offers to subtract them. If one of them bounces, fix the typo in Review, and the right address goes back into a batch.
+4. **Set the batch size, and copy each batch.** To get each message yourself, fill in [**Send a copy to**](#your-own-copy). A message names the latest one that you copied. If an edit mixes people you've copied with people you haven't, the page warns you and offers to subtract them. If one of them bounces, fix the typo in Review, and the right address goes back into a batch.
 5. **Ask why.** Click a name, or search for one, to follow that person through every step.
 
 Outside a text field, `/` goes to the search, Ctrl+Z undoes and Ctrl+Shift+Z redoes (⌘ on a Mac).
@@ -24,7 +24,7 @@ These are **proved** for every mailing. "On a list" means that the address was r
 
 - Each step and team is read from its own text, and they're used in the order you entered them.
 - An address remains exactly when a step adds it, no later step takes it out, and it isn't on the never-send list.
-- Each remaining address is in exactly one batch, and no other address is in any.
+- Each remaining address is in exactly one batch, and no other address is in any, apart from your copy.
 - An address on the never-send list is in no batch, whatever the order of the steps, either as it was typed or as it was corrected.
 - **Subtract the copied** takes out every address that's written in its step, whatever you fix before or afterward. If they're written without names, it changes nobody else's place in the mailing. Writing the copied people there, without names, is only tested.
 
@@ -33,19 +33,26 @@ These are **proved** for every mailing. "On a list" means that the address was r
 - On a step or a team, a name that you haven't settled stands for an address exactly when that's the only one that came with the name, on any list. The page never picks one of several.
 - A name on Never send keeps everyone it fits out of every batch, whatever the steps and their order, until you've given an address for it there.
 - Ignoring a name changes neither of those. Once you've given an address, and while it's in the list, the name stands for no other.
-- Nobody is in a batch unless an Add step has their address, or a name that fits them alone.
+- Apart from your copy, nobody is in a batch unless an Add step has their address, or a name that fits them alone.
 
 *Batches and teams* ([batching.stet](site/src/rules/batching.stet), [seating.stet](site/src/rules/seating.stet))
 
-- No batch is empty or over the limit, and no two batches would fit in one.
+- No batch is empty or over the limit, and no two batches would fit in one, along with your copy if you get one.
 - A team whose remaining members fit in a batch is in one batch, unless every batch that could hold it would split a higher team that's whole. So the highest team that fits is always whole, and so is any that fits and shares nobody.
 - The page finds just the batches that a team is in. Sorting a batch under its teams' headings loses and repeats nobody.
+
+*Your copy* ([plan.stet](site/src/rules/plan.stet), [own_copy.stet](site/src/rules/own_copy.stet))
+
+- A copy goes only to the address that was read from the field, with no fix applied. It never puts a batch over the limit, and every batch has somebody else in it.
+- It never goes to an address that's on Never send, as typed, as corrected or by name, or to one that remains.
+- Any other address gets a copy of every batch, except one that's full and can't be cut in two without splitting a team.
+- If the field has no such address, no place is left for a copy.
 
 *Fixes* ([corrections.stet](site/src/rules/corrections.stet), [mailing.stet](site/src/rules/mailing.stet))
 
 - Once you accept a fix, the typo reads as the right address, or as whatever else you've corrected that to. Anything that read as the typo follows it, and no other address changes.
 - Taking a fix back changes only that typo.
-- The next mailing keeps your decisions about typos and the batch size. It keeps the never-send list and the teams too: one with no lone names is unchanged, and any other is only added to. Its steps are blank, and it's never marked as the example.
+- The next mailing keeps your decisions about typos, the batch size and **Send a copy to**. It keeps the never-send list and the teams too: one with no lone names is unchanged, and any other is only added to. Its steps are blank, and it's never marked as the example.
 
 *Explanations* ([explanation.stet](site/src/rules/explanation.stet))
 
@@ -65,6 +72,7 @@ The proofs take the parser's word for which addresses and names a text has, and 
 - The matches and questions that Review lists, each list's count of them, and the names that an explanation quotes.
 - Guessing typos, and the right address that's offered for each.
 - That each field and button changes the list or the fix that it's for. That includes **Never send to this address** and **Subtract the copied**, which write addresses into a list for it to read back.
+- Reading **Send a copy to**, putting the copy at the end of the text, leaving it out of the counts and marks, and saying why a batch has none.
 - The text that's copied, the Copied marks, and the warnings that batches have changed or are still to copy.
 - That a large team that shares nobody is cut into as few pieces as possible.
 - That the step of the copied stays exact through a reload, a rename, a move and edits, and that mailings saved in an earlier layout open with the same batches.
@@ -86,7 +94,7 @@ The rules in SPEC.md come first, and the page says so whenever one of them costs
 - **The copy counts toward the batch size.** A batch of 50 has at most 49 people and your copy. With a size of 1, there's no room for it.
 - **A team isn't split to make room.** If a team is exactly as large as a batch, that batch has no copy, and the others do. The same goes for teams that share people, and fill a batch between them. Raise the size by one to get it.
 - **An address on Never send gets no copy,** whether it's there as typed, as corrected or by name.
-- **Someone who's still in the mailing gets no copies,** since each remaining address is in exactly one batch. So if you were invited yourself, subtract your address, and you get every batch. Steps don't otherwise affect the copy.
+- **Someone who's still in the mailing gets no copies,** since each remaining address is in exactly one batch. So if you were invited yourself, subtract your address, and you get the copies. Steps don't otherwise affect the copy.
 
 ## People who are listed by name alone
 
