@@ -46,7 +46,6 @@ These are **proved** for every mailing. "On a list" means that the address was r
 - A copy goes only to the address that was read from the field, with no fix applied. It never puts a batch over the limit, and every batch has somebody else in it.
 - It never goes to an address that's on Never send, as typed, as corrected or by name, or to one that remains.
 - Any other address gets a copy of every batch, except one that's full and can't be cut in two without splitting a team.
-- If the field has no such address, no place is left for a copy.
 
 *Fixes* ([corrections.stet](site/src/rules/corrections.stet), [mailing.stet](site/src/rules/mailing.stet))
 
@@ -73,6 +72,7 @@ The proofs take the parser's word for which addresses and names a text has, and 
 - Guessing typos, and the right address that's offered for each.
 - That each field and button changes the list or the fix that it's for. That includes **Never send to this address** and **Subtract the copied**, which write addresses into a list for it to read back.
 - Reading **Send a copy to**, putting the copy at the end of the text, leaving it out of the counts and marks, and saying why a batch has none.
+- That batches are filled as before when the field is blank.
 - The text that's copied, the Copied marks, and the warnings that batches have changed or are still to copy.
 - That a large team that shares nobody is cut into as few pieces as possible.
 - That the step of the copied stays exact through a reload, a rename, a move and edits, and that mailings saved in an earlier layout open with the same batches.

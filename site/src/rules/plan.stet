@@ -319,7 +319,7 @@ pub fn Plan.of(mailing: Mailing) -> Plan {
     }
   }
 
-  // No place is left for a copy that isn't sent.
+  // With no copy to send, no two batches would fit in the whole limit.
   claim (own_copy.read_address(mailing.copy_to) is some(sender) and may_get_copies(mailing, sender))
     or is_tight(result.batches, mailing.limit)
 
