@@ -18,40 +18,43 @@ Outside a text field, `/` goes to the search, Ctrl+Z undoes and Ctrl+Shift+Z red
 
 ## The rules
 
-These are **proved** for every mailing. "On a list" means that the address was read from that list's text, with your fixes applied, or that a name there stands for it. There's one exception: fixes and lookups don't reach the step that **Subtract the copied** makes, while it's set to Subtract.
+These are **proved** for every mailing, starting from the addresses and names that the page has read. **Reading your text is only tested.** If the page misreads an entry, even on Never send, that person can be mailed, and Review doesn't always notice. [REVIEWS.md](REVIEWS.md) has the known cases.
+
+An address is "on a list" if it was read there, with your fixes applied, or if a name there stands for it. The exception is the step that **Subtract the copied** makes: while that's set to Subtract, only the addresses that are written in it count.
 
 *Who gets it* ([plan.stet](site/src/rules/plan.stet))
 
-- Each step and team is read from its own text, and they're used in the order you entered them.
+- Each step and team is read from its own text, and they're used from the top down.
 - An address remains exactly when a step adds it, no later step takes it out, and it isn't on the never-send list.
 - Each remaining address is in exactly one batch, and no other address is in any, apart from your copy.
 - An address on the never-send list is in no batch, whatever the order of the steps, either as it was typed or as it was corrected.
-- **Subtract the copied** takes out every address that's written in its step, whatever you fix before or afterward. If they're written without names, it changes nobody else's place in the mailing. Writing the copied people there, without names, is only tested.
+- **Subtract the copied** takes out every address that's written in its step, whatever you fix before or afterward. As long as they're written without names, everyone else stays in or out as before, though they may move to another batch. That the button writes just the copied people, without names, is only tested.
 
 *Names with no address* ([matching.stet](site/src/rules/matching.stet), [plan.stet](site/src/rules/plan.stet))
 
-- On a step or a team, a name that you haven't settled stands for an address exactly when that's the only one that came with the name, on any list. The page never picks one of several.
-- A name on Never send keeps everyone it fits out of every batch, whatever the steps and their order, until you've given an address for it there.
-- Ignoring a name changes neither of those. Once you've given an address, and while it's in the list, the name stands for no other.
+- On a step or a team, a name that isn't settled stands for an address exactly when that's the only one that came with the name, on any list. The page never picks one of several.
+- A name on Never send keeps everyone it fits out of every batch, whatever the steps and their order, until it's settled there.
+- A name is settled once it has been given an address, and for as long as that address is in the list. It then stands for no other. **New mailing** can settle a name for you, so a name on Never send may not keep out a new address in a later mailing. **Ignore** doesn't settle a name.
 - Apart from your copy, nobody is in a batch unless an Add step has their address, or a name that fits them alone.
 
 *Batches and teams* ([batching.stet](site/src/rules/batching.stet), [seating.stet](site/src/rules/seating.stet))
 
-- No batch is empty or over the limit, and no two batches would fit in one, along with your copy if you get one.
-- A team whose remaining members fit in a batch is in one batch, unless every batch that could hold it would split a higher team that's whole. So the highest team that fits is always whole, and so is any that fits and shares nobody.
-- The page finds just the batches that a team is in. Sorting a batch under its teams' headings loses and repeats nobody.
+- No batch is empty or over the limit. No two batches could be joined into one that still has room for your copy, if you get one.
+- If a team's remaining members fit in a batch, they stay together, unless that would mean splitting a higher team. That only happens when teams share people. So the highest team that fits is always whole, and so is any that fits and shares nobody.
+- A team is said to be in just the batches that have its members. Sorting a batch under its teams' headings loses and repeats nobody.
 
 *Your copy* ([plan.stet](site/src/rules/plan.stet), [own_copy.stet](site/src/rules/own_copy.stet))
 
 - A copy goes only to the address that was read from the field, with no fix applied. It never puts a batch over the limit, and every batch has somebody else in it.
-- It never goes to an address that's on Never send, as typed, as corrected or by name, or to one that remains.
-- Any other address gets a copy of every batch, except one that's full and can't be cut in two without splitting a team.
+- It never goes to an address that's on Never send, as typed, as corrected or by name, or to one that's still in the mailing.
+- Otherwise every batch has your copy, unless the batch size is 1, or the batch is filled by one team or by teams that share people.
 
 *Fixes* ([corrections.stet](site/src/rules/corrections.stet), [mailing.stet](site/src/rules/mailing.stet))
 
 - Once you accept a fix, the typo reads as the right address, or as whatever else you've corrected that to. Anything that read as the typo follows it, and no other address changes.
 - Taking a fix back changes only that typo.
-- The next mailing keeps your decisions about typos, the batch size and **Send a copy to**. It keeps the never-send list and the teams too: one with no lone names is unchanged, and any other is only added to. Its steps are blank, and it's never marked as the example.
+- The next mailing keeps your decisions about typos, the batch size and **Send a copy to**. Its steps are blank.
+- It also keeps the text of Never send and of each team, and adds to one only if that has names with no address. It isn't proved that those names still stand for the same people, and one that fitted several addresses may no longer keep them out.
 
 *Explanations* ([explanation.stet](site/src/rules/explanation.stet))
 
@@ -63,7 +66,7 @@ These are **proved** for every mailing. "On a list" means that the address was r
 
 - **Clear the marks** acts only after you've answered yes to a question. The number in that question, and which marks go, are only tested.
 
-The proofs take the parser's word for which addresses and names a text has, and for which spellings are the same name, and stop at the values that are handed to the page. They say what a plan is once it's been worked out, and not that working it out can't crash. These are **only tested**:
+The proofs cover the batches and answers that are worked out. They don't cover how those are shown or copied, or rule out a crash while they're being worked out. These are **only tested**:
 
 - Putting a paste into its list, reading addresses and names from it, and reporting what couldn't be read.
 - That case, accents, quotes, periods, spacing and `Lee, Ann` make no difference to a name, and what counts as a note or a single word.
