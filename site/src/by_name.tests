@@ -1,13 +1,9 @@
 // People who are listed by name alone, as the page shows them.
 import test_tabs { BrowserTab, css }
-import ./helpers { five_invited, headline, mailed, open_with, reminder, second_ann }
+import ./helpers { five_invited, headline, mailed, open_reminder, open_with, reminder, second_ann }
 import ./rules/mailing { Mailing, TeamDraft }
 
 with test_tabs
-
-fn open_reminder(invited: Str, replied: Str = "", never_send: Str = "") -> BrowserTab {
-  open_with(Mailing { ..reminder(invited, replied: replied), never_send, limit: 50 })
-}
 
 // Leaves Review to see who's in the one batch, and comes back.
 fn who_is_in(tab: BrowserTab) -> Text {

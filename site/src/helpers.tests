@@ -47,3 +47,26 @@ pub fn mailed(tab: BrowserTab) -> Text {
 
   batches.join(" | ")
 }
+
+pub const three_invited = "Ann Lee <ann@firm.com>; Bo Chan <bo@firm.com>; Cy Day <cy@firm.com>"
+pub const never_send_box = "People never to send to"
+
+// Opens a mailing whose people all fit in one batch.
+pub fn open_reminder(invited: Str, replied: Str = "", never_send: Str = "") -> BrowserTab {
+  open_with(Mailing { ..reminder(invited, replied: replied), never_send, limit: 50 })
+}
+
+pub fn paste_at_end(tab: BrowserTab, box: Str, clip: Str) {
+  tab.press_in(box, "ctrl+end")
+  tab.paste(box, clip)
+}
+
+pub fn start_new_mailing(tab: BrowserTab) {
+  tab.click("New mailing")
+  tab.click("Clear the steps")
+}
+
+pub fn copy_first_batch(tab: BrowserTab) -> Text? {
+  tab.click("Copy batch 1")
+  tab.copied()
+}
