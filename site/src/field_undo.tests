@@ -1,7 +1,8 @@
+import random
+import test_tabs { BrowserTab, css, wait }
 import ./helpers {
   copy_first_batch, never_send_box, open_reminder, paste_at_end, start_new_mailing, three_invited,
 }
-import test_tabs
 
 with test_tabs
 
@@ -32,4 +33,79 @@ test "Ctrl+Z takes back a new mailing, and then one paste at a time" {
   for clip in ["bo@firm.com", "cy@firm.com"] { paste_at_end(tab, never_send_box, clip) }
   tab.press("ctrl+z")
   expect copy_first_batch(tab) == "cy@firm.com"
+}
+
+type Move =
+  | paste_in_line
+  | paste_on_own_line
+  | type_a_key
+  | change_operation
+  | add_step
+  | start_next
+  | search
+  | go_back
+  | go_forward
+
+fn saved(tab: BrowserTab) -> Text { tab.stored(:local, "mailing") else "" }
+
+// Opening a tab is slow, so this takes a few long walks in place of many short ones.
+test "in every field, the keys go back and forth through the changes in the order they were made" {
+  set_time_limit(240s)
+  var rng = random.new(each(1, 2, 3))
+  tab = open_reminder(three_invited)
+  boxes: List<Text> = ["People in Invited", never_send_box]
+  fields = boxes + ["Name of step 2", "Send a copy to", "Batch size"]
+  var versions: List<Text> = [saved(tab)], at = 0, typing_in = ""
+  for turn in 0..45 {
+    move = if rng.below(4) == 0 { Move.go_back } else { Move.all[rng.below(Move.all.size)] }
+    (box, field) = (boxes[rng.below(boxes.size)], fields[rng.below(fields.size)])
+    match move {
+      :paste_in_line => paste_at_end(tab, box, ", p{turn}@firm.com")
+      :paste_on_own_line => paste_at_end(tab, box, "p{turn}@firm.com")
+      :type_a_key => {
+        // Without a pause, this would be part of the same change.
+        if field == typing_in { wait(3s) }
+        tab.press_in(field, "end")
+        tab.press("1")
+      }
+      :change_operation => {
+        is_adding = tab.value("What Invited does") == "add"
+        tab.type("What Invited does", if is_adding { "Keep only" } else { "Add" })
+      }
+      :add_step => tab.click("Subtract…")
+      :start_next => start_new_mailing(tab)
+      :search => {
+        tab.type("Find a person", "bo")
+        for _ in 0..4 { tab.press("ctrl+z") }
+        expect tab.value("Find a person") == "" and saved(tab) == versions[at]
+        continue
+      }
+      :go_back => tab.press_in(field, "ctrl+z")
+      :go_forward => tab.press_in(field, "ctrl+shift+z")
+    }
+
+    typing_in = if move == :type_a_key { field } else { "" }
+    match move {
+      :go_back => at = max(at - 1, 0)
+      :go_forward => at = min(at + 1, versions.size - 1)
+      else => {
+        expect saved(tab) != versions[at]
+        at += 1
+        versions.truncate(at)
+        versions.push(saved(tab))
+      }
+    }
+
+    expect saved(tab) == versions[at]
+  }
+
+  for version in versions[..at].reversed() {
+    tab.press_in(never_send_box, "ctrl+z")
+    expect saved(tab) == version
+  }
+
+  for version in versions[1..] {
+    tab.press("ctrl+shift+z")
+    expect saved(tab) == version
+  }
 }
