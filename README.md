@@ -14,7 +14,9 @@ The page opens with an example. Press **Start with my own lists** to clear all o
 4. **Set the batch size, and copy each batch.** To get each message yourself, fill in [**Send a copy to**](#your-own-copy). A message names the latest one that you copied. If an edit mixes people you've copied with people you haven't, the page warns you and offers to subtract them. If one of them bounces, fix the typo in Review, and the right address goes back into a batch.
 5. **Ask why.** Click a name, or search for one, to follow that person through every step.
 
-Outside a text field, `/` goes to the search, Ctrl+Z undoes and Ctrl+Shift+Z redoes (⌘ on a Mac).
+Outside a text field, `/` goes to the search.
+
+Ctrl+Z takes back your latest change to the mailing, wherever you made it, and Ctrl+Shift+Z puts it back (⌘ on a Mac). They do what the Undo and Redo buttons do, even with the caret in a list, a name, the batch size or **Send a copy to**. A paste is a change of its own, and so is typing in one field with no pause of two seconds. In a search, or a field in Review, they reach only what you've typed since you went there.
 
 ## The rules
 
@@ -80,7 +82,7 @@ The proofs cover the batches and answers that are worked out. They don't cover h
 - That a large team that shares nobody is cut into as few pieces as possible.
 - That the step of the copied stays exact through a reload, a rename, a move and edits, and that mailings saved in an earlier layout open with the same batches.
 - The running totals, who's listed under Everyone, the search, and the wording of explanations and of where a team went.
-- All that the page draws, saves and undoes.
+- All that the page draws, saves and undoes, including that undo never changes a list while leaving a later change in place.
 
 One rule is **checked at run time**: saved lists are refused as they load if the batch size is under 1, or if one fix leads to another.
 
@@ -176,7 +178,7 @@ Its limits:
     stet prove          # proves the claims
     stet release        # writes the site to site/dist
 
-site/src/rules/ has the rules, with no vars or views. state.stet and copying.stet, in site/src/, hold what the page knows, and site/src/views/ draws it.
+site/src/rules/ has the rules, with no vars or views. state.stet and copying.stet, in site/src/, hold what the page knows, field_undo.stet keeps the browser's own undo out of it, and site/src/views/ draws it.
 
 The page uses Stet's look, icons, data_table, sortable, undo, dialog, toasts, tabs, tooltips, shortcuts and combobox. It leaves out these parts that might have fit:
 

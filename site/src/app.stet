@@ -8,6 +8,7 @@ import ./views/people { People }
 import ./views/why { PersonFinder, WhySheet }
 import ./copier { BrowserCopier, Copier }
 import ./copying
+import ./field_undo
 import ./state
 import ./views/teams { Teams }
 import ./views/batches { Batches }
@@ -43,7 +44,16 @@ view Page() {
 
   <div
     class="page"
-    on.keydown={if @listener.press(event, commands) is some(id) { run_shortcut(id) }}
+    on.keydown={
+      if @listener.press(event, commands) is some(id) {
+        run_shortcut(id)
+      } else {
+        field_undo.press(event)
+      }
+    }
+    on.focusin={field_undo.note_focus()}
+    on.beforeinput={field_undo.before_input(event)}
+    on.input={field_undo.separate_paste(event)}
   >
     <Masthead/>
     <main>

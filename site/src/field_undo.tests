@@ -109,3 +109,46 @@ test "in every field, the keys go back and forth through the changes in the orde
     expect saved(tab) == version
   }
 }
+
+test "the caret is left where the change was taken back or put back" {
+  set_time_limit(120s)
+  tab = open_reminder("zoë@x.io\nb@x.io")
+  tab.press_in("People in Invited", "ctrl+home")
+  for key in ["end", ";", "ctrl+z", ","] { tab.press(key) }
+  expect tab.value("People in Invited") == "zoë@x.io,\nb@x.io"
+  for key in ["ctrl+z", "ctrl+y", ";"] { tab.press(key) }
+  expect tab.value("People in Invited") == "zoë@x.io,;\nb@x.io"
+}
+
+test "Ctrl+Z takes back a batch size, even one that wasn't a number" {
+  set_time_limit(120s)
+  tab = open_reminder(three_invited)
+  tab.paste(never_send_box, "ann@firm.com")
+  tab.focus("Batch size")
+  for key in ["ctrl+a", each("7", "0", "backspace"), "ctrl+z"] { tab.press(key) }
+  expect tab.value("Batch size") == "50" and tab.value(never_send_box) == "ann@firm.com"
+}
+
+test "Ctrl+Z in the search doesn't go back past a later change, or into another field" {
+  set_time_limit(120s)
+  tab = open_reminder(three_invited, replied: "Front Desk")
+  tab.click("Review 1")
+  tab.type("Address for Front Desk", "desk")
+  tab.type("Find a person", "x")
+  tab.click("Add…")
+  tab.press_in("Find a person", "end")
+  for key in ["y", "ctrl+z", "ctrl+z", "ctrl+z"] { tab.press(key) }
+  expect tab.value("Find a person") == "x" and tab.value("Address for Front Desk") == "desk"
+  expect tab.is_visible("Steps 3")
+  tab.press("ctrl+shift+z")
+  expect tab.value("Find a person") == "xy"
+}
+
+test "a step's name and its list are undone separately" {
+  set_time_limit(120s)
+  tab = open_reminder(three_invited)
+  tab.type("Name of step 2", "Left")
+  tab.type("People in Left", "ann")
+  tab.press("ctrl+z")
+  expect tab.value("People in Left") == ""
+}

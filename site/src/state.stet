@@ -15,7 +15,7 @@ import ./rules/roster
 import ./rules/selection { Operation }
 
 // Changes to one of these in quick succession are undone together.
-type Field = list(ListId) | limit | copy_to
+pub type Field = list(ListId) | name(ListId) | limit | copy_to
 
 // What Undo and Redo go back to. `number` tells one mailing from the next.
 data Version { mailing: Mailing, number: Int, marks: Set<Email> }
@@ -25,6 +25,9 @@ const typing_pause = 2s
 var history = undo.History<Version>.new(max_steps: 100)
 var mailing_number = 0
 var typing_in: Field? = none
+
+// Counts each Undo and Redo, for a field that has to drop what was being typed in it.
+pub var times_restored = 0
 
 // Undoing past another tab's change would erase it.
 live saved = storage.slot("mailing", example(), on.outside_change: forget_history())
@@ -50,7 +53,9 @@ pub fn label_of(address: Email) -> Text {
 fn change(make_change: pure fn(edit Mailing), field: Field? = none) {
   earlier = current_version()
   @saved.change(make_change)
-  if @draft == earlier.mailing { return }
+
+  // Typing counts even if the mailing is as it was, or Ctrl+Z there would skip it.
+  if field is none and @draft == earlier.mailing { return }
   if field is none or field != @typing_in { @history.record(earlier) }
   note_typing(field)
 }
@@ -62,6 +67,9 @@ action note_typing(field: Field?) {
   await sleep(typing_pause)
   @typing_in = none
 }
+
+// Whatever is entered next is undone separately.
+pub fn end_typing() { @typing_in = none }
 
 fn forget_history() {
   @history.clear()
@@ -77,6 +85,7 @@ fn restore(version: Version) {
   @saved.set(version.mailing)
   if version.number != @mailing_number { copying.set_marks(version.marks) }
   @mailing_number = version.number
+  @times_restored += 1
 }
 
 pub fn undo_change() {
@@ -106,10 +115,10 @@ pub fn add_step(operation: Operation) -> Int {
 
 pub fn subtract_copied(copied: Str) { change(it => it.subtract_copied(copied)) }
 
-pub fn set_step(step: StepDraft) {
+pub fn set_step(step: StepDraft, field: Field? = none) {
   change(
     it => if it.steps.find_where(other => other.id == step.id) is some(at) { it.steps[at] = step },
-    field: :list(:step(step.id)),
+    field: field,
   )
 }
 
@@ -124,10 +133,10 @@ pub fn add_team() -> Int {
   id
 }
 
-pub fn set_team(team: TeamDraft) {
+pub fn set_team(team: TeamDraft, field: Field) {
   change(
     it => if it.teams.find_where(other => other.id == team.id) is some(at) { it.teams[at] = team },
-    field: :list(:team(team.id)),
+    field: field,
   )
 }
 

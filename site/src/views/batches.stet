@@ -74,6 +74,12 @@ view LimitField() {
   var size_before_typing = state.draft.limit
   live is_wrong = @typed is some(text) and read_limit(text) is none
 
+  task show_restored_size {
+    restart on state.times_restored
+
+    @typed = none
+  }
+
   // Deleting "50" goes by way of "5", which mustn't be left as the size.
   fn enter(text: Str) {
     if @typed is none { @size_before_typing = state.draft.limit }
@@ -87,6 +93,7 @@ view LimitField() {
       class="limit"
       type="number"
       min="1"
+      data-in-mailing=""
       aria-invalid={@is_wrong}
       value={@typed else "{state.draft.limit}"}
       on.input={enter(value)}
@@ -110,6 +117,7 @@ view CopyToField() {
       inputmode="email"
       spellcheck="false"
       autocapitalize="off"
+      data-in-mailing=""
       aria-invalid={state.planned.own_copy is :unreadable}
       value={state.draft.copy_to}
       on.input={state.set_copy_to(value)}

@@ -33,7 +33,9 @@ pub view PasteBox(
     apart = kept_apart(before, as_shown(clip.text), after, replaced: replaced) else return
     clip.prevent_default()
     up_to_caret = "{before}{apart}"
+    state.end_typing()
     on.edit("{up_to_caret}{after}")
+    state.end_typing()
     Window.place_caret(box_id(list), up_to_caret)
   }
 
@@ -42,6 +44,7 @@ pub view PasteBox(
     id={box_id(list)}
     spellcheck="false"
     autocapitalize="off"
+    data-in-mailing=""
     value={text}
     on.input={on.edit(value)}
     on.paste={paste(event)}

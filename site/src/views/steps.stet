@@ -74,8 +74,9 @@ view StepCard(step: StepDraft) {
       <input
         aria-label="Name of step {at + 1}"
         placeholder="Step {at + 1}"
+        data-in-mailing=""
         value={step.name}
-        on.input={state.set_step(StepDraft { ..step, name: value })}
+        on.input={state.set_step(StepDraft { ..step, name: value }, field: :name(:step(step.id)))}
       />
       <button
         class="ghost icon"
@@ -91,7 +92,7 @@ view StepCard(step: StepDraft) {
       list={:step(step.id)}
       pasted={list.pasted}
       text={step.text}
-      on.edit={state.set_step(StepDraft { ..step, text: value })}
+      on.edit={state.set_step(StepDraft { ..step, text: value }, field: :list(:step(step.id)))}
     >
       <Tally earlier={earlier} now={state.planned.totals[at]}/>
     </PasteBox>

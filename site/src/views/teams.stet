@@ -44,8 +44,9 @@ view TeamCard(team: TeamDraft) {
         id="name-{team.id}"
         aria-label="Name of team {at + 1}"
         placeholder="Team {at + 1}"
+        data-in-mailing=""
         value={team.name}
-        on.input={state.set_team(TeamDraft { ..team, name: value })}
+        on.input={state.set_team(TeamDraft { ..team, name: value }, :name(:team(team.id)))}
       />
       <button
         class="ghost icon"
@@ -61,7 +62,7 @@ view TeamCard(team: TeamDraft) {
       list={:team(team.id)}
       pasted={list.pasted}
       text={team.text}
-      on.edit={state.set_team(TeamDraft { ..team, text: value })}
+      on.edit={state.set_team(TeamDraft { ..team, text: value }, :list(:team(team.id)))}
     >
       <p class="hint seating" class.caution={seating.is_tangled()}>{seating.sentence()}</p>
     </PasteBox>

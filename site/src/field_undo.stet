@@ -1,0 +1,79 @@
+// Undo and redo while the caret is in a field.
+//
+// The browser keeps one history for all the fields, and it has none of the changes that the page
+// makes itself. Left alone, it would skip those and take back something earlier. So a field that's
+// part of the mailing has the attribute `data-in-mailing`, and uses the page's history. In any
+// other, such as the search, the browser may only take back what's been typed since it got the
+// focus.
+import browser
+import widgets/shortcuts
+import ./state
+
+type Direction = back | forward
+
+var text_at_focus = ""
+
+pub fn note_focus() { @text_at_focus = focused_text() }
+
+pub fn press(key: KeyEvent) {
+  direction: Direction = match shortcuts.keys_of(key) else "" {
+    "mod+z" => :back
+    "mod+shift+z" => :forward
+    "mod+y" if key.ctrl => :forward
+    else => return
+  }
+
+  if not is_in_mailing() { return }
+  key.prevent_default()
+  go(direction)
+}
+
+// The browser asks before it undoes anything, whether for a key or for its own menus.
+pub fn before_input(input: TextEvent) {
+  direction: Direction = match input.input_type {
+    "historyUndo" => :back
+    "historyRedo" => :forward
+    else => return separate_paste(input)
+  }
+
+  is_here = browser.event_of(input.handle)?.target?.as<Element>() == document.active_element
+  is_recent = direction == :forward or focused_text() != @text_at_focus
+  if is_here and is_recent and not is_in_mailing() { return }
+  input.prevent_default()
+  if is_in_mailing() { go(direction) }
+}
+
+// A paste is a change of its own, so this is called both before and after one.
+pub fn separate_paste(input: TextEvent) {
+  if input.input_type is "insertFromPaste" | "insertFromDrop" { state.end_typing() }
+}
+
+action go(direction: Direction) {
+  overlap if running
+
+  box = document.active_element?.as<HTMLTextAreaElement>()
+  earlier = box?.value else ""
+  match direction {
+    :back => state.undo_change()
+    :forward => state.redo_change()
+  }
+
+  // Otherwise the caret could be left in the middle of somebody's address.
+  await next_draw()
+  if box is some(list) and list.value != earlier {
+    Window.place_caret(list.id, up_to_last_difference(list.value, earlier))
+  }
+}
+
+fn up_to_last_difference(text: Str, other: Str) -> Text {
+  start = text.common_prefix(other).size
+  text[..text.size - text[start..].common_suffix(other[start..]).size]
+}
+
+fn is_in_mailing() -> Bool {
+  document.active_element?.has_attribute("data-in-mailing") else false
+}
+
+fn focused_text() -> Text {
+  document.active_element?.as<HTMLInputElement>()?.value else ""
+}
