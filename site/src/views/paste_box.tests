@@ -1,5 +1,7 @@
 import test_tabs { css }
-import ../helpers { open_with, reminder }
+import ../helpers {
+  copy_first_batch, never_send_box, open_reminder, open_with, reminder, three_invited,
+}
 
 with test_tabs
 
@@ -35,4 +37,25 @@ test "each paste goes at the caret and changes nothing else, however lines end" 
   tab.paste("People in Invited", "f@x.io{ending}g@x.io")
   tab.paste("People in Invited", "h@x.io")
   expect tab.value("People in Invited").starts_with("f@x.io\ng@x.io\nh@x.io\na@x.io\nb@x.io Zoë\n")
+}
+
+test "a second paste into Never send doesn't run into the first" {
+  set_time_limit(120s)
+  (first, second) = each(
+    ("Ann Lee\tLeft in May", "Bo Chan\tLeft in June"),
+    ("Ann Lee", "Bo Chan"),
+    ("Ann Lee\tAccepted\t", "Bo Chan"),
+    ("Ann Lee\tann@firm.com\tSales", "Bo Chan"),
+    ("ann@firm.com ", "Bo Chan"),
+  )
+  tab = open_reminder(three_invited)
+  for clip in [first, second] { tab.paste(never_send_box, clip) }
+  expect copy_first_batch(tab) == "cy@firm.com"
+  expect tab.value(never_send_box) == "{first}\n{second}"
+}
+
+test "a paste can still mend an address" {
+  tab = open_reminder(three_invited)
+  for clip in ["ann@", "firm.com"] { tab.paste(never_send_box, clip) }
+  expect tab.value(never_send_box) == "ann@firm.com"
 }
