@@ -283,6 +283,46 @@ test "pasting a name beside a recipient loses neither" {
   for alone in parse(name).leftovers { expect pasted.leftovers.has(alone) }
 }
 
+// The ways that a line of two or more words or cells can give a person.
+table Line     | text: Str {
+  name         | "Ann# Lee"
+  family_first | "Lee,Ann#"
+  quoted       | "\"Lee, Ann#\""
+  noted        | "Ann# Lee (Sales)"
+  named        | "Ann# Lee <p#@x.io>"
+  addresses    | "p#@x.io; q#@x.io"
+  row          | "Ann# Lee\tLeft in May"
+  short_row    | "Ann#\tLee"
+  full_row     | "Ann# Lee\tp#@x.io\tSales"
+  header       | "To: Ann# Lee\nSubject: RE: Party"
+}
+
+table Margin | text: Str {
+  nothing    | ""
+  space      | " "
+  tab        | "\t"
+  hard_space | "\u{a0}"
+}
+
+// Returns each address with its name, and each name that has none.
+fn people_in(text: Str) -> Set<Text> { Set.of(recipients(text) + leftovers(text)) }
+
+test "pastes at either end of any line are read just as each would be alone" (
+  pastes: List<(Margin, Line, Margin, u8, Bool)>,
+) {
+  var text = "", expected = Set<Text>()
+  for number, (indent, line, margin, pick, is_at_end) in pastes {
+    clip = "{indent.text}{line.text.replace("#", "{number}")}{margin.text}"
+    lines = text.split('\n').list()
+    at = pick % lines.size
+    caret = lines[..at].sum(above => above.size + 1) + if is_at_end { lines[at].size } else { 0 }
+    (before, after) = (text[..caret], text[caret..])
+    text = "{before}{kept_apart(before, clip, after) else clip}{after}"
+    expected.add_all(people_in(clip))
+    expect people_in(text) == expected
+  }
+}
+
 test "doubtful entries are read as README.md says, without going to Review" {
   (text, expected) = each(
     ("Bo, Ann <ann@firm.com>", "Bo, Ann|ann@firm.com"),
