@@ -160,7 +160,7 @@ Its limits:
 - A fix that reverses an earlier one takes its place.
 - A pasted `From:` line counts as a recipient. Lines such as `Subject:` don't.
 - A dash or an asterisk in front of an address is taken for a bullet.
-- A paste that would run into the recipient beside it gets a line of its own.
+- A paste of two or more words or cells, at the start or end of a line that has text, gets a line of its own, unless a comma or semicolon already parts them. A trailing space or tab doesn't. Any other paste goes in at the caret, so you can mend an address, and gets a line break only where it would run into a whole address, or has one itself.
 - Words between two addresses, with no comma, semicolon or line break, are taken for the second one's name.
 - `Bo, Ann <…>` is one person, as `Lee, Ann <…>` is. So is `ann@firm.com Bo Ek`, since words after an address are taken for its name or a spreadsheet's other columns. Either way Bo isn't added, subtracted or blocked, and Review doesn't ask.
 - `1.bo@firm.com` is read with its `1.`, a bare `a|b@x.io` as b@x.io, and `Ann (ann@old.com) <ann@new.com>` as two people. Review doesn't ask about these either.

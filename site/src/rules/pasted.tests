@@ -255,6 +255,26 @@ test "a piece of an address or a name can still be pasted into it" {
   expect kept_apart("\"", "a@x.io", "\"") is none
 }
 
+test "several words go in as they are mid-line, on a blank line, or by a comma or semicolon" {
+  (before, paste, after) = each(
+    ("Ann ", "van der", " Berg"),
+    ("Ann Lee\n ", "Bo Chan", "\t\nCy Day"),
+    ("Ann Lee", "\nBo Chan", ""),
+    ("", "Bo Chan\n", "Cy Day"),
+    ("Ann Lee; ", "Bo Chan", ""),
+    ("Ann Lee,\t", "Bo Chan", ""),
+    ("Ann Lee", " ; Bo Chan", ""),
+    ("", "Bo Chan, ", "Cy Day"),
+    ("", "Bo Chan", "; Cy Day"),
+  )
+  expect kept_apart(before, paste, after) is none
+}
+
+test "one word or cell still goes in at either end of a line" {
+  word = each("Lee", " Lee ", "Lee\t", "Lee;")
+  expect kept_apart("Ann ", word, "") is none and kept_apart("", word, " Ann") is none
+}
+
 // Pastes one text at the start or the end of another.
 fn paste_beside(left: Str, right: Str, is_left_pasted: Bool) -> Text {
   if is_left_pasted {
