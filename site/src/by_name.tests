@@ -1,6 +1,9 @@
 // People who are listed by name alone, as the page shows them.
 import test_tabs { BrowserTab, css }
-import ./helpers { five_invited, headline, mailed, open_reminder, open_with, reminder, second_ann }
+import ./helpers {
+  copy_first_batch, five_invited, headline, mailed, never_send_box, open_reminder, open_with,
+  reminder, second_ann, start_new_mailing, three_invited,
+}
 import ./rules/mailing { Mailing, TeamDraft }
 
 with test_tabs
@@ -191,6 +194,34 @@ test "a name that fits several addresses, or none, is still a name in a new mail
   expect tab.value("People never to send to") == "Ann Lee; Eve Park" and tab.is_visible("Review 2")
   tab.type("People in Invited", "Ann Lee <a@x.io>, Eve Park <e@x.io>, ann@firm.com")
   expect mailed(tab) == "ann"
+}
+
+test "a name on Never send goes on keeping out new addresses after a new mailing" {
+  tab = open_reminder(three_invited, never_send: "Ann Lee")
+  start_new_mailing(tab)
+  expect tab.is_visible("Review 0")
+  tab.type("People in Invited", "ann@firm.com; Ann Lee <ann.lee@firm.com>; cy@firm.com")
+  expect copy_first_batch(tab) == "cy@firm.com"
+  start_new_mailing(tab)
+  tab.reload()
+  expect tab.value(never_send_box) == "Ann Lee\n; ann@firm.com\nann.lee@firm.com"
+  expect tab.is_visible("Review 0")
+}
+
+test "a new mailing keeps out both addresses that a name did, unless one was chosen" {
+  tab = open_reminder(
+    "Ann Lee <ann@firm.com>; Ann Lee <alee@firm.com>; Cy Day <cy@firm.com>",
+    never_send: "Ann Lee",
+  )
+  is_chosen = each(false, true)
+  if is_chosen {
+    for name in ["Review 1", "Use ann@firm.com for Ann Lee", "Batches 1"] { tab.click(name) }
+  }
+
+  start_new_mailing(tab)
+  tab.type("People in Invited", "ann@firm.com; alee@firm.com; cy@firm.com")
+  expect copy_first_batch(tab)
+    == if is_chosen { "alee@firm.com; cy@firm.com" } else { "cy@firm.com" }
 }
 
 test "a choice can be taken back after a reload, or undone by deleting its address" {
