@@ -64,6 +64,27 @@ fn PlainList.text(self) -> Text {
   (lines + @given().map(typed => Text("{typed.email()}"))).join("\n")
 }
 
+fn PlainList.answers(self) -> List<Settled> {
+  @entries.filter_map(entry => {
+    :alone(called, _, answer) = entry else return none
+    if answer == :unanswered { return none }
+    given = if answer is :gave(typed) { some(typed.email()) } else { none }
+    Settled { list: @id, text: called.text(:given_first), address: given }
+  })
+}
+
+fn fixes_for(fixed: [Mailbox]) -> Corrections {
+  var corrections = Corrections()
+  for mailbox in fixed {
+    corrections.accept(
+      Typed { mailbox, is_mistyped: true }.email(),
+      Typed { mailbox, is_mistyped: false }.email(),
+    )
+  }
+
+  corrections
+}
+
 // Says who's on a list, in order, straight from the ticket's words.
 fn PlainList.people(self, all: [PlainList], fixed: [Mailbox]) -> List<Email> {
   var people = List<Email>()
@@ -119,25 +140,8 @@ test "the batches, totals, teams and Everyone agree with plain lists of names" (
     mailing.steps.push(StepDraft { id, operation, is_from_copied, text: all[id].text() })
   }
 
-  for mailbox in fixed {
-    mailing.corrections.accept(
-      Typed { mailbox, is_mistyped: true }.email(),
-      Typed { mailbox, is_mistyped: false }.email(),
-    )
-  }
-
-  for list in all {
-    for entry in list.entries {
-      if entry is :alone(called, _, answer) and answer != :unanswered {
-        given = if answer is :gave(typed) { some(typed.email()) } else { none }
-        mailing.settled.push(Settled {
-          list: list.id,
-          text: called.text(:given_first),
-          address: given,
-        })
-      }
-    }
-  }
+  mailing.corrections = fixes_for(fixed)
+  for list in all { mailing.settled.extend(list.answers()) }
 
   var model = List<Email>(), totals = List<Int>()
   for id, (operation, _, _) in steps {
@@ -221,5 +225,35 @@ test "a new mailing's lists keep those who were written or matched there, and ga
     expect Set.of(parse(kept).names.keys()) == Set.of(plain.people([step, team], []))
     expect parse(kept).lone_names == parse(text).lone_names
     expect parse(kept).namings == parse(text).namings
+  }
+}
+
+test "a new mailing lets in nobody whom Never send kept out, or would have kept out" (
+  invitations: List<List<Entry>>,
+  listed: List<Entry>,
+  deleted: List<Entry>,
+  fixed: List<Mailbox>,
+) {
+  longest = each(2, 4, 100)
+  blocked = PlainList { id: :never_send, entries: listed.first_items(longest).list() }
+
+  // An answer is still saved after its address has been deleted from the list.
+  first = Mailing {
+    ..adding("", never_send: blocked.text()),
+    settled: blocked.answers() + PlainList { id: :never_send, entries: deleted }.answers(),
+    corrections: fixes_for(fixed),
+  }
+
+  var mailing = copy first, kept_out = Set<Email>()
+  for entries in invitations.first_items(4) {
+    invited = PlainList { id: :step(1), entries: entries.first_items(longest).list() }.text()
+    mailing.steps[0].text = invited
+    kept_out.add_all(Plan.of(Mailing { ..first, steps: mailing.steps }).never_send)
+    expect Plan.of(mailing).never_send == kept_out
+
+    // Nobody is written in a second time.
+    mailing = mailing.next()
+    expect Plan.of(mailing).never_send == kept_out
+    expect parse(mailing.never_send).repeats == parse(first.never_send).repeats
   }
 }
