@@ -36,7 +36,7 @@ An address is "on a list" if it was read there, with your fixes applied, or if a
 
 - On a step or a team, a name that isn't settled stands for an address exactly when that's the only one that came with the name, on any list. The page never picks one of several.
 - A name on Never send keeps everyone it fits out of every batch, whatever the steps and their order, until it's settled there.
-- A name is settled once it has been given an address, and for as long as that address is in the list. It then stands for no other. **New mailing** can settle a name for you, so a name on Never send may not keep out a new address in a later mailing. **Ignore** doesn't settle a name.
+- A name is settled once it has been given an address, and for as long as that address is in the list. It then stands for no other. **Ignore** doesn't settle a name.
 - Apart from your copy, nobody is in a batch unless an Add step has their address, or a name that fits them alone.
 
 *Batches and teams* ([batching.stet](site/src/rules/batching.stet), [seating.stet](site/src/rules/seating.stet))
@@ -56,7 +56,8 @@ An address is "on a list" if it was read there, with your fixes applied, or if a
 - Once you accept a fix, the typo reads as the right address, or as whatever else you've corrected that to. Anything that read as the typo follows it, and no other address changes.
 - Taking a fix back changes only that typo.
 - The next mailing keeps your decisions about typos, the batch size and **Send a copy to**. Its steps are blank.
-- It also keeps the text of Never send and of each team, and adds to one only if that has names with no address. It isn't proved that those names still stand for the same people, and one that fitted several addresses may no longer keep them out.
+- It also keeps the text of Never send and of each team, and adds to one only if that has names with no address.
+- Each address that an unsettled name on Never send fits is already in that list, or is written at its end. No name there is given an address for you. That the list then reads back as it should, so that **New mailing** lets in nobody who was kept out, is only tested.
 
 *Explanations* ([explanation.stet](site/src/rules/explanation.stet))
 
@@ -72,7 +73,7 @@ The proofs cover the batches and answers that are worked out. They don't cover h
 
 - Putting a paste into its list, reading addresses and names from it, and reporting what couldn't be read.
 - That case, accents, quotes, periods, spacing and `Lee, Ann` make no difference to a name, and what counts as a note or a single word.
-- That a matched address is batched at its name's place, that **New mailing** writes in the right addresses, and that **Take back** takes out the right one.
+- That a matched address is batched at its name's place, that **New mailing** writes in no other address and none twice, that it settles a team's names, and that **Take back** takes out the right one.
 - The matches and questions that Review lists, each list's count of them, and the names that an explanation quotes.
 - Guessing typos, and the right address that's offered for each.
 - That each field and button changes the list or the fix that it's for. That includes **Never send to this address** and **Subtract the copied**, which write addresses into a list for it to read back.
@@ -119,14 +120,16 @@ A name with no address is looked up on all your lists. **A stranger who shares a
 
 - If one address fits, the name stands for it, as if it were written there. The list says how many names it matched, Review lists them, and an explanation quotes them.
 - If several fit, Review asks. Until you choose, the name stands for nobody, except on Never send, where it keeps them all out.
-- If none fits, Review lists it.
+- If none fits, Review lists it, unless **New mailing** wrote in an address for it.
 - Matches follow your edits. An address that you choose or give settles that name on that list, in place of any match, and can be undone. **Ignore** only quiets Review.
 - Names aren't looked up in the step that **Subtract the copied** makes, while it's set to Subtract.
-- **New mailing** clears the steps that supplied the addresses. So each name on Never send or a team that fits just one address keeps it, as if you had given it. Other names stay names.
+- **New mailing** clears the steps that supplied the addresses. So it writes into Never send, once, every address that an unsettled name there fits, and they stay until you delete them. That doesn't settle the name, which goes on keeping out anyone new who fits it. Review asks about it only while several fit.
+- On a team, each name that fits just one address keeps it, as if you had given it. A team's other names stay names.
 
 *The finer points*
 
-- An address that you choose or give, or that New mailing keeps, is written at the end of its list. Undo it, press **Take back** in Review or delete it, and the name is looked up again. If you delete only the name, the address stays.
+- An address that you choose or give, or that New mailing keeps for a team, is written at the end of its list. Undo it, press **Take back** in Review or delete it, and the name is looked up again. If you delete only the name, the address stays.
+- What New mailing writes into Never send is bare addresses, which no name fits. If you delete all of a name's, and nobody fits it, Review lists it again. A name that an earlier version's New mailing settled stays settled until you press **Take back**.
 - Spellings of one name on one list, such as `Ann Lee; LEE, ANN`, are counted and asked about once.
 - Spacing is ignored altogether, so `JR Ek` is `J. R. Ek`, and `Anna Lee` is `Ann Alee`. But `Ann.Lee` is a single word. Hyphens count.
 - A comma inside a note doesn't separate names. Brackets around a whole name, as in `ann@firm.com (Ann Lee)`, don't make it a note.

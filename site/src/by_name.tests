@@ -183,17 +183,43 @@ test "a new mailing keeps the addresses that names on Never send and teams were 
   if each(false, true) { tab.reload() }
   tab.type("People in Invited", "ann@firm.com, bo@firm.com, cy@firm.com, jan@firm.com")
   expect mailed(tab) == "ann jan | cy" and tab.is_visible("Review 0")
-  expect explanation_of(tab, "bo@firm.com")
-    == ["On the never-send list", "“Bo Chan” on Never send is settled as this address."]
+  expect explanation_of(tab, "bo@firm.com") == ["On the never-send list"]
+  expect explanation_of(tab, "ann@firm.com").has("“Ann Lee” on Team 1 is settled as this address.")
 }
 
 test "a name that fits several addresses, or none, is still a name in a new mailing" {
   tab = open_reminder("{five_invited}{second_ann}", never_send: "Ann Lee; Eve Park")
   tab.click("New mailing")
   tab.click("Clear the steps")
-  expect tab.value("People never to send to") == "Ann Lee; Eve Park" and tab.is_visible("Review 2")
-  tab.type("People in Invited", "Ann Lee <a@x.io>, Eve Park <e@x.io>, ann@firm.com")
-  expect mailed(tab) == "ann"
+  expect tab.value("People never to send to") == "Ann Lee; Eve Park\nann@firm.com\nalee@firm.com"
+  expect tab.is_visible("Review 1")
+  tab.type("People in Invited", "Ann Lee <a@x.io>, Eve Park <e@x.io>, ann@firm.com, cy@firm.com")
+  expect mailed(tab) == "cy"
+}
+
+test "Review asks about a name whose address was written in only while several fit" {
+  listed = each("Ann Lee", "Lee, Ann; ann@firm.com")
+  tab = open_reminder(three_invited, never_send: listed)
+  start_new_mailing(tab)
+  tab.reload()
+  expect tab.texts(css(".never-send .found")) == ["1 address"] and tab.is_visible("Review 0")
+  tab.type("People in Invited", "Ann Lee <a@x.io>")
+  expect tab.is_visible("Review 0")
+  tab.type("People in Invited", "Ann Lee <a@x.io>; Ann Lee <b@x.io>; ann@firm.com")
+  expect tab.texts(css(".never-send .found")) == ["1 address · 1 to choose"]
+
+  // A choice settles the name, but what was written in stays.
+  tab.click("Review 1")
+  tab.click(css(".choices button", text: "a@x.io"))
+  expect who_is_in(tab) == "b"
+}
+
+test "an address that was written in can be deleted, and then its name is listed again" {
+  tab = open_reminder(three_invited, never_send: "Ann Lee")
+  start_new_mailing(tab)
+  tab.type(never_send_box, "Ann Lee")
+  tab.type("People in Invited", "ann@firm.com")
+  expect mailed(tab) == "ann" and tab.is_visible("Review 1")
 }
 
 test "a name on Never send goes on keeping out new addresses after a new mailing" {

@@ -41,7 +41,7 @@ pub live planned = Plan.of(@draft)
 pub live names = roster.directory(@planned)
 pub live seatings = seating.seat_teams(@planned)
 pub live likely_typos = find_typos(@names.keys(), @draft.trusted_domains)
-pub live unread = find_unread(@planned, @draft.settled)
+pub live unread = find_unread(@planned, @draft.settled, @draft.kept_out)
 pub live matches = find_matches(@planned)
 pub live given_names = find_given(@planned)
 

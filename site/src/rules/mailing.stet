@@ -3,7 +3,7 @@
 import email { Email }
 import json { Json }
 import ./corrections { Corrections }
-import ./matching { Lookup }
+import ./matching { Lookup, is_matched, is_named }
 import ./names { Name, read_name }
 import ./packing { Limit }
 import ./pasted { parse }
@@ -27,6 +27,10 @@ pub ListId is Json
 // An unreadable piece of a list that the user has ignored, or has given an address for.
 pub data Settled is Json { list: ListId, text: Text, address: Email? }
 
+// An address that a name on the never-send list was keeping out when a new mailing began. Unlike an
+// answer, it doesn't settle the name.
+pub data KeptOut is Json { name: Text, address: Email }
+
 pub data Mailing is Json {
   steps: List<StepDraft> = [],
   never_send: Text = "",
@@ -37,6 +41,7 @@ pub data Mailing is Json {
   corrections: Corrections = Corrections(),
   trusted_domains: Set<Text> = Set(),
   settled: List<Settled> = [],
+  kept_out: Set<KeptOut> = Set(),
   is_example: Bool = false,
 }
 
@@ -67,6 +72,7 @@ pub fn Mailing.add_line(edit self, list: ListId, line: Str) {
 
 fn append_line(edit text: Text, line: Str) {
   claim (old text).is_blank() or text.starts_with((old text).trim_end())
+  claim text.ends_with(line)
 
   joined = if text.is_blank() { line } else { "{text.trim_end()}\n{line}" }
 
@@ -174,6 +180,14 @@ pub fn Mailing.remove(edit self, list: ListId) {
 // The next mailing starts with blank steps, and keeps what's true of the organization.
 pub fn Mailing.next(self) -> Mailing {
   claim is_carried_over(@never_send, result.never_send)
+
+  // Everyone whom a name kept out is written in, and no name there is given an answer.
+  claim every address: Email {
+    not is_named(self, :never_send, parse(@never_send), address)
+      or is_written_in(address, @never_send, result.never_send)
+  }
+
+  claim every piece in result.settled { piece.list != :never_send or @settled.has(piece) }
   claim result.teams.size == @teams.size and every at, team in @teams {
     kept = result.teams[at]
     kept.id == team.id and kept.name == team.name and is_carried_over(team.text, kept.text)
@@ -186,12 +200,17 @@ pub fn Mailing.next(self) -> Mailing {
   claim not result.is_example
 
   var next = Mailing { ..self, is_example: false }
-  for step in @steps { next.remove(:step(step.id)) }
+  for step in @steps {
+    invariant every piece in next.settled { @settled.has(piece) }
+
+    next.remove(:step(step.id))
+  }
 
   // The steps supplied the addresses that names were matched to.
   lists = Plan.of(self).lists
-  keep_matches(:never_send, lists.never_send_lookups, edit next.never_send, edit next.settled)
+  next.keep_out(lists.never_send_lookups)
   for at, team in lists.teams {
+    invariant every piece in next.settled { piece.list != :never_send or @settled.has(piece) }
     invariant next.teams.size == @teams.size and every place, kept in next.teams {
       earlier = @teams[place]
       kept.id == earlier.id
@@ -221,11 +240,56 @@ pub spec fn is_carried_over(text: Str, later: Str) -> Bool {
       and (text.is_blank() or later.starts_with(text.trim_end())))
 }
 
+pub spec fn is_written_in(address: Email, text: Str, later: Str) -> Bool {
+  parse(text).names.has(address)
+    or any added: List<Email> { added.has(address) and later.ends_with(one_per_line(added)) }
+}
+
+fn one_per_line(addresses: [Email]) -> Text {
+  addresses.map(address => Text("{address}")).join("\n")
+}
+
+// Writes into the never-send list each address that its names fit, unless it's there already.
+fn Mailing.keep_out(edit self, lookups: [Lookup]) {
+  claim identical(self, Mailing {
+    ..old self,
+    never_send: @never_send,
+    settled: @settled,
+    kept_out: @kept_out,
+  })
+
+  claim @never_send == old @never_send
+    or (not lookups.is_empty()
+      and ((old @never_send).is_blank() or @never_send.starts_with((old @never_send).trim_end())))
+  claim every address: Email {
+    not is_matched(address, :never_send, lookups)
+      or is_written_in(address, old @never_send, @never_send)
+  }
+
+  claim every piece in @settled { (old @settled).has(piece) }
+
+  for lookup in lookups {
+    for address in lookup.fits { @kept_out.add(KeptOut { name: lookup.lone.text, address }) }
+  }
+
+  written = parse(@never_send).names
+  fitting = Set.of(lookups.flat_map(lookup => lookup.fits))
+  missing = fitting.filter(address => not written.has(address))
+  if missing.is_empty() { return }
+  append_line(edit @never_send, one_per_line(missing.keys()))
+
+  // An answer whose address was deleted would settle its name again, now that the address is back.
+  @settled.retain(
+    piece => piece.list != :never_send or not (piece.address is some(given) and missing.has(given))
+  )
+}
+
 // Gives each name that fits just one address that address, as the user could have in Review.
 fn keep_matches(list: ListId, lookups: [Lookup], edit text: Text, edit settled: List<Settled>) {
   claim text == old text
     or (not lookups.is_empty()
       and ((old text).is_blank() or text.starts_with((old text).trim_end())))
+  claim every piece in settled { piece.list == list or (old settled).has(piece) }
 
   var lines = List<Text>()
   for lookup in lookups {

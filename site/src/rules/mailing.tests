@@ -48,6 +48,17 @@ test "an address that the page adds changes nothing else that was read" (pieces:
   expect parse(mailing.never_send) == expected
 }
 
+test "a new mailing loses nobody on Never send, however the list ends" (pieces: List<Piece>) {
+  mailing = Mailing {
+    steps: [StepDraft { id: 1, operation: :add, text: "Ann Lee <lee@x.io>; Ann Lee <bo@x.io>" }],
+    never_send: "Lee, Ann; {pieces.map(piece => piece.text).join("")}",
+  }
+
+  var expected = parse(mailing.never_send)
+  for blocked in Plan.of(mailing).never_send { _ = expected.names.get_or_insert(blocked, "") }
+  expect parse(mailing.next().never_send) == expected
+}
+
 test "taking an address back leaves all else as it was read" (
   before: List<Piece>,
   after: List<Piece>,

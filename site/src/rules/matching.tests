@@ -221,8 +221,9 @@ test "a new mailing's lists keep those who were written or matched there, and ga
 
   plain = PlainList { ..team, entries: unanswered + team.given().map(typed => Entry.bare(typed)) }
   next = mailing.next()
-  for kept in [next.never_send, next.teams[0].text] {
-    expect Set.of(parse(kept).names.keys()) == Set.of(plain.people([step, team], []))
+  for (id, kept) in [(ListId.never_send, next.never_send), (team.id, next.teams[0].text)] {
+    people = PlainList { ..plain, id }.people([step, team], [])
+    expect Set.of(parse(kept).names.keys()) == Set.of(people)
     expect parse(kept).lone_names == parse(text).lone_names
     expect parse(kept).namings == parse(text).namings
   }

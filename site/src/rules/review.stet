@@ -1,6 +1,6 @@
 // Lists what the user should look at before sending.
 import email { Email }
-import ./mailing { ListId, Settled }
+import ./mailing { KeptOut, ListId, Settled }
 import ./matching { Lookup }
 import ./names { Name, read_name }
 import ./pasted { LoneName, Problem }
@@ -17,7 +17,7 @@ pub data Unread {
 }
 
 // Returns each piece of a list that couldn't be read or matched, unless the user has dealt with it.
-pub fn find_unread(plan: Plan, settled: [Settled]) -> List<Unread> {
+pub fn find_unread(plan: Plan, settled: [Settled], kept_out: Set<KeptOut>) -> List<Unread> {
   var found = List<Unread>()
   for list in all_lists(plan) {
     var seen = Set<Text>()
@@ -27,7 +27,7 @@ pub fn find_unread(plan: Plan, settled: [Settled]) -> List<Unread> {
       if piece.list == list.id and not is_lost { seen.add(piece.text) }
     }
 
-    open = open_names(list, settled)
+    open = open_names(list, settled, kept_out)
     for leftover in list.pasted.leftovers {
       if not seen.add(leftover.text) { continue }
       found.push(Unread {
@@ -48,15 +48,24 @@ pub fn find_unread(plan: Plan, settled: [Settled]) -> List<Unread> {
 }
 
 // Returns the names that are still to ask about, each with the addresses that it fits.
-fn open_names(list: AnyList, settled: [Settled]) -> Map<Text, List<Email>> {
+fn open_names(list: AnyList, settled: [Settled], kept_out: Set<KeptOut>) -> Map<Text, List<Email>> {
   var ignored = Set<Name>(), open = Map<Text, List<Email>>()
   for piece in settled {
     if piece.list == list.id and piece.address is none { ignored.add(read_name(piece.text)) }
   }
 
+  // A name that fits nobody now isn't missing an address if New mailing wrote one in for it.
+  var written_in = Set<Name>()
+  for kept in kept_out {
+    if list.id == :never_send and list.pasted.names.has(kept.address) {
+      written_in.add(read_name(kept.name))
+    }
+  }
+
   for lookup in list.lookups {
     is_ignored = ignored.has(lookup.name) or ignored.has(lookup.lone.former)
-    if lookup.given is none and lookup.fits.size != 1 and not is_ignored {
+    is_missing = lookup.fits.is_empty() and not written_in.has(lookup.name)
+    if lookup.given is none and (lookup.fits.size > 1 or is_missing) and not is_ignored {
       open[lookup.lone.text] = lookup.fits
     }
   }
