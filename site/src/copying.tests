@@ -1,6 +1,6 @@
 import test_tabs { BrowserTab, css, open_tab, wait }
 import ./copier { Copier }
-import ./helpers { at_x, batch, headline, open_with, reminder }
+import ./helpers { at_x, batch, copy_first_batch, headline, open_reminder, open_with, reminder }
 import ./rules/mailing { Mailing, StepDraft }
 
 with test_tabs
@@ -14,6 +14,16 @@ test "each batch is copied in the style that's chosen" {
   tab.reload()
   tab.click("Copy batch 2")
   expect tab.copied() == `"Lee, Eve" <e@x.io>, f@x.io`
+}
+
+test "a spreadsheet's other columns aren't shown or copied as names" {
+  tab = open_reminder(
+    "ann@firm.com\tAnn Lee\tOn sick leave\nBo\tChan\tSales\t52000\tbo@firm.com\nCy Day\tcy@firm.com\tReports to\tdee@firm.com"
+  )
+  tab.click("Copy names too")
+  expect copy_first_batch(tab)
+    == `"Ann Lee" <ann@firm.com>; "Bo Chan" <bo@firm.com>; "Cy Day" <cy@firm.com>; dee@firm.com`
+  expect batch(tab, 1) == ["Ann Lee", "Bo Chan", "Cy Day", "dee@firm.com"]
 }
 
 test "only the latest copy has a message, which names its batch and goes by itself" {
