@@ -136,6 +136,48 @@ test "a row's name is its first cell that isn't an address, and the next if that
   expect has_namings(row, expected) and leftovers(row) == []
 }
 
+table Column | text: Str                | words: Str {
+  blank      | ""                       | ""
+  bare       | "p#@x.io"                | ""
+  damaged    | "p#@x"                   | ""
+  named      | "Own# Name <p#@x.io>"    | "Own# Name"
+  commented  | "p#@x.io (Own# Name)"    | "Own# Name"
+  one_word   | "Word#"                  | "Word#"
+  remark     | "On leave#"              | "On leave#"
+  two_parts  | "On leave#; back in May" | "On leave#; back in May"
+}
+
+data Filled { at: Int, column: Column, words: Text }
+
+test "an address in a row is shown with the row's name or its own cell's, and nothing else" (
+  columns: List<Column>,
+) {
+  var texts = List<Text>(), cells = List<Filled>()
+  for at, column in columns {
+    texts.push(column.text.replace("#", "{at}"))
+    words = column.words.replace("#", "{at}")
+    if column != :blank { cells.push(Filled { at, column, words }) }
+  }
+
+  var row_name = ""
+  if cells.find_where(cell => not cell.words.is_empty()) is some(at) {
+    if cells[at].column is :one_word | :remark { row_name.add(cells[at].words) }
+    if cells[at].column == :one_word and cells.get(at + 1) is some(next) and next.words != "" {
+      row_name.add(" {next.words}")
+    }
+  }
+
+  var expected = List<Text>()
+  for cell in cells {
+    if not cell.column.text.has('@') { continue }
+    name = if row_name.is_empty() { cell.words } else { row_name }
+    if cell.column != :damaged { expected.push("{name}|p{cell.at}@x.io") }
+    row_name = ""
+  }
+
+  expect recipients(texts.join("\t")) == expected
+}
+
 test "a row with no address is one lone name" {
   rows = "Ann Lee\tRequired Attendee\tNone\nDay, Cy\tOptional, late\nBo\tEk\tSales\nek@x.io"
   expect lone(rows) == "Ann Lee|Day, Cy|Bo Ek" and has_namings(rows, "")
