@@ -79,7 +79,7 @@ The proofs cover the batches and answers that are worked out. They don't cover h
 - That each field and button changes the list or the fix that it's for. That includes **Never send to this address** and **Subtract the copied**, which write addresses into a list for it to read back.
 - Reading **Send a copy to**, putting the copy at the end of the text, leaving it out of the counts and marks, and saying why a batch has none.
 - That batches are filled as before when the field is blank.
-- The text that's copied, the Copied marks, and the warnings that batches have changed or are still to copy.
+- The text that's copied, including that it has no cell of a row but its addresses and its name. The Copied marks, and the warnings that batches have changed or are still to copy.
 - That a large team that shares nobody is cut into as few pieces as possible.
 - That the step of the copied stays exact through a reload, a rename, a move and edits, and that mailings saved in an earlier layout open with the same batches.
 - The running totals, who's listed under Everyone, the search, and the wording of explanations and of where a team went.
@@ -110,6 +110,8 @@ A name with no address is looked up on all your lists. **A stranger who shares a
 
 - Between semicolons or line breaks, text with no address and just one comma is one name if either side is a single word: `Lee, Ann` or `van der Berg, Jan`. Other unquoted commas separate names: `Ann Lee, Bo Chan`.
 - In a spreadsheet row, the name to match is the first cell that isn't an address. If that cell is one word, the next is part of the name.
+- A row's first address is shown and copied with just that name. Any other address in the row gets only a name from its own cell, and no other cell is copied.
+- The page can't tell a surname from a note. `Mary Jo⇥Kim⇥mk@firm.com` is named Mary Jo, and subtracting the row `Mary Jo⇥Lee` takes her out. `Cher⇥On leave⇥cher@firm.com` is named, and copied as, Cher On leave. (⇥ is a tab.)
 
 *Fitting*
 
@@ -133,7 +135,7 @@ A name with no address is looked up on all your lists. **A stranger who shares a
 - Spellings of one name on one list, such as `Ann Lee; LEE, ANN`, are counted and asked about once.
 - Spacing is ignored altogether, so `JR Ek` is `J. R. Ek`, and `Anna Lee` is `Ann Alee`. But `Ann.Lee` is a single word. Hyphens count.
 - A comma inside a note doesn't separate names. Brackets around a whole name, as in `ann@firm.com (Ann Lee)`, don't make it a note.
-- A row is a line with two or more cells that aren't blank, and blank cells are skipped. Its name goes with every address in it, and its other cells aren't looked up or listed. A tab after a colon, a comma or a semicolon, as in `To:⇥Ann Lee; Bo Chan`, is only a space.
+- A row is a line with two or more cells that aren't blank, and blank cells are skipped. Its name goes with every address in it, and its other cells aren't looked up or listed. A tab after a colon, a comma or a semicolon, as in `To:⇥Ann Lee; Bo Chan`, is only a space. If the first cell with words has a semicolon, the line is matched as a list, and each address is shown with only its own cell's name. If a row's first address is damaged, no other is shown with the row's name.
 - An address's name is still guessed as it was, and a wrong guess now feeds the matching. A name just before an address whose mailbox is made of it, with only a line break or a comma between, is that address's name and isn't looked up. So `Bo Lee` on the line above `lee@firm.com` doesn't block another Bo Lee, unless you put a semicolon between them.
 - An unquoted `van der Berg, Jan <jan@firm.com>` is still read as Jan, and Review lists `van der Berg`.
 - An earlier version listed `Lee, Ann` as two entries. An address that you gave for either half stays in the list, but doesn't settle the whole name, which is looked up.

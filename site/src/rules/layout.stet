@@ -55,8 +55,8 @@ pub fn is_inside_name(tokens: [Token], at: Int) -> Bool {
 
 fn ends_field(token: Token) -> Bool { token is :comma | :semicolon | :address(_) | :bad_address(_) }
 
-// Returns the cells that aren't blank, if the line is a spreadsheet's row. A tab that indents a
-// line, or follows a label or a separator as in "To:⇥Ann Lee", is only a space.
+// Returns the cells that aren't blank, if the line has two or more. A tab that indents a line, or
+// follows a label or a separator as in "To:⇥Ann Lee", is only a space.
 pub fn cells_of(tokens: [Token]) -> List<[Token]>? {
   var cells = List<[Token]>(), start = 0
   for at, token in tokens {
@@ -69,10 +69,12 @@ pub fn cells_of(tokens: [Token]) -> List<[Token]>? {
   if cells.is_empty() { return none }
   cells.push(tokens[start..])
   cells.retain(cell => has_address(cell) or has_name(cell))
+  if cells.size < 2 { none } else { cells }
+}
 
-  // A semicolon ends a name, so "Ann Lee; Bo Chan⇥" starts a list and not a row.
-  is_list = cells.first_where(has_name) is some(cell) and cell.has(:semicolon)
-  if cells.size < 2 or is_list { none } else { cells }
+// A semicolon ends a name, so "Ann Lee; Bo Chan⇥" starts a list and not a row.
+pub fn is_list(cells: [[Token]]) -> Bool {
+  cells.first_where(has_name) is some(cell) and cell.has(:semicolon)
 }
 
 // A row's name is in its first cell that isn't an address, and in the next if that's one word. If
@@ -88,9 +90,11 @@ pub fn name_of_row(cells: [[Token]]) -> Phrase? {
   name
 }
 
+pub fn has_address(tokens: [Token]) -> Bool { first_address(tokens) is not none }
+
 // A damaged address counts.
-pub fn has_address(tokens: [Token]) -> Bool {
-  tokens.any(token => token is :address(_) | :bad_address(_))
+pub fn first_address(tokens: [Token]) -> read Token? {
+  tokens.first_where(token => token is :address(_) | :bad_address(_))
 }
 
 pub fn has_name(cell: [Token]) -> Bool {

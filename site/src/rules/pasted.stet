@@ -3,7 +3,8 @@
 import email { Email }
 import text_search
 import ./layout {
-  Phrase, cells_of, has_name, is_inside_name, name_of_row, phrase_of, without_headers,
+  Phrase, cells_of, first_address, has_name, is_inside_name, is_list, name_of_row, phrase_of,
+  without_headers,
 }
 import ./names { Name, read_name, without_note }
 import ./tokens { Token, plain_text, tokenize }
@@ -62,6 +63,8 @@ type Reader {
   follows_comma: Bool = false,
   // In a spreadsheet's row, it's the cells and not the fields that give the names to match.
   is_in_row: Bool = false,
+  // A field may run on across cells, which can be private, so then its words are never shown.
+  has_cells: Bool = false,
 }
 
 fn Reader.read_line(edit self, line: Str) {
@@ -71,7 +74,25 @@ fn Reader.read_line(edit self, line: Str) {
   }
 
   tokens = without_headers(tokenize(line))
-  if cells_of(tokens) is some(cells) { @read_row(tokens, cells) } else { @read_fields(tokens) }
+  cells = cells_of(tokens) else return @read_fields(tokens)
+  is_row = not is_list(cells)
+  @has_cells = true
+  if is_row { @read_row(tokens, cells) } else { @read_fields(tokens) }
+  @has_cells = false
+
+  // A cell such as "Bo Ek <…>; Cy Ng" has names of its own.
+  for cell in cells {
+    if not layout.has_address(cell) or not has_name(cell) { continue }
+    var inner = Reader {}
+    inner.read_fields(cell)
+    inner.report_waiting()
+    for address, name in inner.pasted.names { @show_name(address, name) }
+
+    // A list's names have been matched already.
+    if not is_row { continue }
+    @pasted.namings.extend(inner.pasted.namings)
+    for _, lone in inner.pasted.lone_names { @report_lone(lone.text, former: lone.text) }
+  }
 }
 
 fn Reader.read_row(edit self, tokens: [Token], cells: [[Token]]) {
@@ -86,19 +107,11 @@ fn Reader.read_row(edit self, tokens: [Token], cells: [[Token]]) {
       if token is :address(address) { @add_naming(address, name) }
     }
 
-    if not layout.has_address(tokens) {
-      @report_lone(name.written, former: phrase_of(tokens).shown)
+    match first_address(tokens) {
+      none => @report_lone(name.written, former: phrase_of(tokens).shown)
+      some(:address(address)) if not name.shown.has('@') => @show_name(address, name.shown)
+      else => {}
     }
-  }
-
-  // A cell such as "Bo Ek <…>; Cy Ng" has names of its own.
-  for cell in cells {
-    if not layout.has_address(cell) or not has_name(cell) { continue }
-    var inner = Reader {}
-    inner.read_fields(cell)
-    inner.report_waiting()
-    @pasted.namings.extend(inner.pasted.namings)
-    for _, lone in inner.pasted.lone_names { @report_lone(lone.text, former: lone.text) }
   }
 }
 
@@ -151,10 +164,14 @@ fn Reader.add_naming(edit self, address: Email, name: Phrase) {
   @pasted.namings.push(Naming { name: read_name(name.written), address })
 }
 
-// The first name that an address is given is the one that's shown.
 fn Reader.give_name(edit self, address: Email, name: Phrase) {
+  @show_name(address, if @has_cells { "" } else { name.shown[..] })
+}
+
+// The first name that an address is given is the one that's shown.
+fn Reader.show_name(edit self, address: Email, name: Str) {
   edit known = @pasted.names.get_or_insert(address, "")
-  if known.is_empty() { known = name.shown }
+  if known.is_empty() { known = name }
 }
 
 fn Reader.end_label(edit self) {

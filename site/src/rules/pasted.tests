@@ -178,6 +178,16 @@ test "an address in a row is shown with the row's name or its own cell's, and no
   expect recipients(texts.join("\t")) == expected
 }
 
+test "a row's name isn't shown if it has an address in it" {
+  expect recipients("\"Ann old@x.io\"\t<new@x.io>") == ["|new@x.io"]
+}
+
+test "a surname can't be told from a note, as README.md says" {
+  expect recipients("Mary Jo\tKim\tmk@x.io") == ["Mary Jo|mk@x.io"]
+  expect has_namings("Mary Jo\tKim\tmk@x.io", "Mary Jo=mk") and lone("Mary Jo\tLee") == "Mary Jo"
+  expect recipients("Cher\tOn leave\tc@x.io") == ["Cher On leave|c@x.io"]
+}
+
 test "a row with no address is one lone name" {
   rows = "Ann Lee\tRequired Attendee\tNone\nDay, Cy\tOptional, late\nBo\tEk\tSales\nek@x.io"
   expect lone(rows) == "Ann Lee|Day, Cy|Bo Ek" and has_namings(rows, "")
