@@ -104,6 +104,27 @@ test "a spreadsheet's rows match, and a list of names isn't called empty" {
   expect not tab.is_visible("This list is empty, so it keeps nobody.")
 }
 
+test "a name just before somebody else's name and address is a person too" {
+  invited = "Dan Smith <dsmith@firm.com>; Daniel Jones <dan@firm.com>; B. Chan <u1@firm.com>; A. Lee <u2@firm.com>; Cy Day <cy@firm.com>"
+  (replied, never_send) = each(
+    ("", "Dan Smith\nDaniel Jones <dan@firm.com>\nB. Chan, A. Lee <u2@firm.com>"),
+    (`Dan Smith, "Jones, Daniel" <dan@firm.com>; B. Chan, A. Lee <u2@firm.com>`, ""),
+  )
+  tab = open_reminder(invited, replied: replied, never_send: never_send)
+  expect copy_first_batch(tab) == "cy@firm.com"
+}
+
+test "two single words around a comma are one person, whatever is in them" {
+  tab = open_reminder(
+    "O'Hara, Mary-Jo <u4@firm.com>; Smith, John A. <u5@firm.com>; Lee, Ann <u6@firm.com>\nBo Chan\nbo@firm.com",
+    replied: "Mary-Jo O'Hara",
+  )
+  expect tab.is_visible("Review 0")
+  tab.click("Copy names too")
+  expect copy_first_batch(tab)
+    == `"Smith, John A." <u5@firm.com>; "Lee, Ann" <u6@firm.com>; "Bo Chan" <bo@firm.com>`
+}
+
 test "an address that's given takes the place of a match, on that list alone" {
   tab = open_with(Mailing {
     ..reminder(five_invited, replied: "Ann Lee; LEE, ANN"),
