@@ -72,6 +72,38 @@ test "a person with no address is reported, and isn't taken for part of the next
   expect leftovers("Ann Lee: accepted") == ["no_address: Ann Lee: accepted"]
 }
 
+const full_names: List<Text> = [
+  "Dan Smith", "Daniel Jones", "B. Chan", "J R", `"Jones, Daniel"`, `"Jones,Dan"`,
+  "Mary-Jo O'Hara (Sales)", "Jan van der Berg",
+]
+
+const single_words: List<Text> = ["Dan", "Mary-Jo", "O'Hara", "B.", "J.R.", "Chan (Sales East)"]
+const mailboxes: List<Text> = ["dan", "dsmith", "dan.smith", "bchan", "jones", "berg", "u2"]
+
+// Whether the address came with just this name.
+fn is_named(text: Str, name: Str) -> Bool {
+  parse(text).namings.map(naming => naming.name) == [read_name(name)]
+}
+
+test "two names of several words are two people, whatever the mailbox" (picks: (u8, u8, u8)) {
+  first = full_names[picks.0 % full_names.size]
+  second = full_names[picks.1 % full_names.size]
+  address = "{mailboxes[picks.2 % mailboxes.size]}@x.io"
+  for gap in [", ", "\n", ",\n"] {
+    for entry in ["{second} <{address}>", "{address} ({second})", "{address} {second}"] {
+      expect parse("{first}{gap}{entry}") == parse("{first}; {entry}")
+    }
+
+    expect leftovers("{first}{gap}{second} <dan@x>") == leftovers("{first}; {second} <dan@x>")
+  }
+}
+
+test "two single words around a comma are one person, whatever the mailbox" {
+  name = "{each(single_words)}, {each(single_words)}"
+  text = "{name} <{each(mailboxes)}@x.io>"
+  expect is_named(text, name) and leftovers(text) == []
+}
+
 fn lone(text: Str) -> Text {
   parse(text).leftovers.filter(left => left.problem == :no_address).map(left => left.text).join("|")
 }
