@@ -109,6 +109,7 @@ A name with no address is looked up on all your lists. **A stranger who shares a
 *Reading*
 
 - Between semicolons or line breaks, text with no address and just one comma is one name if either side is a single word: `Lee, Ann` or `van der Berg, Jan`. Other unquoted commas separate names: `Ann Lee, Bo Chan`.
+- If an address's own name has several words, and so has the text before the comma or line break, they're two people, whatever the mailbox: `B. Chan, A. Lee <u2@firm.com>`. Two single words around a comma are one person: `O'Hara, Mary-Jo <u4@firm.com>`. `B. Chan` has two words, `Mary-Jo` has one, and a note has none.
 - In a spreadsheet row, the name to match is the first cell that isn't an address. If that cell is one word, the next is part of the name.
 - A row's first address is shown and copied with just that name. Any other address in the row gets only a name from its own cell, and no other cell is copied.
 - The page can't tell a surname from a note. `Mary Jo⇥Kim⇥mk@firm.com` is named Mary Jo, and subtracting the row `Mary Jo⇥Lee` takes her out. `Cher⇥On leave⇥cher@firm.com` is named, and copied as, Cher On leave. (⇥ is a tab.)
@@ -136,8 +137,9 @@ A name with no address is looked up on all your lists. **A stranger who shares a
 - Spacing is ignored altogether, so `JR Ek` is `J. R. Ek`, and `Anna Lee` is `Ann Alee`. But `Ann.Lee` is a single word. Hyphens count.
 - A comma inside a note doesn't separate names. Brackets around a whole name, as in `ann@firm.com (Ann Lee)`, don't make it a note.
 - A row is a line with two or more cells that aren't blank, and blank cells are skipped. Its name goes with every address in it, and its other cells aren't looked up or listed. A tab after a colon, a comma or a semicolon, as in `To:⇥Ann Lee; Bo Chan`, is only a space. If the first cell with words has a semicolon, the line is matched as a list, and each address is shown with only its own cell's name. If a row's first address is damaged, no other is shown with the row's name.
-- An address's name is still guessed as it was, and a wrong guess now feeds the matching. A name just before an address whose mailbox is made of it, with only a line break or a comma between, is that address's name and isn't looked up. So `Bo Lee` on the line above `lee@firm.com` doesn't block another Bo Lee, unless you put a semicolon between them.
-- An unquoted `van der Berg, Jan <jan@firm.com>` is still read as Jan, and Review lists `van der Berg`.
+- An address's own name is what's just before it, or else just after it, as in `dan@firm.com (Daniel Jones)`.
+- Where the count of words doesn't decide, an address's name is guessed, and a wrong guess feeds the matching. A name just before an address whose mailbox is made of it, with only a line break or a comma between, is that address's name and isn't looked up. So `Bo Lee` on the line above `lee@firm.com` doesn't block another Bo Lee, unless you put a semicolon between them.
+- An unquoted `Lee, Mary Jo <mjlee@firm.com>` is read as Mary Jo, and loses `Lee` to Review. `van der Berg, Jan <jan@firm.com>` loses `van der Berg` likewise.
 - An earlier version listed `Lee, Ann` as two entries. An address that you gave for either half stays in the list, but doesn't settle the whole name, which is looked up.
 
 ## What Review takes for a typo

@@ -55,6 +55,14 @@ pub fn is_inside_name(tokens: [Token], at: Int) -> Bool {
 
 fn ends_field(token: Token) -> Bool { token is :comma | :semicolon | :address(_) | :bad_address(_) }
 
+// Returns the name that follows the address at `at`, as in "ann@firm.com (Ann Lee)". Words that
+// lead up to another address or a colon aren't one.
+pub fn name_after(tokens: [Token], at: Int) -> Phrase {
+  rest = tokens[at + 1..]
+  end = rest.find_where(token => ends_field(token) or token is :colon) else return phrase_of(rest)
+  if rest[end] is :comma | :semicolon { phrase_of(rest[..end]) } else { Phrase {} }
+}
+
 // Returns the cells that aren't blank, if the line has two or more. A tab that indents a line, or
 // follows a label or a separator as in "To:⇥Ann Lee", is only a space.
 pub fn cells_of(tokens: [Token]) -> List<[Token]>? {

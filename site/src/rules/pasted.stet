@@ -3,10 +3,10 @@
 import email { Email }
 import text_search
 import ./layout {
-  Phrase, cells_of, first_address, has_name, is_inside_name, is_list, name_of_row, phrase_of,
-  without_headers,
+  Phrase, cells_of, first_address, has_name, is_inside_name, is_list, name_after, name_of_row,
+  phrase_of, without_headers,
 }
-import ./names { Name, read_name, without_note }
+import ./names { Name, is_single_word, read_name, without_note }
 import ./tokens { Token, plain_text, tokenize }
 
 pub table Problem | advice: Str {
@@ -120,8 +120,8 @@ fn Reader.read_fields(edit self, tokens: [Token]) {
     match token {
       :word(_) | :quoted(_) | :note(_) => @words.push(token)
       :comma if is_inside_name(tokens, at) => @words.push(token)
-      :address(address) => @add(address)
-      :bad_address(text) => @add_bad(text)
+      :address(address) => @add(address, following: name_after(tokens, at))
+      :bad_address(text) => @add_bad(text, following: name_after(tokens, at))
       :tab => {}
       :colon => @end_label()
       :comma => @end_field(at_comma: true)
@@ -135,9 +135,9 @@ fn Reader.read_fields(edit self, tokens: [Token]) {
   @end_field()
 }
 
-fn Reader.add(edit self, address: Email) {
+fn Reader.add(edit self, address: Email, following: Phrase) {
   var name = @take_name(owner: address)
-  if @is_same_person(name, address.local_part) {
+  if @is_same_person(name, following, address.local_part) {
     name = @waiting.then(if @follows_comma { ", " } else { " " }, name)
     @waiting = Phrase {}
   }
@@ -151,9 +151,9 @@ fn Reader.add(edit self, address: Email) {
   @is_latest_named = not name.written.is_empty()
 }
 
-fn Reader.add_bad(edit self, text: Str) {
+fn Reader.add_bad(edit self, text: Str, following: Phrase) {
   name = @take_name()
-  if @is_same_person(name, text.cut('@').0) { @waiting = Phrase {} }
+  if @is_same_person(name, following, text.cut('@').0) { @waiting = Phrase {} }
   @report_waiting()
   @label = Phrase {}
   @pasted.leftovers.push(Leftover { text, problem: :bad_address })
@@ -230,17 +230,27 @@ fn Reader.report_skipped(edit self, text: Str, except: Email? = none) {
 }
 
 // Guesses whether the waiting field belongs to this one, as "Lee" does to "Ann <…>", or is a person
-// whose address is missing.
-fn Reader.is_same_person(self, name: Phrase, mailbox: Str) -> Bool {
+// whose address is missing. `name` is what's before the address, and `following` what's after it.
+fn Reader.is_same_person(self, name: Phrase, following: Phrase, mailbox: Str) -> Bool {
   if @waiting.is_empty() { return false }
+  own_name = if name.written.is_empty() { following } else { name }
+  if is_full_name(@waiting) and is_full_name(own_name) { return false }
+  if @follows_comma and is_one_word(@waiting) and is_one_word(name) { return true }
   if @follows_comma and is_half_a_name(@waiting) and is_half_a_name(name) { return true }
   (first, second) = (name_words(@waiting.shown), name_words(name.shown))
   adds_to_name = first.any(word => mailbox.contains(word) and not second.has(word))
   adds_to_name and is_mailbox_of(first + second, mailbox)
 }
 
+fn is_full_name(name: Phrase) -> Bool { read_name(name.written).has_several_words }
+
+// That's a single word, or one with initials, as in "Smith, John A. <…>".
 fn is_half_a_name(half: Phrase) -> Bool {
   not half.is_empty() and name_words(without_note(half.written)).size == 1
+}
+
+fn is_one_word(name: Phrase) -> Bool {
+  not name.is_empty() and not is_full_name(name) and is_single_word(name.written)
 }
 
 // Leaves out initials, which nearly any mailbox would contain.

@@ -104,6 +104,18 @@ test "two single words around a comma are one person, whatever the mailbox" {
   expect is_named(text, name) and leftovers(text) == []
 }
 
+test "a single word beside several is still guessed at, as README.md says" {
+  (text, expected, lost) = each(
+    ("Lee, Mary Jo <mjlee@x.io>", "Mary Jo|mjlee@x.io", "Lee"),
+    ("Lee, Mary Jo <mary.lee@x.io>", "Lee, Mary Jo|mary.lee@x.io", ""),
+    ("van der Berg, Jan <jan@x.io>", "Jan|jan@x.io", "van der Berg"),
+    ("Dan Smith, Daniel (Sales East) <dan@x.io>", "Dan Smith, Daniel Sales East|dan@x.io", ""),
+    ("Bo Chan\nbo@x.io (Sales)", "Bo Chan|bo@x.io", ""),
+    ("Bo Chan\nbo@x.io Cy Day <cy@x.io>", "Bo Chan|bo@x.io; Cy Day|cy@x.io", ""),
+  )
+  expect recipients(text).join("; ") == expected and lone(text) == lost
+}
+
 fn lone(text: Str) -> Text {
   parse(text).leftovers.filter(left => left.problem == :no_address).map(left => left.text).join("|")
 }
