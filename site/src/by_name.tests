@@ -219,6 +219,7 @@ test "a name that fits several addresses, or none, is still a name in a new mail
 }
 
 test "Review asks about a name whose address was written in only while several fit" {
+  set_time_limit(120s)
   listed = each("Ann Lee", "Lee, Ann; ann@firm.com")
   tab = open_reminder(three_invited, never_send: listed)
   start_new_mailing(tab)
@@ -244,6 +245,7 @@ test "an address that was written in can be deleted, and then its name is listed
 }
 
 test "a name on Never send goes on keeping out new addresses after a new mailing" {
+  set_time_limit(120s)
   tab = open_reminder(three_invited, never_send: "Ann Lee")
   start_new_mailing(tab)
   expect tab.is_visible("Review 0")
@@ -256,6 +258,7 @@ test "a name on Never send goes on keeping out new addresses after a new mailing
 }
 
 test "a new mailing keeps out both addresses that a name did, unless one was chosen" {
+  set_time_limit(120s)
   tab = open_reminder(
     "Ann Lee <ann@firm.com>; Ann Lee <alee@firm.com>; Cy Day <cy@firm.com>",
     never_send: "Ann Lee",

@@ -55,10 +55,9 @@ pub fn is_inside_name(tokens: [Token], at: Int) -> Bool {
 
 fn ends_field(token: Token) -> Bool { token is :comma | :semicolon | :address(_) | :bad_address(_) }
 
-// Returns the name that follows the address at `at`, as in "ann@firm.com (Ann Lee)". Words that
-// lead up to another address or a colon aren't one.
-pub fn name_after(tokens: [Token], at: Int) -> Phrase {
-  rest = tokens[at + 1..]
+// Returns the name in the `rest` of a line after an address, as in "ann@firm.com (Ann Lee)". Words
+// that lead up to another address or a colon aren't one.
+pub fn name_after(rest: [Token]) -> Phrase {
   end = rest.find_where(token => ends_field(token) or token is :colon) else return phrase_of(rest)
   if rest[end] is :comma | :semicolon { phrase_of(rest[..end]) } else { Phrase {} }
 }

@@ -120,8 +120,8 @@ fn Reader.read_fields(edit self, tokens: [Token]) {
     match token {
       :word(_) | :quoted(_) | :note(_) => @words.push(token)
       :comma if is_inside_name(tokens, at) => @words.push(token)
-      :address(address) => @add(address, following: name_after(tokens, at))
-      :bad_address(text) => @add_bad(text, following: name_after(tokens, at))
+      :address(address) => @add(address, rest: tokens[at + 1..])
+      :bad_address(text) => @add_bad(text, rest: tokens[at + 1..])
       :tab => {}
       :colon => @end_label()
       :comma => @end_field(at_comma: true)
@@ -135,9 +135,9 @@ fn Reader.read_fields(edit self, tokens: [Token]) {
   @end_field()
 }
 
-fn Reader.add(edit self, address: Email, following: Phrase) {
+fn Reader.add(edit self, address: Email, rest: [Token]) {
   var name = @take_name(owner: address)
-  if @is_same_person(name, following, address.local_part) {
+  if @is_same_person(name, rest, address.local_part) {
     name = @waiting.then(if @follows_comma { ", " } else { " " }, name)
     @waiting = Phrase {}
   }
@@ -151,9 +151,9 @@ fn Reader.add(edit self, address: Email, following: Phrase) {
   @is_latest_named = not name.written.is_empty()
 }
 
-fn Reader.add_bad(edit self, text: Str, following: Phrase) {
+fn Reader.add_bad(edit self, text: Str, rest: [Token]) {
   name = @take_name()
-  if @is_same_person(name, following, text.cut('@').0) { @waiting = Phrase {} }
+  if @is_same_person(name, rest, text.cut('@').0) { @waiting = Phrase {} }
   @report_waiting()
   @label = Phrase {}
   @pasted.leftovers.push(Leftover { text, problem: :bad_address })
@@ -230,12 +230,14 @@ fn Reader.report_skipped(edit self, text: Str, except: Email? = none) {
 }
 
 // Guesses whether the waiting field belongs to this one, as "Lee" does to "Ann <…>", or is a person
-// whose address is missing. `name` is what's before the address, and `following` what's after it.
-fn Reader.is_same_person(self, name: Phrase, following: Phrase, mailbox: Str) -> Bool {
+// whose address is missing. `name` is what's before the address, and `rest` what's after it.
+fn Reader.is_same_person(self, name: Phrase, rest: [Token], mailbox: Str) -> Bool {
   if @waiting.is_empty() { return false }
-  own_name = if name.written.is_empty() { following } else { name }
+  own_name = if name.written.is_empty() { name_after(rest) } else { name }
   if is_full_name(@waiting) and is_full_name(own_name) { return false }
   if @follows_comma and is_one_word(@waiting) and is_one_word(name) { return true }
+
+  // The count of words doesn't decide, so go by initials, and then by the mailbox.
   if @follows_comma and is_half_a_name(@waiting) and is_half_a_name(name) { return true }
   (first, second) = (name_words(@waiting.shown), name_words(name.shown))
   adds_to_name = first.any(word => mailbox.contains(word) and not second.has(word))
