@@ -20,7 +20,7 @@ Ctrl+Z takes back your latest change to the mailing, wherever you made it, and C
 
 ## The rules
 
-These are **proved** for every mailing, starting from the addresses and names that the page has read. **Reading your text is only tested.** If the page misreads an entry, even on Never send, that person can be mailed, and Review doesn't always notice. [REVIEWS.md](REVIEWS.md) has the known cases.
+These are **proved** for every mailing, starting from the addresses and names that the page has read. **Reading your text is only tested.** If the page misreads an entry, even on Never send, that person can be mailed, and Review doesn't always notice. [Known limits](#known-limits) has the cases that have been found.
 
 An address is "on a list" if it was read there, with your fixes applied, or if a name there stands for it. The exception is the step that **Subtract the copied** makes: while that's set to Subtract, only the addresses that are written in it count.
 
@@ -168,15 +168,36 @@ Its limits:
 - A pasted `From:` line counts as a recipient. Lines such as `Subject:` don't.
 - A dash or an asterisk in front of an address is taken for a bullet.
 - A paste of two or more words or cells, at the start or end of a line that has text, gets a line of its own, unless a comma or semicolon already parts them. A trailing space or tab doesn't. Any other paste goes in at the caret, so you can mend an address, and gets a line break only where it would run into a whole address, or has one itself.
-- Words between two addresses, with no comma, semicolon or line break, are taken for the second one's name.
-- `Bo, Ann <…>` is one person, as `Lee, Ann <…>` is. So is `ann@firm.com Bo Ek`, since words after an address are taken for its name or a spreadsheet's other columns. Either way Bo isn't added, subtracted or blocked, and Review doesn't ask.
-- `1.bo@firm.com` is read with its `1.`, a bare `a|b@x.io` as b@x.io, and `Ann (ann@old.com) <ann@new.com>` as two people. Review doesn't ask about these either.
 - Where teams share people and can't all be whole, the higher team wins, and the page says so. Two teams of three with one member in common can't both be whole in batches of three, unless someone is mailed twice.
 - The limit counts only a batch's people and your copy, so leave room for any addresses that you add by hand.
 - Batches are packed tightly, but not always into the fewest possible.
 - Undo doesn't change the Copied marks, since it can't unsend a message. Undoing **New mailing** brings back the earlier mailing with its own marks.
 - **Clear the marks** can't be undone. Its question counts every mark that will go, including those of people who've since been left out. Marks that another tab makes while it's open stay.
 - Typing slows with thousands of people. With 3,000 people and 1,000 names, a keystroke took about 0.04 seconds on the built site, or 0.06 if they were all spreadsheet rows.
+
+## Known limits
+
+Review doesn't ask about these, and many of them can let someone on Never send or a Subtract step be mailed with no warning. [REVIEWS.md](REVIEWS.md) has the reviews that found them, along with faults that have since been fixed.
+
+*Entries that are misread*
+
+- `Bo, Ann <…>` is one person, as `Lee, Ann <…>` is. So are `Bo Chan and Ann Lee <…>` and `ann@firm.com Bo Chan`, since the words beside an address are taken for its name. Between two addresses, they're the second one's. A lone address that's pasted after `Bo Chan` and a space is taken for his.
+- Bo is also lost in `Sent: Bo Chan`, and in names across one row, as in `Ann Lee⇥Bo Chan`.
+- `1.bo@firm.com`, `+bo@firm.com`, `email=bo@firm.com` and `bo@firm.com-left in May` are read with their extra characters. A bare `a|b@x.io` is read as b@x.io.
+- `Ann (ann@old.com) <ann@new.com>` is two people. So is an unquoted `John Smith, Jr. <jr@firm.com>`, which stands for any other John Smith too.
+- `Ann Lee: alee@firm.com` gives the address no name, so `Ann Lee` doesn't fit it.
+
+*Answers and fixes*
+
+- Two people with one name on one list get one question. Choose one address, and the other is no longer subtracted or blocked.
+- If you delete an address that you chose, and then type it into that list again, it settles the name again.
+- **Ignore** on Never send lasts into later mailings, so Review won't list that name when its person is pasted without it.
+- A well-known provider is offered before your own domain, so **Fix** turns `bo@aom.com` into aol.com even if you use aon.com. `bo@frim.con`, two slips from a short domain, isn't questioned.
+
+*The page*
+
+- The search doesn't find a name that only leads to a bare address, because it was settled or **New mailing** wrote it in. Nor does it find an address's second name on one list.
+- The Copied message can cover the next Copy button. A click there copies nothing, and the clipboard keeps the batch before.
 
 ## Working on it
 
