@@ -57,7 +57,7 @@ An address is "on a list" if it was read there, with your fixes applied, or if a
 - Taking a fix back changes only that typo.
 - The next mailing keeps your decisions about typos, the batch size and **Send a copy to**. Its steps are blank.
 - It also keeps the text of Never send and of each team, and adds to one only if that has names with no address.
-- Each address that an unsettled name on Never send fits is already in that list, or is written at its end. No name there is given an address for you. That the list then reads back as it should, so that **New mailing** lets in nobody who was kept out, is only tested.
+- Each address that an unsettled name on Never send fits is already in that list, or is written at its end. No new answer is saved for a name there. That the list then reads back as it should, with those names still unsettled, so that **New mailing** lets in nobody who was kept out, is only tested.
 
 *Explanations* ([explanation.stet](site/src/rules/explanation.stet))
 
@@ -184,7 +184,7 @@ Review doesn't ask about these, and many of them can let someone on Never send o
 - `Bo, Ann <…>` is one person, as `Lee, Ann <…>` is. So are `Bo Chan and Ann Lee <…>` and `ann@firm.com Bo Chan`, since the words beside an address are taken for its name. Between two addresses, they're the second one's. A lone address that's pasted after `Bo Chan` and a space is taken for his.
 - Bo is also lost in `Sent: Bo Chan`, and in names across one row, as in `Ann Lee⇥Bo Chan`.
 - `1.bo@firm.com`, `+bo@firm.com`, `email=bo@firm.com` and `bo@firm.com-left in May` are read with their extra characters. A bare `a|b@x.io` is read as b@x.io.
-- `Ann (ann@old.com) <ann@new.com>` is two people. So is an unquoted `John Smith, Jr. <jr@firm.com>`, which stands for any other John Smith too.
+- `Ann (ann@old.com) <ann@new.com>` is two people. So is an unquoted `John Smith, Jr. <jr@firm.com>`, so subtracting it takes out another John Smith too.
 - `Ann Lee: alee@firm.com` gives the address no name, so `Ann Lee` doesn't fit it.
 
 *Answers and fixes*
