@@ -79,7 +79,7 @@ The proofs cover the batches and answers that are worked out. They don't cover h
 - That each field and button changes the list or the fix that it's for. That includes **Never send to this address** and **Subtract the copied**, which write addresses into a list for it to read back.
 - Reading **Send a copy to**, putting the copy at the end of the text, leaving it out of the counts and marks, and saying why a batch has none.
 - That batches are filled as before when the field is blank.
-- The text that's copied, including that it has no cell of a row but its addresses and its name. The Copied marks, and the warnings that batches have changed or are still to copy.
+- The text that's copied, including which cells of a row it has. The Copied marks, and the warnings that batches have changed or are still to copy.
 - That a large team that shares nobody is cut into as few pieces as possible.
 - That the step of the copied stays exact through a reload, a rename, a move and edits, and that mailings saved in an earlier layout open with the same batches.
 - The running totals, who's listed under Everyone, the search, and the wording of explanations and of where a team went.
@@ -111,7 +111,7 @@ A name with no address is looked up on all your lists. **A stranger who shares a
 - Between semicolons or line breaks, text with no address and just one comma is one name if either side is a single word: `Lee, Ann` or `van der Berg, Jan`. Other unquoted commas separate names: `Ann Lee, Bo Chan`.
 - If an address's own name has several words, and so has the text before the comma or line break, they're two people, whatever the mailbox: `B. Chan, A. Lee <u2@firm.com>`. Two single words around a comma are one person: `O'Hara, Mary-Jo <u4@firm.com>`. `B. Chan` has two words, `Mary-Jo` has one, and a note has none.
 - In a spreadsheet row, the name to match is the first cell that isn't an address. If that cell is one word, the next is part of the name.
-- A row's first address is shown and copied with just that name. Any other address in the row gets only a name from its own cell, and no other cell is copied.
+- A row's first address is shown and copied with just that name. Any other address in the row gets only a name from its own cell. Other cells aren't copied, apart from the cases under [Known limits](#known-limits).
 - The page can't tell a surname from a note. `Mary Jo⇥Kim⇥mk@firm.com` is named Mary Jo, and subtracting the row `Mary Jo⇥Lee` takes her out. `Cher⇥On leave⇥cher@firm.com` is named, and copied as, Cher On leave. (⇥ is a tab.)
 
 *Fitting*
@@ -185,6 +185,7 @@ Review doesn't ask about these, and many of them can let someone on Never send o
 - Bo is also lost in `Sent: Bo Chan`, and in names across one row, as in `Ann Lee⇥Bo Chan`.
 - `1.bo@firm.com`, `+bo@firm.com`, `email=bo@firm.com` and `bo@firm.com-left in May` are read with their extra characters. A bare `a|b@x.io` is read as b@x.io.
 - `Ann (ann@old.com) <ann@new.com>` is two people. So is an unquoted `John Smith, Jr. <jr@firm.com>`, so subtracting it takes out another John Smith too.
+- A row's note can be taken for a name, and copied with it. `bo@firm.com⇥On leave` is named "On leave", `Ann Lee,⇥On leave⇥ann@firm.com` is named "Ann Lee, On leave", and `Sales; Bo Chan⇥Sick⏎bo@firm.com` is named "Bo Chan Sick". (⏎ is a line break.)
 - `Ann Lee: alee@firm.com` gives the address no name, so `Ann Lee` doesn't fit it.
 
 *Answers and fixes*

@@ -232,6 +232,15 @@ test "a surname can't be told from a note, as README.md says" {
   expect recipients("Cher\tOn leave\tc@x.io") == ["Cher On leave|c@x.io"]
 }
 
+test "a row's note can be taken for a name, as README.md says" {
+  (text, expected) = each(
+    ("bo@firm.com\tOn leave", "On leave|bo@firm.com"),
+    ("Ann Lee,\tOn leave\tann@firm.com", "Ann Lee, On leave|ann@firm.com"),
+    ("Sales; Bo Chan\tSick\nbo@firm.com", "Bo Chan Sick|bo@firm.com"),
+  )
+  expect recipients(text) == [expected]
+}
+
 test "a row with no address is one lone name" {
   rows = "Ann Lee\tRequired Attendee\tNone\nDay, Cy\tOptional, late\nBo\tEk\tSales\nek@x.io"
   expect lone(rows) == "Ann Lee|Day, Cy|Bo Ek" and has_namings(rows, "")
