@@ -1,8 +1,8 @@
 // People who are listed by name alone, as the page shows them.
-import test_tabs { BrowserTab, css }
+import test_tabs { BrowserTab, css, open_tab }
 import ./helpers {
   copy_first_batch, five_invited, headline, mailed, never_send_box, open_reminder, open_with,
-  reminder, second_ann, start_new_mailing, three_invited,
+  reminder, second_ann, start_new_mailing, three_invited, two_anns,
 }
 import ./rules/mailing { Mailing, TeamDraft }
 
@@ -62,6 +62,14 @@ test "a name that fits two addresses stands for nobody until one is chosen" {
     tab.click("Undo")
     expect who_is_in(tab) == "ann bo jn jan dee.park alee" and tab.is_visible("Review 1")
   }
+}
+
+test "a name that fits two addresses keeps neither until one is chosen" {
+  tab = open_reminder(two_anns, replied: "Ann Lee; Cy Day")
+  tab.type("What Replied does", "Keep only")
+  expect copy_first_batch(tab) == "cy@firm.com"
+  for name in ["Review 1", "Use alee@firm.com for Ann Lee", "Batches 1"] { tab.click(name) }
+  expect copy_first_batch(tab) == "alee@firm.com; cy@firm.com"
 }
 
 test "a note rules out a namesake who has a different one" {
@@ -289,4 +297,28 @@ test "a choice can be taken back after a reload, or undone by deleting its addre
 
   expect tab.value("People never to send to") == "Ann Lee" and tab.count(css(".given")) == 0
   expect who_is_in(tab) == "bo jn jan dee.park" and tab.is_visible("Review 1")
+}
+
+const saved_before_notes_were_read = `
+  {"steps": [
+    {"id": 1, "operation": "add", "name": "Invited",
+      "text": "Ann Lee <ann@firm.com>; Bo Chan <bo@firm.com>; Cy Day <cy@firm.com>"},
+    {"id": 2, "operation": "subtract", "name": "Replied", "text": ""}],
+  "never_send": "Ann Lee (Sales); Eve Park (Legal)\nbo@firm.com",
+  "settled": [
+    {"list": "never_send", "text": "Ann Lee Sales", "address": "bo@firm.com"},
+    {"list": "never_send", "text": "Eve Park Legal", "address": null}],
+  "teams": [], "limit": 50, "trusted_domains": [], "corrections": {"fixes": {}}, "is_example": false}
+  `
+
+test "answers that an earlier version saved still stand, and can be taken back" {
+  tab = open_tab("/")
+  tab.store(:local, "mailing", saved_before_notes_were_read)
+  tab.reload()
+  expect copy_first_batch(tab) == "ann@firm.com; cy@firm.com"
+  for name in ["Review 0", "Take back the address for Ann Lee (Sales)", "Batches 1"] {
+    tab.click(name)
+  }
+
+  expect copy_first_batch(tab) == "bo@firm.com; cy@firm.com" and tab.is_visible("Review 0")
 }

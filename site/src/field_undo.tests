@@ -1,8 +1,10 @@
 import random
-import test_tabs { BrowserTab, css, wait }
+import test_tabs { BrowserTab, css, role, wait }
 import ./helpers {
-  copy_first_batch, never_send_box, open_reminder, paste_at_end, start_new_mailing, three_invited,
+  copy_first_batch, never_send_box, open_reminder, open_with, paste_at_end, reminder,
+  start_new_mailing, three_invited,
 }
+import ./rules/mailing { Mailing, TeamDraft }
 
 with test_tabs
 
@@ -151,4 +153,16 @@ test "a step's name and its list are undone separately" {
   tab.type("People in Left", "ann")
   tab.press("ctrl+z")
   expect tab.value("People in Left") == ""
+}
+
+test "a team's name and a paste straight afterward are undone separately" {
+  set_time_limit(120s)
+  tab = open_with(Mailing { ..reminder(three_invited), teams: [TeamDraft { id: 3, name: "Red" }] })
+  tab.click(role(:tab, "Teams 1"))
+  tab.type("Name of team 1", "Sales")
+  tab.paste("People in Sales", "Ann Lee; Cy Day")
+  tab.press("ctrl+z")
+  expect tab.value("People in Sales") == "" and tab.value("Name of team 1") == "Sales"
+  tab.press("ctrl+z")
+  expect tab.value("Name of team 1") == "Red"
 }

@@ -49,6 +49,7 @@ pub fn mailed(tab: BrowserTab) -> Text {
 }
 
 pub const three_invited = "Ann Lee <ann@firm.com>; Bo Chan <bo@firm.com>; Cy Day <cy@firm.com>"
+pub const two_anns = "Ann Lee <ann@firm.com>; Ann Lee <alee@firm.com>; Cy Day <cy@firm.com>"
 pub const never_send_box = "People never to send to"
 
 // Opens a mailing whose people all fit in one batch.

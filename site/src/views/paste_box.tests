@@ -59,3 +59,15 @@ test "a paste can still mend an address" {
   for clip in ["ann@", "firm.com"] { tab.paste(never_send_box, clip) }
   expect tab.value(never_send_box) == "ann@firm.com"
 }
+
+test "a paste over the whole list gets no line break, and one Ctrl+Z takes it back" {
+  set_time_limit(120s)
+  tab = open_reminder(three_invited, never_send: "Ann Lee")
+  tab.press_in(never_send_box, "ctrl+a")
+  tab.paste(never_send_box, "Bo Chan\tLeft in June")
+  expect tab.value(never_send_box) == "Bo Chan\tLeft in June"
+  expect copy_first_batch(tab) == "ann@firm.com; cy@firm.com"
+  tab.press_in(never_send_box, "ctrl+z")
+  expect tab.value(never_send_box) == "Ann Lee"
+  expect copy_first_batch(tab) == "bo@firm.com; cy@firm.com"
+}

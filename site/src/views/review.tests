@@ -1,6 +1,9 @@
 import email { Email }
 import test_tabs { css }
-import ../helpers { at_x, batch, headline, open_with, reminder }
+import ../helpers {
+  at_x, batch, copy_first_batch, headline, never_send_box, open_reminder, open_with, reminder,
+  three_invited,
+}
 import ../rules/mailing { Mailing, Settled, TeamDraft }
 
 with test_tabs
@@ -49,6 +52,20 @@ test "an address that's given for an unread entry joins the list that it was on"
   // Pasting over the list loses Al's address, so the page has to ask again.
   tab.type("People in Replied", "Al Ng; c@x.io")
   expect tab.texts(css(".unread p")) == ["Al Ng has no address", "On Replied"]
+}
+
+test "a damaged address is asked about again once the address that was given for it has gone" {
+  tab = open_reminder(three_invited, never_send: "bo@firm")
+  tab.click("Review 1")
+  tab.type("Address for bo@firm", "bo@firm.com")
+  tab.press("enter")
+  expect tab.is_visible("There’s nothing to review.")
+  tab.click("Batches 1")
+  expect copy_first_batch(tab) == "ann@firm.com; cy@firm.com"
+  tab.type(never_send_box, "bo@firm")
+  expect copy_first_batch(tab) == "ann@firm.com; bo@firm.com; cy@firm.com"
+  tab.click("Review 1")
+  expect tab.texts(css(".unread p")) == ["bo@firm isn’t a valid address", "On Never send"]
 }
 
 test "ignoring an entry on one list doesn't hide it on a later one" {
