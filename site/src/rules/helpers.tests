@@ -1,4 +1,5 @@
 import email { Email }
+import ./pasted { parse }
 
 // There are few of these, so that generated lists often overlap.
 pub type Somebody = Int where 0 <= it < 12
@@ -8,3 +9,26 @@ pub fn address(text: Str) -> Email { Email.read(text) else panic("that isn't an 
 pub fn person(number: Int) -> Email { address("p{number}@firm.example") }
 
 pub fn people(numbers: [Int]) -> Set<Email> { Set.of(numbers.map(person)) }
+
+pub fn recipients(text: Str) -> List<Text> {
+  parse(text).names.map((address, name) => "{name}|{address}")
+}
+
+pub fn leftovers(text: Str) -> List<Text> {
+  parse(text).leftovers.map(left => "{left.problem.name}: {left.text}")
+}
+
+// The ways that an address can be written.
+pub table Spelling | before: Str           | after: Str {
+  bare         | ""                    | ""
+  bracketed    | "<"                   | ">"
+  named        | "Zoë O’Neil <"        | ">"
+  quoted       | "\"Lee; Ann, Dr.\" <" | ">"
+  curly        | "“Lee, Ann” <"        | ">"
+  unclosed     | "\"Lee, Ann <"        | ">"
+  unopened     | "Lee, Ann\" <"        | ">"
+  cut_short    | "Ann <"               | ""
+  commented    | ""                    | " (Lee, Ann)"
+  linked       | "Ann [mailto:"        | "]"
+  grouped      | "Sales: "             | ";"
+}

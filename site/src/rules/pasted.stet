@@ -269,68 +269,3 @@ fn is_mailbox_of(name: [Text], mailbox: Str) -> Bool {
   initial = rest.trim_chars(ascii_set("0123456789._-'"))
   initial.size <= 1 and name.any(word => word.starts_with(initial))
 }
-
-// Pasting "Bo" straight after "ann@firm.com" would make an address at "firm.combo". If a paste
-// would run into its neighbors like that, this returns it with line breaks to keep it apart.
-pub fn kept_apart(before: Str, paste: Str, after: Str, replaced: Str = "") -> Text? {
-  // Two or more words or cells, at either end of a line, get a line of their own.
-  (left, right) = (last_line(before), first_line(after))
-  is_long = has_several_words(paste)
-  var breaks_before = is_long and right.is_blank() and are_unparted(left, first_line(paste))
-  var breaks_after = is_long and left.is_blank() and are_unparted(last_line(paste), right)
-
-  // Other text with no address may be a piece of one, so it's only kept from one that's whole.
-  has_address = not parse(paste).names.is_empty()
-  is_in_word = runs_into(before, "{replaced}{after}") or runs_into("{before}{replaced}", after)
-  if has_address or not is_in_word {
-    if runs_into(before, paste) and (has_address or ends_with_recipient(before)) {
-      breaks_before = true
-    }
-
-    if runs_into(paste, after) and (has_address or starts_with_recipient(after)) {
-      breaks_after = true
-    }
-  }
-
-  if not breaks_before and not breaks_after { return none }
-  "{"\n".repeat(Int(breaks_before))}{paste}{"\n".repeat(Int(breaks_after))}"
-}
-
-fn first_line(text: Str) -> Text { plain_text(text).cut('\n').0 }
-
-fn last_line(text: Str) -> Text { plain_text(text).split('\n').list().last() else "" }
-
-fn has_several_words(text: Str) -> Bool {
-  plain_text(text).replace(",", " ").replace(";", " ").words().list().size > 1
-}
-
-const partings = ascii_set(",;")
-
-// Whether both have text, with no comma or semicolon where they meet.
-fn are_unparted(left: Str, right: Str) -> Bool {
-  not partings.has(left.trim_end().bytes.last() else ';')
-    and not partings.has(right.trim_start().bytes.first() else ';')
-}
-
-const gaps_before = ascii_set(" \t\r\n,;:<[(")
-const gaps_after = ascii_set(" \t\r\n,;:<>[]()")
-const quotation_mark = ascii_set("\"")
-
-// A quotation mark may open a name or close one, so it's what lies beyond it that counts.
-fn runs_into(left: Str, right: Str) -> Bool {
-  not gaps_before.has(left.trim_chars(quotation_mark).bytes.last() else ' ')
-    and not gaps_after.has(right.trim_chars(quotation_mark).bytes.first() else ' ')
-}
-
-// Words may follow the address, as in "ann@firm.com (Lee, Ann)".
-fn ends_with_recipient(text: Str) -> Bool {
-  tokens = tokenize(plain_text(text).lines().last() else "")
-  text.ends_with(")")
-    or tokens.last_where(token => token is not :word(_) | :quoted(_) | :note(_))
-      is some(:address(_))
-}
-
-fn starts_with_recipient(text: Str) -> Bool {
-  tokens = tokenize(plain_text(text).lines().first() else "")
-  tokens.first_where(token => token is :address(_) | :bad_address(_)) is some(:address(_))
-}

@@ -1,5 +1,6 @@
 import ../rules/mailing { ListId }
-import ../rules/pasted { Pasted, kept_apart }
+import ../rules/pasted { Pasted }
+import ../rules/placement { kept_apart }
 import ../state
 
 pub fn box_id(list: ListId) -> HtmlName {
