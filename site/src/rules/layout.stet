@@ -1,5 +1,5 @@
 // Finds where the names begin and end among a line's tokens.
-import ./names { is_single_word, without_note }
+import ./names { is_one_spaced_word, without_note }
 import ./tokens { Token, spell }
 
 const recipient_headers: List<Text> = ["to", "cc", "bcc", "from", "required", "optional"]
@@ -50,7 +50,7 @@ pub fn is_inside_name(tokens: [Token], at: Int) -> Bool {
   if end < tokens.size and tokens[end] is not :semicolon { return false }
   sides = [phrase_of(tokens[start..at]), phrase_of(tokens[at + 1..end])]
   sides.all(side => not side.is_empty() and not without_note(side.written).has(','))
-    and sides.any(side => is_single_word(side.written))
+    and sides.any(side => is_one_spaced_word(side.written))
 }
 
 fn ends_field(token: Token) -> Bool { token is :comma | :semicolon | :address(_) | :bad_address(_) }
@@ -90,7 +90,7 @@ pub fn name_of_row(cells: [[Token]]) -> Phrase? {
   at = try cells.find_where(has_name)
   if has_address(cells[at]) { return none }
   name = phrase_of(cells[at])
-  if is_single_word(name.written) and cells.get(at + 1) is some(next) {
+  if is_one_spaced_word(name.written) and cells.get(at + 1) is some(next) {
     return name.then(" ", phrase_of(next))
   }
 

@@ -2,7 +2,8 @@
 import text_search
 
 // What's left of a name without its case, accents, quotes, periods and spacing. `letters` has the
-// given name first, and `note` is what was in round brackets.
+// given name first, and `note` is what was in round brackets. Its words are counted in that order,
+// so "Lee,Ann" has two.
 pub data Name { letters: Text, note: Text, has_several_words: Bool }
 
 pub fn read_name(text: Str) -> Name {
@@ -16,7 +17,7 @@ pub fn read_name(text: Str) -> Name {
   Name {
     letters: squeeze(ordered),
     note: squeeze(note),
-    has_several_words: count_words(ordered) > 1,
+    has_several_words: count_spaced_words(ordered) > 1,
   }
 }
 
@@ -39,9 +40,12 @@ pub fn Name.fits(self, other: Name) -> Bool {
 
 pub fn without_note(text: Str) -> Text { cut_note(text).0 }
 
-pub fn is_single_word(text: Str) -> Bool { count_words(without_note(text)) == 1 }
+// A note doesn't count.
+pub fn is_one_spaced_word(text: Str) -> Bool { count_spaced_words(without_note(text)) == 1 }
 
-fn count_words(text: Str) -> Int {
+// Only spaces part these words, so "Mary-Jo", "Ann.Lee" and "Lee,Ann" are one each, and "B. Chan"
+// is two. Periods and quotes by themselves aren't a word.
+fn count_spaced_words(text: Str) -> Int {
   var count = 0
   for word in text.words() { count += Int(has_letters(word)) }
   count

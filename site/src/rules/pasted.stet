@@ -1,12 +1,12 @@
 // Reads the recipients in pasted text. Whatever might be a person, but can't be read as one, is
 // reported, since a silent miss in a list to subtract would mail somebody who shouldn't be.
 import email { Email }
-import text_search
 import ./layout {
   Phrase, cells_of, first_address, has_name, is_inside_name, is_list, name_after, name_of_row,
   phrase_of, without_headers,
 }
-import ./names { Name, is_single_word, read_name, without_note }
+import ./names { Name, is_one_spaced_word, read_name, without_note }
+import ./same_person { is_same_person }
 import ./tokens { Token, plain_text, tokenize }
 
 pub table Problem | advice: Str {
@@ -137,7 +137,7 @@ fn Reader.read_fields(edit self, tokens: [Token]) {
 
 fn Reader.add(edit self, address: Email, rest: [Token]) {
   var name = @take_name(owner: address)
-  if @is_same_person(name, rest, address.local_part) {
+  if is_same_person(@waiting, @follows_comma, name, address.local_part, rest) {
     name = @waiting.then(if @follows_comma { ", " } else { " " }, name)
     @waiting = Phrase {}
   }
@@ -153,7 +153,7 @@ fn Reader.add(edit self, address: Email, rest: [Token]) {
 
 fn Reader.add_bad(edit self, text: Str, rest: [Token]) {
   name = @take_name()
-  if @is_same_person(name, rest, text.cut('@').0) { @waiting = Phrase {} }
+  if is_same_person(@waiting, @follows_comma, name, text.cut('@').0, rest) { @waiting = Phrase {} }
   @report_waiting()
   @label = Phrase {}
   @pasted.leftovers.push(Leftover { text, problem: :bad_address })
@@ -227,45 +227,4 @@ fn Reader.report_skipped(edit self, text: Str, except: Email? = none) {
       @pasted.leftovers.push(Leftover { text: "{address}", problem: :not_a_recipient })
     }
   }
-}
-
-// Guesses whether the waiting field belongs to this one, as "Lee" does to "Ann <…>", or is a person
-// whose address is missing. `name` is what's before the address, and `rest` what's after it.
-fn Reader.is_same_person(self, name: Phrase, rest: [Token], mailbox: Str) -> Bool {
-  if @waiting.is_empty() { return false }
-  own_name = if name.written.is_empty() { name_after(rest) } else { name }
-  if is_full_name(@waiting) and is_full_name(own_name) { return false }
-  if @follows_comma and is_one_word(@waiting) and is_one_word(name) { return true }
-
-  // The count of words doesn't decide, so go by initials, and then by the mailbox.
-  if @follows_comma and is_half_a_name(@waiting) and is_half_a_name(name) { return true }
-  (first, second) = (name_words(@waiting.shown), name_words(name.shown))
-  adds_to_name = first.any(word => mailbox.contains(word) and not second.has(word))
-  adds_to_name and is_mailbox_of(first + second, mailbox)
-}
-
-fn is_full_name(name: Phrase) -> Bool { read_name(name.written).has_several_words }
-
-// That's a single word, or one with initials, as in "Smith, John A. <…>".
-fn is_half_a_name(half: Phrase) -> Bool {
-  not half.is_empty() and name_words(without_note(half.written)).size == 1
-}
-
-fn is_one_word(name: Phrase) -> Bool {
-  not name.is_empty() and not is_full_name(name) and is_single_word(name.written)
-}
-
-// Leaves out initials, which nearly any mailbox would contain.
-fn name_words(name: Str) -> List<Text> {
-  folded = text_search.fold(name).replace(".", " ").replace("-", " ").replace("'", "")
-  folded.replace(",", " ").words().list().filter(word => word.size > 1).map(word => Text(word))
-}
-
-// Whether the mailbox is made of this name and an initial at most, as ann.lee and alee7 are of
-// Ann Lee.
-fn is_mailbox_of(name: [Text], mailbox: Str) -> Bool {
-  var rest = Text(mailbox)
-  for word in name.sorted_by(word => -word.size) { rest = rest.replace(word, "") }
-  initial = rest.trim_chars(ascii_set("0123456789._-'"))
-  initial.size <= 1 and name.any(word => word.starts_with(initial))
 }
