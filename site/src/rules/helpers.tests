@@ -11,7 +11,7 @@ pub fn person(number: Int) -> Email { address("p{number}@firm.example") }
 pub fn people(numbers: [Int]) -> Set<Email> { Set.of(numbers.map(person)) }
 
 pub fn recipients(text: Str) -> List<Text> {
-  parse(text).names.map((address, name) => "{name}|{address}")
+  parse(text).addresses.map((address, name) => "{name}|{address}")
 }
 
 pub fn leftovers(text: Str) -> List<Text> {

@@ -120,7 +120,7 @@ fn remove_address(edit text: Text, address: Email) {
 
 fn count_addresses(text: Str) -> Int {
   pasted = parse(text)
-  pasted.names.size + pasted.repeats
+  pasted.addresses.size + pasted.repeats
 }
 
 // Adds the step that "Subtract the copied" makes. `copied` is their addresses, written as a list.
@@ -129,7 +129,7 @@ pub fn Mailing.subtract_copied(edit self, copied: Str) {
   claim every corrections: Corrections {
     every address: Email {
       not (should_get_it(Mailing { ..self, corrections }, address)
-        and parse(copied).names.has(address))
+        and parse(copied).addresses.has(address))
     }
   }
 
@@ -138,7 +138,7 @@ pub fn Mailing.subtract_copied(edit self, copied: Str) {
     every address: Email {
       should_get_it(Mailing { ..self, corrections }, address)
         == (should_get_it(Mailing { ..old self, corrections }, address)
-          and not parse(copied).names.has(address))
+          and not parse(copied).addresses.has(address))
     }
   }
 
@@ -154,7 +154,7 @@ pub fn Mailing.subtract_copied(edit self, copied: Str) {
   prove every corrections: Corrections {
     every address: Email {
       (before, after) = (Mailing { ..earlier, corrections }, Mailing { ..self, corrections })
-      if parse(copied).names.has(address) {
+      if parse(copied).addresses.has(address) {
         not should_get_it(after, address)
       } else if parse(copied).namings.is_empty() {
         should_get_it(after, address) == should_get_it(before, address)
@@ -241,7 +241,7 @@ pub spec fn is_carried_over(text: Str, later: Str) -> Bool {
 }
 
 pub spec fn is_written_in(address: Email, text: Str, later: Str) -> Bool {
-  parse(text).names.has(address)
+  parse(text).addresses.has(address)
     or any added: List<Email> { added.has(address) and later.ends_with(one_per_line(added)) }
 }
 
@@ -272,7 +272,7 @@ fn Mailing.keep_out(edit self, lookups: [Lookup]) {
     for address in lookup.fits { @kept_out.add(KeptOut { name: lookup.lone.text, address }) }
   }
 
-  written = parse(@never_send).names
+  written = parse(@never_send).addresses
   fitting = Set.of(lookups.flat_map(lookup => lookup.fits))
   missing = fitting.filter(address => not written.has(address))
   if missing.is_empty() { return }

@@ -23,9 +23,9 @@ test "a line goes on the list that it's meant for, and on no other" {
 
 test "blocking one more person unblocks nobody, however the list ends" (ending: Text) {
   var mailing = Mailing { never_send: "{person(1)}, {person(2)}{ending}" }
-  blocked = parse(mailing.never_send).names.keys()
+  blocked = parse(mailing.never_send).addresses.keys()
   mailing.add_line(:never_send, "{person(3)}")
-  expect Set.of(parse(mailing.never_send).names.keys()) == Set.of(blocked + [person(3)])
+  expect Set.of(parse(mailing.never_send).addresses.keys()) == Set.of(blocked + [person(3)])
 }
 
 table Piece | text: Str {
@@ -43,7 +43,7 @@ test "an address that the page adds changes nothing else that was read" (pieces:
   added = address(each("ann@x.io", "lee@x.io", "alee@x.io"))
   var mailing = Mailing { never_send: pieces.map(piece => piece.text).join("") }
   var expected = parse(mailing.never_send)
-  expected.names[added] = ""
+  expected.addresses[added] = ""
   mailing.add_line(:never_send, "{added}")
   expect parse(mailing.never_send) == expected
 }
@@ -55,7 +55,7 @@ test "a new mailing loses nobody on Never send, however the list ends" (pieces: 
   }
 
   var expected = parse(mailing.never_send)
-  for blocked in Plan.of(mailing).never_send { _ = expected.names.get_or_insert(blocked, "") }
+  for blocked in Plan.of(mailing).never_send { _ = expected.addresses.get_or_insert(blocked, "") }
   expect parse(mailing.next().never_send) == expected
 }
 
@@ -70,7 +70,7 @@ test "taking an address back leaves all else as it was read" (
   mailing.never_send.add("\n{end}")
   mailing.take_back(:never_send, [], given)
   (left, expected) = (parse(mailing.never_send), parse("{start}\n;\n{end}"))
-  expect Set.of(left.names.keys()) == Set.of(expected.names.keys())
+  expect Set.of(left.addresses.keys()) == Set.of(expected.addresses.keys())
   expect left.repeats == expected.repeats
 
   // The semicolon has a name reported a line sooner.

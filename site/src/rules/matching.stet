@@ -79,7 +79,7 @@ pub spec fn is_answered(settled: [Settled], list: ListId, pasted: Pasted, name: 
   any piece in settled {
     piece.list == list
       and piece.address is some(given)
-      and pasted.names.has(given)
+      and pasted.addresses.has(given)
       and read_name(piece.text) == name
   }
 }
@@ -182,7 +182,7 @@ fn given_addresses(list: ListId, pasted: Pasted, settled: [Settled]) -> Map<Name
 
   var answers = Map<Name, Email>()
   for piece in settled {
-    if piece.list == list and piece.address is some(given) and pasted.names.has(given) {
+    if piece.list == list and piece.address is some(given) and pasted.addresses.has(given) {
       answers[read_name(piece.text)] = given
     }
   }

@@ -223,7 +223,7 @@ test "a new mailing's lists keep those who were written or matched there, and ga
   next = mailing.next()
   for (id, kept) in [(ListId.never_send, next.never_send), (team.id, next.teams[0].text)] {
     people = PlainList { ..plain, id }.people([step, team], [])
-    expect Set.of(parse(kept).names.keys()) == Set.of(people)
+    expect Set.of(parse(kept).addresses.keys()) == Set.of(people)
     expect parse(kept).lone_names == parse(text).lone_names
     expect parse(kept).namings == parse(text).namings
   }

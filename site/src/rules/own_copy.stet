@@ -22,7 +22,7 @@ pub fn decide(text: Str, typed: Pasted, never_send: Set<Email>, remaining: Set<E
     return if unicode.trim(text).is_empty() { :unwanted } else { :unreadable }
   }
 
-  if typed.names.has(address) or never_send.has(address) { return :blocked(address) }
+  if typed.addresses.has(address) or never_send.has(address) { return :blocked(address) }
   if remaining.has(address) { :already_in(address) } else { :sent_to(address) }
 }
 

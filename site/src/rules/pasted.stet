@@ -20,15 +20,15 @@ pub data Leftover { text: Text, problem: Problem }
 // An address, and a name that it came with.
 pub data Naming { name: Name, address: Email }
 
-// A name that came with no address, as it was first written. `position` counts the addresses before
-// it. `former` is how Review listed it before names were matched, with a note or a row's other
-// cells run in, since an answer may have been saved under that.
-pub data LoneName { text: Text, position: Int, former: Name }
+// A name that came with no address, as it was first written. `former` is how Review listed it
+// before names were matched, with a note or a row's other cells run in, since an answer may have
+// been saved under that.
+pub data LoneName { text: Text, addresses_before: Int, former: Name }
 
-// `names` has each address once, in the order it came, with the name to show or "". Each lone name
+// `addresses` has each once, in the order it came, with the name to show or "". Each lone name
 // is among the leftovers too.
 pub data Pasted {
-  names: Map<Email, Text> = Map(),
+  addresses: Map<Email, Text> = Map(),
   namings: List<Naming> = [],
   lone_names: Map<Name, LoneName> = Map(),
   repeats: Int = 0,
@@ -86,7 +86,7 @@ fn Reader.read_line(edit self, line: Str) {
     var inner = Reader {}
     inner.read_fields(cell)
     inner.report_waiting()
-    for address, name in inner.pasted.names { @show_name(address, name) }
+    for address, name in inner.pasted.addresses { @show_name(address, name) }
 
     // A list's names have been matched already.
     if not is_row { continue }
@@ -144,7 +144,7 @@ fn Reader.add(edit self, address: Email, rest: [Token]) {
 
   @report_waiting()
 
-  if @pasted.names.has(address) { @pasted.repeats += 1 }
+  if @pasted.addresses.has(address) { @pasted.repeats += 1 }
   @give_name(address, name)
   @add_naming(address, name)
   @latest = address
@@ -170,7 +170,7 @@ fn Reader.give_name(edit self, address: Email, name: Phrase) {
 
 // The first name that an address is given is the one that's shown.
 fn Reader.show_name(edit self, address: Email, name: Str) {
-  edit known = @pasted.names.get_or_insert(address, "")
+  edit known = @pasted.addresses.get_or_insert(address, "")
   if known.is_empty() { known = name }
 }
 
@@ -216,7 +216,7 @@ fn Reader.report_lone(edit self, text: Str, former: Str) {
   if @pasted.lone_names.has(name) { return }
   @pasted.lone_names[name] = LoneName {
     text,
-    position: @pasted.names.size,
+    addresses_before: @pasted.addresses.size,
     former: if former == text { name } else { read_name(former) },
   }
 }

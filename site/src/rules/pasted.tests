@@ -251,7 +251,8 @@ test "a tab that's only a space hides no name" {
 
 test "a lone name is kept once, as it was first written, with its place among the addresses" {
   found = parse("a@x.io; Lee, Ann; b@x.io; ANN LEE; Ann Lee (Sales)").lone_names.values()
-  expect found.map(name => "{name.position} {name.text}") == ["1 Lee, Ann", "2 Ann Lee (Sales)"]
+  expect found.map(name => "{name.addresses_before} {name.text}")
+    == ["1 Lee, Ann", "2 Ann Lee (Sales)"]
 }
 
 test "a name in front of a colon is reported" {
@@ -289,15 +290,15 @@ test "every address is found, however it's written" (entries: List<(Somebody, Sp
   }
 
   pasted = parse(text)
-  expect pasted.names.keys() == Set.of(entries.map(entry => person(entry.0))).keys()
-  expect pasted.repeats == entries.size - pasted.names.size
+  expect pasted.addresses.keys() == Set.of(entries.map(entry => person(entry.0))).keys()
+  expect pasted.repeats == entries.size - pasted.addresses.size
 }
 
 test "no bullet turns an address into another" {
   bullet = each("-", "--", "*", "•", ">", "1)", "–", "—", "·", "▪")
   pasted = parse("{bullet}{each("", " ", "\t")}{person(1)}")
-  is_reported = pasted.names.is_empty() and pasted.leftovers.size == 1
-  expect pasted.names.keys() == [person(1)] or is_reported
+  is_reported = pasted.addresses.is_empty() and pasted.leftovers.size == 1
+  expect pasted.addresses.keys() == [person(1)] or is_reported
 }
 
 table Mark  | text: Str {
@@ -320,7 +321,7 @@ test "every name that has no address is reported, whatever comes after it" (mark
 }
 
 test "no text can hide an address on the line after it" (text: Text) {
-  expect parse("{text}\n{person(1)}").names.has(person(1))
+  expect parse("{text}\n{person(1)}").addresses.has(person(1))
 }
 
 test "doubtful entries are read as README.md says, without going to Review" {

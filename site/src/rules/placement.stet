@@ -5,7 +5,7 @@ import ./tokens { plain_text, tokenize }
 
 // Returns the paste with the line breaks that it needs, or none if it can go in as it is.
 pub fn kept_apart(before: Str, text: Str, after: Str, replaced: Str = "") -> Text? {
-  paste = Paste { before, text, after, replaced, has_address: not parse(text).names.is_empty() }
+  paste = Paste { before, text, after, replaced, has_address: not parse(text).addresses.is_empty() }
   (breaks_before, breaks_after) = (paste.needs_break(:before), paste.needs_break(:after))
   if not breaks_before and not breaks_after { return none }
   "{"\n".repeat(Int(breaks_before))}{text}{"\n".repeat(Int(breaks_after))}"

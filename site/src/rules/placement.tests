@@ -48,7 +48,8 @@ test "pasting one recipient beside another loses neither" {
   (first, second) = (each(Spelling.all), each(Spelling.all))
   left = "{first.before}{person(1)}{first.after}"
   right = "{second.before}{person(2)}{second.after}"
-  expect parse(paste_beside(left, right, each(true, false))).names.keys() == [person(1), person(2)]
+  expect parse(paste_beside(left, right, each(true, false))).addresses.keys()
+    == [person(1), person(2)]
 }
 
 test "pasting a name beside a recipient loses neither" {
@@ -56,7 +57,7 @@ test "pasting a name beside a recipient loses neither" {
   (recipient, is_name_first) = ("{spelling.before}{person(1)}{spelling.after}", each(true, false))
   (left, right) = if is_name_first { (name, recipient[..]) } else { (recipient[..], name) }
   pasted = parse(paste_beside(left, right, each(true, false)))
-  expect pasted.names.keys() == [person(1)]
+  expect pasted.addresses.keys() == [person(1)]
 
   // A name that's put in front of <…> is that address's own.
   if is_name_first and spelling == :bracketed { return }

@@ -170,7 +170,7 @@ pub type Plan {
     step.operation == list.operation
       and if list.ignores_fixes() {
         every address: Email {
-          step.addresses.has(address) == list.pasted.names.has(address)
+          step.addresses.has(address) == list.pasted.addresses.has(address)
         }
       } else {
         has_people_of(step.addresses, :step(list.id), list.pasted, list.lookups, @corrections)
@@ -216,7 +216,7 @@ pub fn Plan.new(lists: Lists, corrections: Corrections, limit: Limit, copy_to: S
     == own_copy.decide(copy_to, lists.never_send, result.never_send, result.remaining)
 
   // A never-send address is in no batch, either as it was typed or as it was corrected.
-  claim every typed, _ in lists.never_send.names {
+  claim every typed, _ in lists.never_send.addresses {
     every batch in result.batches {
       not batch.has(typed) and not batch.has(corrections.apply(typed))
     }
@@ -225,7 +225,7 @@ pub fn Plan.new(lists: Lists, corrections: Corrections, limit: Limit, copy_to: S
   steps = lists.steps.map(step => Step {
     operation: step.operation,
     addresses: if step.ignores_fixes() {
-      Set.of(step.pasted.names.keys())
+      Set.of(step.pasted.addresses.keys())
     } else {
       people_on(:step(step.id), step.pasted, step.lookups, corrections)
     },
@@ -275,7 +275,7 @@ pub fn Plan.of(mailing: Mailing) -> Plan {
 
   // No message is too large to send, and nobody who's blocked is mailed.
   claim every batch in result.batches { batch.size <= mailing.limit }
-  claim every blocked, _ in parse(mailing.never_send).names {
+  claim every blocked, _ in parse(mailing.never_send).addresses {
     every batch in result.batches { not batch.has(blocked) }
   }
 
@@ -361,7 +361,7 @@ pub spec fn should_get_it(mailing: Mailing, address: Email) -> Bool {
 
 // The address isn't on the never-send list in any way, and isn't one of the mailing's people.
 pub spec fn may_get_copies(mailing: Mailing, address: Email) -> Bool {
-  not parse(mailing.never_send).names.has(address)
+  not parse(mailing.never_send).addresses.has(address)
     and not is_in_text(mailing, :never_send, mailing.never_send, address)
     and not should_get_it(mailing, address)
 }
@@ -371,8 +371,8 @@ pub proof fn subtracts_exactly(earlier: Mailing, later: Mailing, step: StepDraft
   require later.steps == earlier.steps + [step]
     and identical(later, Mailing { ..earlier, steps: later.steps })
   require step.is_from_copied and step.operation == :subtract
-  claim if parse(step.text).names.has(address) { not should_get_it(later, address) }
-  claim if parse(step.text).namings.is_empty() and not parse(step.text).names.has(address) {
+  claim if parse(step.text).addresses.has(address) { not should_get_it(later, address) }
+  claim if parse(step.text).namings.is_empty() and not parse(step.text).addresses.has(address) {
     should_get_it(later, address) == should_get_it(earlier, address)
   }
 
@@ -396,7 +396,7 @@ pub proof fn subtracts_exactly(earlier: Mailing, later: Mailing, step: StepDraft
 // Fixes and lookups apply to every list, except to a step that's subtracting the copied.
 pub spec fn is_on_step(mailing: Mailing, step: StepDraft, address: Email) -> Bool {
   if step.is_from_copied and step.operation == :subtract {
-    parse(step.text).names.has(address)
+    parse(step.text).addresses.has(address)
   } else {
     is_in_text(mailing, :step(step.id), step.text, address)
   }
@@ -409,7 +409,7 @@ pub spec fn is_in_text(mailing: Mailing, list: ListId, text: Str, address: Email
 
 // Whether the list has this address, or a typo for it.
 pub spec fn is_listed(address: Email, pasted: Pasted, corrections: Corrections) -> Bool {
-  any typed, _ in pasted.names { corrections.apply(typed) == address }
+  any typed, _ in pasted.addresses { corrections.apply(typed) == address }
 }
 
 pub spec fn has_people_of(
@@ -437,7 +437,7 @@ fn people_on(
     not corrections.fixes.has(address) or is_matched(address, list, lookups)
   }
 
-  written = pasted.names.keys().map(typed => corrections.apply(typed))
+  written = pasted.addresses.keys().map(typed => corrections.apply(typed))
   var people = Set<Email>(), done = 0
   for at, lookup in lookups {
     invariant 0 <= done <= written.size and every address: Email {
@@ -445,8 +445,8 @@ fn people_on(
         == (written[..done].has(address) or is_matched(address, list, lookups[..at]))
     }
 
-    people.extend(written[done..lookup.lone.position])
-    done = lookup.lone.position
+    people.extend(written[done..lookup.lone.addresses_before])
+    done = lookup.lone.addresses_before
     people.extend(lookup.stands_for(list))
   }
 

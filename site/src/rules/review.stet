@@ -23,7 +23,7 @@ pub fn find_unread(plan: Plan, settled: [Settled], kept_out: Set<KeptOut>) -> Li
     var seen = Set<Text>()
     for piece in settled {
       // Pasting the list afresh loses an address that was given, and the question is open again.
-      is_lost = piece.address is some(given) and not list.pasted.names.has(given)
+      is_lost = piece.address is some(given) and not list.pasted.addresses.has(given)
       if piece.list == list.id and not is_lost { seen.add(piece.text) }
     }
 
@@ -57,7 +57,7 @@ fn open_names(list: AnyList, settled: [Settled], kept_out: Set<KeptOut>) -> Map<
   // A name that fits nobody now isn't missing an address if New mailing wrote one in for it.
   var written_in = Set<Name>()
   for kept in kept_out {
-    if list.id == :never_send and list.pasted.names.has(kept.address) {
+    if list.id == :never_send and list.pasted.addresses.has(kept.address) {
       written_in.add(read_name(kept.name))
     }
   }

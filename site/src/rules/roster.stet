@@ -58,7 +58,7 @@ pub fn all_lists(plan: Plan) -> List<AnyList> {
 pub fn directory(plan: Plan) -> Map<Email, Text> {
   var names = Map<Email, Text>()
   for list in all_lists(plan) {
-    for typed, name in list.pasted.names {
+    for typed, name in list.pasted.addresses {
       address = list.person(typed, plan.corrections) else continue
       edit known = names.get_or_insert(address, "")
       if known.is_empty() { known = copy name }
@@ -87,7 +87,7 @@ pub fn lists_with(plan: Plan, address: Email) -> List<Text> {
 
   lists = all_lists(plan).filter(
     list => spellings.any(
-      typed => list.pasted.names.has(typed) and list.person(typed, plan.corrections) is not none
+      typed => list.pasted.addresses.has(typed) and list.person(typed, plan.corrections) is not none
     ) or list.lookups.any(lookup => lookup.stands_for(list.id).has(address))
   )
   lists.map(list => Text(list.name))
@@ -100,10 +100,10 @@ pub fn search(plan: Plan, names: Map<Email, Text>, query: Str) -> List<Email> {
   if query.is_blank() { return [] }
   folded = text_search.fold(query).replace(",", " ")
   words = folded.words().list()
-  spelled_out = parse(query).names.map((typed, _) => plan.corrections.apply(typed))
+  spelled_out = parse(query).addresses.map((typed, _) => plan.corrections.apply(typed))
   var found = Set.of(spelled_out.filter(address => names.has(address)))
   for list in all_lists(plan) {
-    for typed, name in list.pasted.names {
+    for typed, name in list.pasted.addresses {
       address = list.person(typed, plan.corrections) else continue
       text = text_search.fold("{name} {address}")
       if words.all(word => text.contains(word)) { found.add(address) }

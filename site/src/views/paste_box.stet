@@ -52,7 +52,7 @@ pub view PasteBox(
   ></textarea>
   <div class="under">
     <p class="hint found">
-      {pasted.names.size.with_noun("address", "addresses")}
+      {pasted.addresses.size.with_noun("address", "addresses")}
       if pasted.repeats > 0 { " · {pasted.repeats.with_noun("repeat", "repeats")} merged" }
       if @match_count > 0 { " · {@match_count.with_noun("name", "names")} matched" }
       if @unsure_count > 0 {
