@@ -1,5 +1,5 @@
 import email { Email }
-import ./pasted { parse }
+import ./parser { parse }
 
 // There are few of these, so that generated lists often overlap.
 pub type Somebody = Int where 0 <= it < 12
@@ -20,15 +20,15 @@ pub fn leftovers(text: Str) -> List<Text> {
 
 // The ways that an address can be written.
 pub table Spelling | before: Str           | after: Str {
-  bare         | ""                    | ""
-  bracketed    | "<"                   | ">"
-  named        | "Zoë O’Neil <"        | ">"
-  quoted       | "\"Lee; Ann, Dr.\" <" | ">"
-  curly        | "“Lee, Ann” <"        | ">"
-  unclosed     | "\"Lee, Ann <"        | ">"
-  unopened     | "Lee, Ann\" <"        | ">"
-  cut_short    | "Ann <"               | ""
-  commented    | ""                    | " (Lee, Ann)"
-  linked       | "Ann [mailto:"        | "]"
-  grouped      | "Sales: "             | ";"
+  bare             | ""                    | ""
+  bracketed        | "<"                   | ">"
+  named            | "Zoë O’Neil <"        | ">"
+  quoted           | "\"Lee; Ann, Dr.\" <" | ">"
+  curly            | "“Lee, Ann” <"        | ">"
+  unclosed         | "\"Lee, Ann <"        | ">"
+  unopened         | "Lee, Ann\" <"        | ">"
+  cut_short        | "Ann <"               | ""
+  commented        | ""                    | " (Lee, Ann)"
+  linked           | "Ann [mailto:"        | "]"
+  grouped          | "Sales: "             | ";"
 }

@@ -1,4 +1,5 @@
 // Finds where the names begin and end among a line's tokens.
+import email { Email }
 import ./names { is_one_spaced_word, without_note }
 import ./tokens { Token, spell }
 
@@ -17,6 +18,11 @@ pub fn phrase_of(tokens: [Token]) -> Phrase {
 }
 
 pub fn Phrase.is_empty(self) -> Bool { @shown.is_empty() }
+
+// Words with an @ in them can be matched as an address's name, but otherwise count as empty.
+pub fn Phrase.hiding_address(take self) -> Phrase {
+  if @shown.has('@') { Phrase { ..self, shown: "" } } else { self }
+}
 
 pub fn Phrase.then(self, gap: Str, next: Phrase) -> Phrase {
   if @is_empty() { return next }
@@ -42,8 +48,34 @@ pub fn without_headers(take tokens: List<Token>) -> List<Token> {
   kept
 }
 
+// Some words, the address or punctuation that ends them, and the rest of the line.
+pub data Stretch { words: Phrase, end: read Token?, rest: [Token] }
+
+pub fn Stretch.address(self) -> Email? {
+  if @end is some(:address(address)) { address } else { none }
+}
+
+// The last stretch has the line's last words, if there are any, and no end.
+pub fn stretches_of(tokens: [Token]) -> List<Stretch> {
+  var stretches = List<Stretch>(), start = 0
+  for at, token in tokens {
+    if token is :word(_) | :quoted(_) | :note(_) | :tab { continue }
+    if token is :comma and is_inside_name(tokens, at) { continue }
+    stretches.push(Stretch {
+      words: phrase_of(tokens[start..at]),
+      end: token,
+      rest: tokens[at + 1..],
+    })
+
+    start = at + 1
+  }
+
+  stretches.push(Stretch { words: phrase_of(tokens[start..]), end: none, rest: [] })
+  stretches
+}
+
 // Whether the comma at `at` is inside a name that has no address, as in "…; Lee, Ann; …".
-pub fn is_inside_name(tokens: [Token], at: Int) -> Bool {
+fn is_inside_name(tokens: [Token], at: Int) -> Bool {
   start = (tokens[..at].find_last_where(ends_field) else -1) + 1
   end = at + 1 + (tokens[at + 1..].find_where(ends_field) else tokens.size - at - 1)
   if start > 0 and tokens[start - 1] is not :semicolon { return false }

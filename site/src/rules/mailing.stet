@@ -6,7 +6,7 @@ import ./corrections { Corrections }
 import ./matching { Lookup, is_matched, is_named }
 import ./names { Name, read_name }
 import ./packing { Limit }
-import ./pasted { parse }
+import ./parser { parse }
 import ./plan { Plan, should_get_it, subtracts_exactly }
 import ./selection { Operation }
 

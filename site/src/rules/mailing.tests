@@ -1,5 +1,5 @@
 import ./helpers { address, person }
-import ./pasted { parse }
+import ./parser { parse }
 
 fn texts(mailing: Mailing) -> List<Text> {
   mailing.steps.map(step => step.text) + [mailing.never_send] + mailing.teams.map(team => team.text)

@@ -3,7 +3,8 @@ import email { Email }
 import ./corrections { Corrections }
 import ./mailing { ListId, Mailing, Settled }
 import ./names { Name, read_name }
-import ./pasted { LoneName, Naming, Pasted, parse }
+import ./parser { parse }
+import ./pasted { LoneName, Naming, Pasted }
 
 // What was found for a lone name. An address that the user has `given` is written in the list, and
 // takes the place of any that `fits`.

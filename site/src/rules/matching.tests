@@ -1,6 +1,6 @@
 import ./helpers { address }
 import ./mailing { Mailing, StepDraft, TeamDraft }
-import ./pasted { parse }
+import ./parser { parse }
 import ./plan { Plan }
 import ./roster
 import ./selection { Operation }

@@ -1,5 +1,5 @@
 import ./helpers { person }
-import ./pasted { parse }
+import ./parser { parse }
 
 test "a name is quoted, so that its commas don't make another recipient" {
   names = parse(`"Lee, \"Nan\"" <a@x.io>, b@x.io`).addresses

@@ -1,6 +1,6 @@
 // Decides how a paste goes into a list. Pasting "Bo" straight after "ann@firm.com" would make an
 // address at "firm.combo", so some pastes get a line break on one side or both.
-import ./pasted { parse }
+import ./parser { parse }
 import ./tokens { plain_text, tokenize }
 
 // Returns the paste with the line breaks that it needs, or none if it can go in as it is.

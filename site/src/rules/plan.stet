@@ -12,7 +12,8 @@ import ./matching {
 import ./names { Name }
 import ./own_copy { OwnCopy }
 import ./packing { Group, Limit, all_fit, appearances, is_tight }
-import ./pasted { Naming, Pasted, parse }
+import ./parser { parse }
+import ./pasted { Naming, Pasted }
 import ./selection {
   Operation, Step, in_if_added_and_never_removed, is_in_after, select, takes_out,
 }

@@ -4,7 +4,8 @@ import text_search
 import ./corrections { Corrections }
 import ./mailing { ListId }
 import ./matching { Lookup }
-import ./pasted { Pasted, parse }
+import ./parser { parse }
+import ./pasted { Pasted }
 import ./plan { Plan }
 
 pub const never_send_name = "Never send"

@@ -21,7 +21,9 @@ pub fn is_same_person(
   }
 
   // The count of words doesn't decide, so go by initials, and then by the mailbox.
-  if is_across_comma and is_one_part_besides_initials(earlier) and is_one_part_besides_initials(name) {
+  if is_across_comma
+      and is_one_part_besides_initials(earlier)
+      and is_one_part_besides_initials(name) {
     return true
   }
 

@@ -1,4 +1,7 @@
+import email { Email }
 import ./helpers { Somebody, Spelling, leftovers, person, recipients }
+import ./names { read_name }
+import ./pasted { Naming }
 
 expect parse(" ,;\n") == Pasted {}
 
