@@ -32,3 +32,17 @@ pub table Spelling | before: Str           | after: Str {
   linked           | "Ann [mailto:"        | "]"
   grouped          | "Sales: "             | ";"
 }
+
+// What a list can end with, to trip up whatever is written after it.
+pub table Piece | text: Str {
+  ann           | "Ann "
+  lee           | "Lee "
+  address       | "bo@x.io "
+  damaged       | "bo@x "
+  comma         | ", "
+  colon         | ": "
+  line          | "\n"
+  subject       | "\nSubject: Lunch"
+}
+
+pub fn text_of(pieces: [Piece]) -> Text { pieces.map(piece => piece.text).join("") }

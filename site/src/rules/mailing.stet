@@ -3,6 +3,7 @@
 import email { Email }
 import json { Json }
 import ./corrections { Corrections }
+import ./list_text { append_line, remove_address }
 import ./matching { Lookup, is_matched, is_named }
 import ./names { Name, read_name }
 import ./packing { Limit }
@@ -70,20 +71,6 @@ pub fn Mailing.add_line(edit self, list: ListId, line: Str) {
   @change_text(list, text => append_line(edit text, line))
 }
 
-fn append_line(edit text: Text, line: Str) {
-  claim (old text).is_blank() or text.starts_with((old text).trim_end())
-  claim text.ends_with(line)
-
-  joined = if text.is_blank() { line } else { "{text.trim_end()}\n{line}" }
-
-  // If the list ends with "Bo Lee", a semicolon stops lee@firm.com from being taken for Bo's.
-  text = if hides_a_name(text, joined) { "{text.trim_end()}\n; {line}" } else { joined }
-}
-
-fn hides_a_name(text: Str, changed: Str) -> Bool {
-  parse(changed).leftovers.size < parse(text).leftovers.size
-}
-
 // Forgets the address that was given for a name, and takes it out of the list again. `names` are
 // those that the answer may have been saved under.
 pub fn Mailing.take_back(edit self, list: ListId, names: [Name], address: Email) {
@@ -91,36 +78,6 @@ pub fn Mailing.take_back(edit self, list: ListId, names: [Name], address: Email)
     piece => piece.list != list or piece.address != address or not names.has(read_name(piece.text))
   )
   @change_text(list, text => remove_address(edit text, address))
-}
-
-const separators = ascii_set("\r\n,;")
-const spaces = ascii_set(" ")
-
-// Takes out the last entry that's just this address. One that the user has rewritten is left.
-fn remove_address(edit text: Text, address: Email) {
-  var searched = text[..]
-  while searched.cut_last_text("{address}") is (before, some(_)) {
-    searched = before
-    after = text[before.size + "{address}".size..]
-    is_alone = separators.has(before.trim_end_chars(spaces).bytes.last() else ';')
-      and separators.has(after.trim_start_chars(spaces).bytes.first() else ';')
-
-    // A line such as "Subject: …" isn't read, so taking the address from there would do nothing.
-    if not is_alone or count_addresses("{before}{after}") == count_addresses(text) { continue }
-    joined = if after.is_blank() {
-      Text(before.trim_end_chars(ascii_set(" \n;")))
-    } else {
-      "{before}{after.trim_prefix("\n")}"
-    }
-
-    text = if hides_a_name(text, joined) { "{before};{after}" } else { joined }
-    return
-  }
-}
-
-fn count_addresses(text: Str) -> Int {
-  pasted = parse(text)
-  pasted.addresses.size + pasted.repeats
 }
 
 // Adds the step that "Subtract the copied" makes. `copied` is their addresses, written as a list.

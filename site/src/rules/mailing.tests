@@ -1,4 +1,4 @@
-import ./helpers { address, person }
+import ./helpers { Piece, address, text_of }
 import ./parser { parse }
 
 fn texts(mailing: Mailing) -> List<Text> {
@@ -21,67 +21,15 @@ test "a line goes on the list that it's meant for, and on no other" {
   expect texts(mailing) == ["", "a", "b", "c\nd", ""]
 }
 
-test "blocking one more person unblocks nobody, however the list ends" (ending: Text) {
-  var mailing = Mailing { never_send: "{person(1)}, {person(2)}{ending}" }
-  blocked = parse(mailing.never_send).addresses.keys()
-  mailing.add_line(:never_send, "{person(3)}")
-  expect Set.of(parse(mailing.never_send).addresses.keys()) == Set.of(blocked + [person(3)])
-}
-
-table Piece | text: Str {
-  ann       | "Ann "
-  lee       | "Lee "
-  address   | "bo@x.io "
-  damaged   | "bo@x "
-  comma     | ", "
-  colon     | ": "
-  line      | "\n"
-  subject   | "\nSubject: Lunch"
-}
-
-test "an address that the page adds changes nothing else that was read" (pieces: List<Piece>) {
-  added = address(each("ann@x.io", "lee@x.io", "alee@x.io"))
-  var mailing = Mailing { never_send: pieces.map(piece => piece.text).join("") }
-  var expected = parse(mailing.never_send)
-  expected.addresses[added] = ""
-  mailing.add_line(:never_send, "{added}")
-  expect parse(mailing.never_send) == expected
-}
-
 test "a new mailing loses nobody on Never send, however the list ends" (pieces: List<Piece>) {
   mailing = Mailing {
     steps: [StepDraft { id: 1, operation: :add, text: "Ann Lee <lee@x.io>; Ann Lee <bo@x.io>" }],
-    never_send: "Lee, Ann; {pieces.map(piece => piece.text).join("")}",
+    never_send: "Lee, Ann; {text_of(pieces)}",
   }
 
   var expected = parse(mailing.never_send)
   for blocked in Plan.of(mailing).never_send { _ = expected.addresses.get_or_insert(blocked, "") }
   expect parse(mailing.next().never_send) == expected
-}
-
-test "taking an address back leaves all else as it was read" (
-  before: List<Piece>,
-  after: List<Piece>,
-) {
-  given = address(each("ann@x.io", "lee@x.io", "bo@x.io", "o@x.io"))
-  (start, end) = (before.map(piece => piece.text).join(""), after.map(piece => piece.text).join(""))
-  var mailing = Mailing { never_send: start }
-  mailing.add_line(:never_send, "{given}")
-  mailing.never_send.add("\n{end}")
-  mailing.take_back(:never_send, [], given)
-  (left, expected) = (parse(mailing.never_send), parse("{start}\n;\n{end}"))
-  expect Set.of(left.addresses.keys()) == Set.of(expected.addresses.keys())
-  expect left.repeats == expected.repeats
-
-  // The semicolon has a name reported a line sooner.
-  expect left.leftovers.sorted_by(piece => piece.text)
-    == expected.leftovers.sorted_by(piece => piece.text)
-}
-
-test "an address isn't taken back from a line that's skipped" {
-  var mailing = Mailing { never_send: "bo@x.io\nSubject: Lunch, bo@x.io" }
-  mailing.take_back(:never_send, [], address("bo@x.io"))
-  expect mailing.never_send == "Subject: Lunch, bo@x.io"
 }
 
 test "taking back one name's address leaves every other answer" {
