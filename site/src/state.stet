@@ -9,7 +9,7 @@ import ./rules/mailing { ListId, Mailing, Settled, StepDraft, TeamDraft }
 import ./rules/seating
 import ./rules/packing { Limit }
 import ./rules/plan { Plan }
-import ./rules/review { Match, find_given, find_matches, find_unread }
+import ./rules/review { Match, find_ambiguous, find_given, find_matches, find_unread }
 import ./rules/typos { find_typos }
 import ./rules/roster
 import ./rules/selection { Operation }
@@ -42,6 +42,7 @@ pub live names = roster.directory(@planned)
 pub live seatings = seating.seat_teams(@planned)
 pub live likely_typos = find_typos(@names.keys(), @draft.trusted_domains)
 pub live unread = find_unread(@planned, @draft.settled, @draft.kept_out)
+pub live ambiguous_names = find_ambiguous(@planned, @draft.settled)
 pub live matches = find_matches(@planned)
 pub live given_names = find_given(@planned)
 

@@ -14,8 +14,16 @@ pub fn recipients(text: Str) -> List<Text> {
   parse(text).addresses.map((address, name) => "{name}|{address}")
 }
 
+// Returns each piece that gave no address, in order, and a lone name once for each mention.
 pub fn leftovers(text: Str) -> List<Text> {
-  parse(text).leftovers.map(left => "{left.problem.name}: {left.text}")
+  pasted = parse(text)
+  var found =
+    pasted.unreadable.map(piece => (piece.order, Text("{piece.problem.name}: {piece.text}")))
+  for _, lone in pasted.lone_names {
+    found.grow_by(lone.mentions, (lone.order, "no_address: {lone.text}"))
+  }
+
+  found.sorted().map(piece => piece.1)
 }
 
 // The ways that an address can be written.

@@ -43,5 +43,5 @@ fn count_addresses(text: Str) -> Int {
 }
 
 fn hides_a_name(text: Str, changed: Str) -> Bool {
-  parse(changed).leftovers.size < parse(text).leftovers.size
+  parse(changed).count_leftovers() < parse(text).count_leftovers()
 }

@@ -1,4 +1,4 @@
-import ./helpers { Piece, address, person, text_of }
+import ./helpers { Piece, address, leftovers, person, text_of }
 
 test "blocking one more person unblocks nobody, however the list ends" (ending: Text) {
   var text = Text("{person(1)}, {person(2)}{ending}")
@@ -26,13 +26,19 @@ test "taking an address back leaves all else as it was read" (
   append_line(edit text, "{given}")
   text.add("\n{end}")
   remove_address(edit text, given)
-  (left, expected) = (parse(text), parse("{start}\n;\n{end}"))
+  plain = "{start}\n;\n{end}"
+  (left, expected) = (parse(text), parse(plain))
   expect Set.of(left.addresses.keys()) == Set.of(expected.addresses.keys())
   expect left.repeats == expected.repeats
 
   // The semicolon has a name reported a line sooner.
-  expect left.leftovers.sorted_by(piece => piece.text)
-    == expected.leftovers.sorted_by(piece => piece.text)
+  expect leftovers(text).sorted() == leftovers(plain).sorted()
+}
+
+test "a name that's written twice isn't taken for the address that's added after it" {
+  var text = "Bo Lee; Bo Lee"
+  append_line(edit text, "lee@x.io")
+  expect text == "Bo Lee; Bo Lee\n; lee@x.io"
 }
 
 test "an address isn't taken back from a line that's skipped" {

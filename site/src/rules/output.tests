@@ -23,7 +23,7 @@ test "whatever names were pasted, what's written reads back as the same addresse
   again = parse(write(names.keys(), names, style))
   expect again.addresses.keys() == names.keys()
     and again.repeats == 0
-    and again.leftovers.is_empty()
+    and again.count_leftovers() == 0
 
   // "Subtract the copied" relies on this, as a name in its step could change a match elsewhere.
   expect style.has_names or again.namings.is_empty()

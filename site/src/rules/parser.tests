@@ -112,7 +112,7 @@ test "a single word beside several is still guessed at, as README.md says" {
 }
 
 fn lone(text: Str) -> Text {
-  parse(text).leftovers.filter(left => left.problem == :no_address).map(left => left.text).join("|")
+  leftovers(text).filter_map(left => left.strip_prefix("no_address: ")).join("|")
 }
 
 test "text with no address and just one comma is one name if either side is a single word" {
@@ -300,7 +300,7 @@ test "every address is found, however it's written" (entries: List<(Somebody, Sp
 test "no bullet turns an address into another" {
   bullet = each("-", "--", "*", "•", ">", "1)", "–", "—", "·", "▪")
   pasted = parse("{bullet}{each("", " ", "\t")}{person(1)}")
-  is_reported = pasted.addresses.is_empty() and pasted.leftovers.size == 1
+  is_reported = pasted.addresses.is_empty() and pasted.count_leftovers() == 1
   expect pasted.addresses.keys() == [person(1)] or is_reported
 }
 
@@ -317,9 +317,9 @@ table Mark  | text: Str {
 test "every name that has no address is reported, whatever comes after it" (marks: List<Mark>) {
   var text = ""
   for at, mark in marks { text.add("Name{at}x{mark.text}") }
-  reported = parse(text).leftovers
+  reported = leftovers(text)
   for at in 0..marks.size {
-    expect reported.count(left => left.text.contains("Name{at}x")) == 1
+    expect reported.count(left => left.contains("Name{at}x")) == 1
   }
 }
 

@@ -9,7 +9,8 @@ pub table Problem | advice: Str {
   not_a_recipient | "was skipped, as it’s part of a name or a subject"
 }
 
-pub data Leftover { text: Text, problem: Problem }
+// A damaged or skipped address. Review lists these among the lone names, by their `order`.
+pub data Unreadable { text: Text, problem: Problem, order: Int }
 
 // An address, and a name that it came with.
 pub data Naming { name: Name, address: Email }
@@ -17,16 +18,20 @@ pub data Naming { name: Name, address: Email }
 // A name that came with no address, as it was first written. `former` is how Review listed it
 // before names were matched, with a note or a row's other cells run in, since an answer may have
 // been saved under that.
-pub data LoneName { text: Text, addresses_before: Int, former: Name }
+pub data LoneName { text: Text, addresses_before: Int, order: Int, mentions: Int, former: Name }
 
-// `addresses` has each once, in the order it came, with the name to show or "". Each lone name
-// is among the leftovers too.
+// `addresses` has each once, in the order it came, with the name to show or "".
 pub data Pasted {
   addresses: Map<Email, Text> = Map(),
   namings: List<Naming> = [],
   lone_names: Map<Name, LoneName> = Map(),
+  unreadable: List<Unreadable> = [],
   repeats: Int = 0,
-  leftovers: List<Leftover> = [],
+}
+
+// Counts the pieces of the text that gave no address, with every mention of a lone name.
+pub fn Pasted.count_leftovers(self) -> Int {
+  @unreadable.size + @lone_names.map((_, lone) => lone.mentions).sum()
 }
 
 pub fn Pasted.add_address(edit self, address: Email) {
@@ -49,18 +54,23 @@ pub fn Pasted.show_names(edit self, names: [(Email, Text)]) {
 }
 
 pub fn Pasted.add_lone_name(edit self, text: Str, former: Str) {
-  @leftovers.push(Leftover { text, problem: :no_address })
   name = read_name(text)
-  if @lone_names.has(name) { return }
+  if edit @lone_names.get(name) is some(known) {
+    known.mentions += 1
+    return
+  }
+
   @lone_names[name] = LoneName {
     text,
     addresses_before: @addresses.size,
+    order: @next_order(),
+    mentions: 1,
     former: if former == text { name } else { read_name(former) },
   }
 }
 
 pub fn Pasted.add_damaged(edit self, text: Str) {
-  @leftovers.push(Leftover { text, problem: :bad_address })
+  @unreadable.push(Unreadable { text, problem: :bad_address, order: @next_order() })
 }
 
 // Reports the addresses in a name or a subject, which aren't recipients.
@@ -68,7 +78,13 @@ pub fn Pasted.add_skipped(edit self, text: Str, except: Email? = none) {
   if not text.has('@') { return }
   for token in tokenize(text) {
     if token is :address(address) and address != except {
-      @leftovers.push(Leftover { text: "{address}", problem: :not_a_recipient })
+      @unreadable.push(Unreadable {
+        text: "{address}",
+        problem: :not_a_recipient,
+        order: @next_order(),
+      })
     }
   }
 }
+
+fn Pasted.next_order(self) -> Int { @lone_names.size + @unreadable.size }

@@ -56,12 +56,12 @@ test "pasting a name beside a recipient loses neither" {
   (spelling, name) = (each(Spelling.all), each("Bo", "Bo Ek", `"Ek, Bo"`, "Bo Ek; Cy Ng"))
   (recipient, is_name_first) = ("{spelling.before}{person(1)}{spelling.after}", each(true, false))
   (left, right) = if is_name_first { (name, recipient[..]) } else { (recipient[..], name) }
-  pasted = parse(paste_beside(left, right, each(true, false)))
-  expect pasted.addresses.keys() == [person(1)]
+  text = paste_beside(left, right, each(true, false))
+  expect parse(text).addresses.keys() == [person(1)]
 
   // A name that's put in front of <…> is that address's own.
   if is_name_first and spelling == :bracketed { return }
-  for alone in parse(name).leftovers { expect pasted.leftovers.has(alone) }
+  for alone in leftovers(name) { expect leftovers(text).has(alone) }
 }
 
 // The ways that a line of two or more words or cells can give a person.

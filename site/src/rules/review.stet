@@ -7,53 +7,40 @@ import ./pasted { LoneName, Problem }
 import ./plan { Plan }
 import ./roster { AnyList, all_lists }
 
-// `choices` has the addresses that a name fits, if there are several.
-pub data Unread {
-  list: ListId,
-  list_name: Text,
-  text: Text,
-  problem: Problem,
-  choices: List<Email> = [],
-}
+// A piece of a list that gave no address, and matches none.
+pub data Unread { list: ListId, list_name: Text, text: Text, problem: Problem, order: Int }
 
-// Returns each piece of a list that couldn't be read or matched, unless the user has dealt with it.
+// Returns those that the user hasn't dealt with, in the order they came.
 pub fn find_unread(plan: Plan, settled: [Settled], kept_out: Set<KeptOut>) -> List<Unread> {
-  var found = List<Unread>()
-  for list in all_lists(plan) {
-    var seen = Set<Text>()
-    for piece in settled {
-      // Pasting the list afresh loses an address that was given, and the question is open again.
-      is_lost = piece.address is some(given) and not list.pasted.addresses.has(given)
-      if piece.list == list.id and not is_lost { seen.add(piece.text) }
-    }
+  all_lists(plan).flat_map(list => {
+    var found = unreadable_on(list, settled) + unmatched_on(list, settled, kept_out)
+    found.sort_by(piece => piece.order)
 
-    open = open_names(list, settled, kept_out)
-    for leftover in list.pasted.leftovers {
-      if not seen.add(leftover.text) { continue }
-      found.push(Unread {
-        list: list.id,
-        list_name: list.name,
-        text: leftover.text,
-        problem: leftover.problem,
-        choices: if leftover.problem == :no_address {
-          open.get(leftover.text) else continue
-        } else {
-          []
-        },
-      })
-    }
-  }
-
-  found
+    // An answer is saved by its text, so one question serves every piece with that text.
+    var asked = Set<Text>()
+    found.retain(piece => asked.add(piece.text))
+    found
+  })
 }
 
-// Returns the names that are still to ask about, each with the addresses that it fits.
-fn open_names(list: AnyList, settled: [Settled], kept_out: Set<KeptOut>) -> Map<Text, List<Email>> {
-  var ignored = Set<Name>(), open = Map<Text, List<Email>>()
+fn unreadable_on(list: AnyList, settled: [Settled]) -> List<Unread> {
+  var answered = Set<Text>()
   for piece in settled {
-    if piece.list == list.id and piece.address is none { ignored.add(read_name(piece.text)) }
+    // Pasting the list afresh loses an address that was given, and the question is open again.
+    is_lost = piece.address is some(given) and not list.pasted.addresses.has(given)
+    if piece.list == list.id and not is_lost { answered.add(piece.text) }
   }
 
+  list.pasted.unreadable.filter(piece => not answered.has(piece.text)).map(piece => Unread {
+    list: list.id,
+    list_name: list.name,
+    text: piece.text,
+    problem: piece.problem,
+    order: piece.order,
+  })
+}
+
+fn unmatched_on(list: AnyList, settled: [Settled], kept_out: Set<KeptOut>) -> List<Unread> {
   // A name that fits nobody now isn't missing an address if New mailing wrote one in for it.
   var written_in = Set<Name>()
   for kept in kept_out {
@@ -62,15 +49,40 @@ fn open_names(list: AnyList, settled: [Settled], kept_out: Set<KeptOut>) -> Map<
     }
   }
 
-  for lookup in list.lookups {
-    is_ignored = ignored.has(lookup.name) or ignored.has(lookup.lone.former)
-    is_missing = lookup.fits.is_empty() and not written_in.has(lookup.name)
-    if lookup.given is none and (lookup.fits.size > 1 or is_missing) and not is_ignored {
-      open[lookup.lone.text] = lookup.fits
+  open_names(list, settled).filter_map(lookup => {
+    if not lookup.fits.is_empty() or written_in.has(lookup.name) { return none }
+    Unread {
+      list: list.id,
+      list_name: list.name,
+      text: lookup.lone.text,
+      problem: :no_address,
+      order: lookup.lone.order,
     }
+  })
+}
+
+// A name that fits several addresses.
+pub data Ambiguous { list: ListId, list_name: Text, text: Text, choices: List<Email> }
+
+// Returns those that the user hasn't dealt with.
+pub fn find_ambiguous(plan: Plan, settled: [Settled]) -> List<Ambiguous> {
+  all_lists(plan).flat_map(list => open_names(list, settled).filter_map(lookup => {
+    if lookup.fits.size < 2 { return none }
+    Ambiguous { list: list.id, list_name: list.name, text: lookup.lone.text, choices: lookup.fits }
+  }))
+}
+
+fn open_names(list: AnyList, settled: [Settled]) -> List<Lookup> {
+  var ignored = Set<Name>()
+  for piece in settled {
+    if piece.list == list.id and piece.address is none { ignored.add(read_name(piece.text)) }
   }
 
-  open
+  list.lookups.filter(
+    lookup => lookup.given is none
+      and not ignored.has(lookup.name)
+      and not ignored.has(lookup.lone.former)
+  )
 }
 
 // A name on a list, and the address that it stands for.

@@ -22,9 +22,8 @@ pub view PasteBox(
   children: view(),
   ...textarea,
 ) {
-  live unread_count = state.unread.count(piece => piece.list == list and piece.choices.is_empty())
-  live unsure_count =
-    state.unread.count(piece => piece.list == list and not piece.choices.is_empty())
+  live unread_count = state.unread.count(piece => piece.list == list)
+  live ambiguous_count = state.ambiguous_names.count(name => name.list == list)
   live match_count = state.matches.count(found => found.list == list)
 
   fn paste(clip: TextEvent) {
@@ -55,8 +54,8 @@ pub view PasteBox(
       {pasted.addresses.size.with_noun("address", "addresses")}
       if pasted.repeats > 0 { " · {pasted.repeats.with_noun("repeat", "repeats")} merged" }
       if @match_count > 0 { " · {@match_count.with_noun("name", "names")} matched" }
-      if @unsure_count > 0 {
-        " · " <strong class="warning">"{@unsure_count} to choose"</strong>
+      if @ambiguous_count > 0 {
+        " · " <strong class="warning">"{@ambiguous_count} to choose"</strong>
       }
       if @unread_count > 0 {
         " · " <strong class="warning">"{@unread_count} not read"</strong>

@@ -1,23 +1,24 @@
 import icons { Icon }
 import ../rules/mailing { ListId }
-import ../rules/review { Match, Unread }
+import ../rules/review { Ambiguous, Match, Unread }
 import ../rules/roster
 import ../rules/tokens { read_exactly }
 import ../rules/typos { Typo }
 import ../state
 
-pub live open_count = state.likely_typos.size + state.unread.size
-
-live unsure = state.unread.filter(piece => not piece.choices.is_empty())
-live unreadable = state.unread.filter(piece => piece.choices.is_empty())
+pub live open_count = state.likely_typos.size + state.ambiguous_names.size + state.unread.size
 
 pub view ReviewNotice(on.open) {
   if @open_count == 0 { return }
 
   topics = [
     (state.likely_typos.size, "likely typo", "likely typos"),
-    (@unsure.size, "name that fits several addresses", "names that fit several addresses"),
-    (@unreadable.size, "entry that couldn’t be read", "entries that couldn’t be read"),
+    (
+      state.ambiguous_names.size,
+      "name that fits several addresses",
+      "names that fit several addresses",
+    ),
+    (state.unread.size, "entry that couldn’t be read", "entries that couldn’t be read"),
   ]
   to_check =
     topics.filter(topic => topic.0 > 0).map(((count, one, many)) => count.with_noun(one, many))
@@ -42,22 +43,22 @@ pub view Review() {
         for typo in state.likely_typos { <TypoRow typo={typo}/> }
       </Topic>
     }
-    if not @unsure.is_empty() {
+    if not state.ambiguous_names.is_empty() {
       <Topic
         title="Who did you mean?"
         hint="Until you choose, a name stands for nobody. On Never send, it keeps out everyone it fits."
       >
-        for piece in @unsure key (piece.list, piece.text) row_height 112 {
-          <UnreadRow piece={piece}/>
+        for name in state.ambiguous_names key (name.list, name.text) row_height 112 {
+          <AmbiguousRow name={name}/>
         }
       </Topic>
     }
-    if not @unreadable.is_empty() {
+    if not state.unread.is_empty() {
       <Topic
         title="Couldn’t be read"
         hint="These aren’t being added, subtracted or blocked. If one is a person, give their address."
       >
-        for piece in @unreadable key (piece.list, piece.text) row_height 68 {
+        for piece in state.unread key (piece.list, piece.text) row_height 68 {
           <UnreadRow piece={piece}/>
         }
       </Topic>
@@ -115,44 +116,49 @@ view Spelling(text: Str, other: Str) {
 }
 
 view UnreadRow(piece: Unread) {
-  advice = if piece.choices.is_empty() {
-    Text(piece.problem.advice)
-  } else {
-    "fits {piece.choices.size} addresses"
-  }
-
   <li class="unread">
-    <div>
-      <p><b>{piece.text}</b> " {advice}"</p>
-      <p class="hint">"On {piece.list_name}"</p>
-    </div>
-    <AddressForm
+    <Question
       list={piece.list}
+      list_name={piece.list_name}
       text={piece.text}
+      advice={piece.problem.advice}
       start={if piece.problem == :no_address { "" } else { piece.text }}
-    >
-      <button
-        type="button"
-        aria-label="Ignore {piece.text}"
-        on.click={state.settle(piece.list, piece.text, none)}
-      >
-        "Ignore"
-      </button>
-    </AddressForm>
-    if not piece.choices.is_empty() {
-      <div class="choices">
-        for address in piece.choices key address {
-          <button
-            aria-label="Use {address} for {piece.text}"
-            data-tip={state.label_of(address)}
-            on.click={state.settle(piece.list, piece.text, address)}
-          >
-            "{address}"
-          </button>
-        }
-      </div>
-    }
+    />
   </li>
+}
+
+view AmbiguousRow(name: Ambiguous) {
+  <li class="unread">
+    <Question
+      list={name.list}
+      list_name={name.list_name}
+      text={name.text}
+      advice="fits {name.choices.size} addresses"
+    />
+    <div class="choices">
+      for address in name.choices key address {
+        <button
+          aria-label="Use {address} for {name.text}"
+          data-tip={state.label_of(address)}
+          on.click={state.settle(name.list, name.text, address)}
+        >
+          "{address}"
+        </button>
+      }
+    </div>
+  </li>
+}
+
+view Question(list: ListId, list_name: Str, text: Str, advice: Str, start: Str = "") {
+  <div>
+    <p><b>{text}</b> " {advice}"</p>
+    <p class="hint">"On {list_name}"</p>
+  </div>
+  <AddressForm list={list} text={text} start={start}>
+    <button type="button" aria-label="Ignore {text}" on.click={state.settle(list, text, none)}>
+      "Ignore"
+    </button>
+  </AddressForm>
 }
 
 view AddressForm(
