@@ -5,7 +5,7 @@ import extra/sortable
 import extra/undo
 import ./copying
 import ./rules/example { example }
-import ./rules/mailing { ListId, Mailing, Settled, StepDraft, TeamDraft }
+import ./rules/mailing { ListId, Mailing, SavedAnswer, StepDraft, TeamDraft }
 import ./rules/seating
 import ./rules/packing { Limit }
 import ./rules/plan { Plan }
@@ -41,8 +41,8 @@ pub live planned = Plan.of(@draft)
 pub live names = roster.directory(@planned)
 pub live seatings = seating.seat_teams(@planned)
 pub live likely_typos = find_typos(@names.keys(), @draft.trusted_domains)
-pub live unread = find_unread(@planned, @draft.settled, @draft.kept_out)
-pub live ambiguous_names = find_ambiguous(@planned, @draft.settled)
+pub live unread = find_unread(@planned, @draft.answers, @draft.kept_out)
+pub live ambiguous_names = find_ambiguous(@planned)
 pub live matches = find_matches(@planned)
 pub live given_names = find_given(@planned)
 
@@ -167,18 +167,23 @@ pub fn trust_domain(domain: Str) { change(it => it.trusted_domains.add(domain)) 
 
 pub fn doubt_domain(domain: Str) { change(it => it.trusted_domains.swap_remove(domain)) }
 
-// Stops asking about a piece of a list, and adds its address to the list if one is given.
-pub fn settle(list: ListId, text: Str, address: Email?) {
+// Answers Review's question about a piece of a list, and writes the address into that list.
+pub fn give_address(list: ListId, text: Str, address: Email) {
   change(it => {
-    it.settled.push(Settled { list, text, address })
-    if address is some(given) { it.add_line(list, "{given}") }
+    it.answers.push(SavedAnswer { list, text, address })
+    it.add_line(list, "{address}")
   })
 }
 
 pub fn take_back(given: Match) {
-  change(it => it.take_back(given.list, [given.name, given.lone.former], given.address))
+  change(it => it.take_back(given.list, given.name, given.lone, given.address))
+}
+
+// Stops Review asking about a piece of a list. If it's a name, it's still looked up.
+pub fn ignore(list: ListId, text: Str) {
+  change(it => it.answers.push(SavedAnswer { list, text, address: none }))
 }
 
 pub fn reopen_ignored() {
-  change(it => it.settled.retain(piece => piece.address is not none))
+  change(it => it.answers.retain(answer => answer.address is not none))
 }

@@ -133,7 +133,7 @@ pub fn Verdict.reason(self, plan: Plan) -> Text {
 pub fn name_remarks(plan: Plan, address: Email) -> List<Text> {
   all_lists(plan).flat_map(list => list.lookups.filter_map(lookup => {
     name = "“{lookup.lone.text}” on {list.name}"
-    if lookup.given is some(given) and list.person(given, plan.corrections) == address {
+    if lookup.status is :settled(given) and list.person(given, plan.corrections) == address {
       return Text("{name} is settled as this address.")
     }
 

@@ -2,12 +2,14 @@
 // worked out from this.
 import email { Email }
 import json { Json }
+import ./answers { is_about }
 import ./corrections { Corrections }
 import ./list_text { append_line, remove_address }
 import ./matching { Lookup, is_matched, is_named }
-import ./names { Name, read_name }
+import ./names { Name }
 import ./packing { Limit }
 import ./parser { parse }
+import ./pasted { LoneName }
 import ./plan { Plan, should_get_it, subtracts_exactly }
 import ./selection { Operation }
 
@@ -25,14 +27,14 @@ pub data TeamDraft is Json { key id: Int, name: Text = "", text: Text = "" }
 pub type ListId = step(Int) | never_send | team(Int)
 pub ListId is Json
 
-// An unreadable piece of a list that the user has ignored, or has given an address for.
-pub data Settled is Json { list: ListId, text: Text, address: Email? }
+// What the user said in Review about a piece of a list. With no address, it was Ignore.
+pub data SavedAnswer is Json { list: ListId, text: Text, address: Email? }
 
 // An address that a name on the never-send list was keeping out when a new mailing began. Unlike an
 // answer, it doesn't settle the name.
 pub data KeptOut is Json { name: Text, address: Email }
 
-pub data Mailing is Json {
+pub data Mailing {
   steps: List<StepDraft> = [],
   never_send: Text = "",
   teams: List<TeamDraft> = [],
@@ -41,10 +43,13 @@ pub data Mailing is Json {
   copy_to: Text = "",
   corrections: Corrections = Corrections(),
   trusted_domains: Set<Text> = Set(),
-  settled: List<Settled> = [],
+  answers: List<SavedAnswer> = [],
   kept_out: Set<KeptOut> = Set(),
   is_example: Bool = false,
 }
+
+// Saved mailings have always called the answers "settled".
+pub Mailing is Json { answers as "settled" }
 
 pub fn Mailing.unused_id(self) -> Int {
   // An edit finds its list by id, so a repeated one would change the wrong list.
@@ -71,11 +76,12 @@ pub fn Mailing.add_line(edit self, list: ListId, line: Str) {
   @change_text(list, text => append_line(edit text, line))
 }
 
-// Forgets the address that was given for a name, and takes it out of the list again. `names` are
-// those that the answer may have been saved under.
-pub fn Mailing.take_back(edit self, list: ListId, names: [Name], address: Email) {
-  @settled.retain(
-    piece => piece.list != list or piece.address != address or not names.has(read_name(piece.text))
+// Forgets the address that was given for a name, and takes it out of the list again.
+pub fn Mailing.take_back(edit self, list: ListId, name: Name, lone: LoneName, address: Email) {
+  @answers.retain(
+    answer => not (answer.list == list
+      and answer.address == address
+      and is_about(answer, name, lone))
   )
   @change_text(list, text => remove_address(edit text, address))
 }
@@ -127,11 +133,11 @@ pub fn Mailing.subtract_copied(edit self, copied: Str) {
   }
 }
 
-// A later list may get the same id, so what was settled about this one goes with it.
+// A later list may get the same id, so the answers about this one go with it.
 pub fn Mailing.remove(edit self, list: ListId) {
   @steps.retain(step => list != :step(step.id))
   @teams.retain(team => list != :team(team.id))
-  @settled.retain(piece => piece.list != list)
+  @answers.retain(answer => answer.list != list)
 }
 
 // The next mailing starts with blank steps, and keeps what's true of the organization.
@@ -144,7 +150,7 @@ pub fn Mailing.next(self) -> Mailing {
       or is_written_in(address, @never_send, result.never_send)
   }
 
-  claim every piece in result.settled { piece.list != :never_send or @settled.has(piece) }
+  claim every answer in result.answers { answer.list != :never_send or @answers.has(answer) }
   claim result.teams.size == @teams.size and every at, team in @teams {
     kept = result.teams[at]
     kept.id == team.id and kept.name == team.name and is_carried_over(team.text, kept.text)
@@ -158,7 +164,7 @@ pub fn Mailing.next(self) -> Mailing {
 
   var next = Mailing { ..self, is_example: false }
   for step in @steps {
-    invariant every piece in next.settled { @settled.has(piece) }
+    invariant every answer in next.answers { @answers.has(answer) }
 
     next.remove(:step(step.id))
   }
@@ -167,7 +173,7 @@ pub fn Mailing.next(self) -> Mailing {
   lists = Plan.of(self).lists
   next.keep_out(lists.never_send_lookups)
   for at, team in lists.teams {
-    invariant every piece in next.settled { piece.list != :never_send or @settled.has(piece) }
+    invariant every answer in next.answers { answer.list != :never_send or @answers.has(answer) }
     invariant next.teams.size == @teams.size and every place, kept in next.teams {
       earlier = @teams[place]
       kept.id == earlier.id
@@ -179,7 +185,7 @@ pub fn Mailing.next(self) -> Mailing {
         }
     }
 
-    keep_matches(:team(team.id), team.lookups, edit next.teams[at].text, edit next.settled)
+    keep_matches(:team(team.id), team.lookups, edit next.teams[at].text, edit next.answers)
   }
 
   id = @unused_id()
@@ -211,7 +217,7 @@ fn Mailing.keep_out(edit self, lookups: [Lookup]) {
   claim identical(self, Mailing {
     ..old self,
     never_send: @never_send,
-    settled: @settled,
+    answers: @answers,
     kept_out: @kept_out,
   })
 
@@ -223,7 +229,7 @@ fn Mailing.keep_out(edit self, lookups: [Lookup]) {
       or is_written_in(address, old @never_send, @never_send)
   }
 
-  claim every piece in @settled { (old @settled).has(piece) }
+  claim every answer in @answers { (old @answers).has(answer) }
 
   for lookup in lookups {
     for address in lookup.fits { @kept_out.add(KeptOut { name: lookup.lone.text, address }) }
@@ -236,22 +242,23 @@ fn Mailing.keep_out(edit self, lookups: [Lookup]) {
   append_line(edit @never_send, one_per_line(missing.keys()))
 
   // An answer whose address was deleted would settle its name again, now that the address is back.
-  @settled.retain(
-    piece => piece.list != :never_send or not (piece.address is some(given) and missing.has(given))
+  @answers.retain(
+    answer => answer.list != :never_send
+      or not (answer.address is some(given) and missing.has(given))
   )
 }
 
 // Gives each name that fits just one address that address, as the user could have in Review.
-fn keep_matches(list: ListId, lookups: [Lookup], edit text: Text, edit settled: List<Settled>) {
+fn keep_matches(list: ListId, lookups: [Lookup], edit text: Text, edit answers: List<SavedAnswer>) {
   claim text == old text
     or (not lookups.is_empty()
       and ((old text).is_blank() or text.starts_with((old text).trim_end())))
-  claim every piece in settled { piece.list == list or (old settled).has(piece) }
+  claim every answer in answers { answer.list == list or (old answers).has(answer) }
 
   var lines = List<Text>()
   for lookup in lookups {
     [address] = lookup.fits else continue
-    settled.push(Settled { list, text: lookup.lone.text, address })
+    answers.push(SavedAnswer { list, text: lookup.lone.text, address })
     lines.push("{address}")
   }
 

@@ -1,4 +1,5 @@
 import ./helpers { Piece, address, text_of }
+import ./names { read_name }
 import ./parser { parse }
 
 fn texts(mailing: Mailing) -> List<Text> {
@@ -35,27 +36,29 @@ test "a new mailing loses nobody on Never send, however the list ends" (pieces: 
 test "taking back one name's address leaves every other answer" {
   (a, b) = (address("a@x.io"), address("ba@x.io"))
   others = [
-    Settled { list: :never_send, text: "Bo Ek", address: a },
-    Settled { list: :never_send, text: "Al Ng", address: none },
-    Settled { list: :step(1), text: "Al Ng", address: a },
+    SavedAnswer { list: :never_send, text: "Bo Ek", address: a },
+    SavedAnswer { list: :never_send, text: "Al Ng", address: none },
+    SavedAnswer { list: :step(1), text: "Al Ng", address: a },
   ]
-  var mailing = Mailing { never_send: "Al Ng; Bo Ek\n{a}\n{a}\n{b}", settled: others }
-  mailing.settled.push(Settled { list: :never_send, text: "Ng, Al", address: a })
-  mailing.take_back(:never_send, [read_name("Al Ng")], a)
-  expect mailing.settled == others and mailing.never_send == "Al Ng; Bo Ek\n{a}\n{b}"
+  var mailing = Mailing { never_send: "Al Ng; Bo Ek\n{a}\n{a}\n{b}", answers: others }
+  mailing.answers.push(SavedAnswer { list: :never_send, text: "Ng, Al", address: a })
+  name = read_name("Al Ng")
+  lone = parse(mailing.never_send).lone_names.get(name) else panic("Al Ng has no address")
+  mailing.take_back(:never_send, name, lone, a)
+  expect mailing.answers == others and mailing.never_send == "Al Ng; Bo Ek\n{a}\n{b}"
 }
 
-test "removing a list leaves the others, and what was settled about them" {
+test "removing a list leaves the others, and the answers about them" {
   lists: List<ListId> = [:step(1), :step(2), :never_send, :team(3), :team(4)]
   var mailing = five_lists()
   for at, list in lists {
     mailing.add_line(list, "{at}")
-    mailing.settled.push(Settled { list, text: "{at}", address: none })
+    mailing.answers.push(SavedAnswer { list, text: "{at}", address: none })
   }
 
   mailing.remove(:step(1))
   mailing.remove(:team(4))
   expect texts(mailing) == ["1", "2", "3"]
-  expect mailing.settled.map(piece => piece.text) == ["1", "2", "3"]
-  expect mailing.next().settled.map(piece => piece.text) == ["2", "3"]
+  expect mailing.answers.map(answer => answer.text) == ["1", "2", "3"]
+  expect mailing.next().answers.map(answer => answer.text) == ["2", "3"]
 }

@@ -1,14 +1,14 @@
 // Looks up the names that came with no address.
 import email { Email }
+import ./answers { NameAnswers, NameStatus, is_settled }
 import ./corrections { Corrections }
-import ./mailing { ListId, Mailing, Settled }
-import ./names { Name, read_name }
+import ./mailing { ListId, Mailing, SavedAnswer }
+import ./names { Name }
 import ./parser { parse }
 import ./pasted { LoneName, Naming, Pasted }
 
-// What was found for a lone name. An address that the user has `given` is written in the list, and
-// takes the place of any that `fits`.
-pub data Lookup { name: Name, lone: LoneName, given: Email?, fits: List<Email> }
+// What was found for a lone name. Nothing `fits` one that's settled.
+pub data Lookup { name: Name, lone: LoneName, status: NameStatus, fits: List<Email> }
 
 // Nobody is picked from several. But on the never-send list it's safe to take them all.
 pub fn Lookup.stands_for(self, list: ListId) -> [Email] {
@@ -28,7 +28,7 @@ pub spec fn is_named(mailing: Mailing, list: ListId, pasted: Pasted, address: Em
   claim if result { not mailing.corrections.fixes.has(address) }
 
   any name, lone in pasted.lone_names {
-    not is_settled(mailing.settled, list, pasted, name, lone)
+    not is_settled(mailing.answers, list, pasted, name, lone)
       and if list == :never_send {
         fits(mailing, name, address)
       } else {
@@ -73,26 +73,6 @@ pub spec fn came_with(
   any naming in namings {
     name.fits(naming.name) and corrections.apply(naming.address) == address
   }
-}
-
-// Whether the user gave an address for the name on this list, and it's still written there.
-pub spec fn is_answered(settled: [Settled], list: ListId, pasted: Pasted, name: Name) -> Bool {
-  any piece in settled {
-    piece.list == list
-      and piece.address is some(given)
-      and pasted.addresses.has(given)
-      and read_name(piece.text) == name
-  }
-}
-
-pub spec fn is_settled(
-  settled: [Settled],
-  list: ListId,
-  pasted: Pasted,
-  name: Name,
-  lone: LoneName,
-) -> Bool {
-  is_answered(settled, list, pasted, name) or is_answered(settled, list, pasted, lone.former)
 }
 
 // Every address that came with a name, once it's been corrected.
@@ -151,42 +131,28 @@ pub fn look_up(book: AddressBook, mailing: Mailing, list: ListId, pasted: Pasted
   proved require is_book_of(book, mailing)
   claim are_lookups_of(result, mailing, list, pasted)
 
-  look_up_in(book, list, pasted, mailing.settled)
+  look_up_in(book, list, pasted, mailing.answers)
 }
 
 pub fn look_up_in(
   book: AddressBook,
   list: ListId,
   pasted: Pasted,
-  settled: [Settled],
+  answers: [SavedAnswer],
 ) -> List<Lookup> {
   claim result.size == pasted.lone_names.size
   claim every address: Email {
     is_matched(address, list, result) == any name, lone in pasted.lone_names {
-      not is_settled(settled, list, pasted, name, lone)
+      not is_settled(answers, list, pasted, name, lone)
         and book.has(name, address)
         and (list == :never_send
           or every other: Email { other == address or not book.has(name, other) })
     }
   }
 
-  answers = given_addresses(list, pasted, settled)
+  by_name = NameAnswers(answers, list, pasted)
   pasted.lone_names.map((name, lone) => {
-    given = if answers.has(name) { answers.get(name) } else { answers.get(lone.former) }
-    Lookup { name, lone, given, fits: if given is none { book.find(name) } else { [] } }
+    status = by_name.status_of(name, lone)
+    Lookup { name, lone, status, fits: if status is :settled(_) { [] } else { book.find(name) } }
   })
-}
-
-// Pasting the list afresh loses an address that was given, and the name is looked up again.
-fn given_addresses(list: ListId, pasted: Pasted, settled: [Settled]) -> Map<Name, Email> {
-  claim every name: Name { result.has(name) == is_answered(settled, list, pasted, name) }
-
-  var answers = Map<Name, Email>()
-  for piece in settled {
-    if piece.list == list and piece.address is some(given) and pasted.addresses.has(given) {
-      answers[read_name(piece.text)] = given
-    }
-  }
-
-  answers
 }

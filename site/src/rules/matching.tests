@@ -64,12 +64,12 @@ fn PlainList.text(self) -> Text {
   (lines + @given().map(typed => Text("{typed.email()}"))).join("\n")
 }
 
-fn PlainList.answers(self) -> List<Settled> {
+fn PlainList.answers(self) -> List<SavedAnswer> {
   @entries.filter_map(entry => {
     :alone(called, _, answer) = entry else return none
     if answer == :unanswered { return none }
     given = if answer is :gave(typed) { some(typed.email()) } else { none }
-    Settled { list: @id, text: called.text(:given_first), address: given }
+    SavedAnswer { list: @id, text: called.text(:given_first), address: given }
   })
 }
 
@@ -141,7 +141,7 @@ test "the batches, totals, teams and Everyone agree with plain lists of names" (
   }
 
   mailing.corrections = fixes_for(fixed)
-  for list in all { mailing.settled.extend(list.answers()) }
+  for list in all { mailing.answers.extend(list.answers()) }
 
   var model = List<Email>(), totals = List<Int>()
   for id, (operation, _, _) in steps {
@@ -187,7 +187,7 @@ test "an answer that was saved before notes and rows were read still settles its
   )
   var mailing = adding("Ann Lee <a@x.io>, b@x.io", never_send: "{text}\nb@x.io")
   expect remaining(mailing) == ""
-  mailing.settled = [Settled { list: :never_send, text: former, address: address("b@x.io") }]
+  mailing.answers = [SavedAnswer { list: :never_send, text: former, address: address("b@x.io") }]
   expect remaining(mailing) == "a"
 }
 
@@ -241,7 +241,7 @@ test "a new mailing lets in nobody whom Never send kept out, or would have kept 
   // An answer is still saved after its address has been deleted from the list.
   first = Mailing {
     ..adding("", never_send: blocked.text()),
-    settled: blocked.answers() + PlainList { id: :never_send, entries: deleted }.answers(),
+    answers: blocked.answers() + PlainList { id: :never_send, entries: deleted }.answers(),
     corrections: fixes_for(fixed),
   }
 

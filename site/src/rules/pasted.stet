@@ -16,8 +16,8 @@ pub data Unreadable { text: Text, problem: Problem, order: Int }
 pub data Naming { name: Name, address: Email }
 
 // A name that came with no address, as it was first written. `former` is how Review listed it
-// before names were matched, with a note or a row's other cells run in, since an answer may have
-// been saved under that.
+// before names were matched, with a note or a row's other cells run in, and is only for
+// answers.stet.
 pub data LoneName { text: Text, addresses_before: Int, order: Int, mentions: Int, former: Name }
 
 // `addresses` has each once, in the order it came, with the name to show or "".

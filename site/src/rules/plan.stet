@@ -1,5 +1,6 @@
 // Turns a mailing into its batches. The page shows and copies no batches but a Plan's.
 import email { Email }
+import ./answers { is_settled }
 import ./batching {
   favors_higher_teams, has_each_once, is_tied_by_teams, keeps_teams, make_batches, stay_within,
 }
@@ -7,7 +8,7 @@ import ./corrections { Corrections }
 import ./mailing { ListId, Mailing, StepDraft }
 import ./matching {
   AddressBook, Lookup, are_lookups_of, fits, is_book_of, is_matched, is_named, is_on_a_list,
-  is_only_fit, is_settled, look_up, look_up_in,
+  is_only_fit, look_up, look_up_in,
 }
 import ./names { Name }
 import ./own_copy { OwnCopy }
@@ -131,7 +132,7 @@ fn with_lookups(take lists: Lists, mailing: Mailing) -> Lists {
   steps = lists.steps.map(step => StepList {
     ..step,
     lookups: if step.ignores_fixes() {
-      look_up_in(AddressBook([], mailing.corrections), :step(step.id), step.pasted, mailing.settled)
+      look_up_in(AddressBook([], mailing.corrections), :step(step.id), step.pasted, mailing.answers)
     } else {
       look_up(book, mailing, :step(step.id), step.pasted)
     },
@@ -282,7 +283,7 @@ pub fn Plan.of(mailing: Mailing) -> Plan {
 
   // A name on the never-send list keeps out everyone it fits, until the user says who was meant.
   claim every name, lone in parse(mailing.never_send).lone_names {
-    is_settled(mailing.settled, :never_send, parse(mailing.never_send), name, lone)
+    is_settled(mailing.answers, :never_send, parse(mailing.never_send), name, lone)
       or every batch in result.batches {
         every address in batch { not fits(mailing, name, address) }
       }

@@ -1,6 +1,7 @@
 // Lists what the user should look at before sending.
 import email { Email }
-import ./mailing { KeptOut, ListId, Settled }
+import ./answers { stands_on }
+import ./mailing { KeptOut, ListId, SavedAnswer }
 import ./matching { Lookup }
 import ./names { Name, read_name }
 import ./pasted { LoneName, Problem }
@@ -11,9 +12,9 @@ import ./roster { AnyList, all_lists }
 pub data Unread { list: ListId, list_name: Text, text: Text, problem: Problem, order: Int }
 
 // Returns those that the user hasn't dealt with, in the order they came.
-pub fn find_unread(plan: Plan, settled: [Settled], kept_out: Set<KeptOut>) -> List<Unread> {
+pub fn find_unread(plan: Plan, answers: [SavedAnswer], kept_out: Set<KeptOut>) -> List<Unread> {
   all_lists(plan).flat_map(list => {
-    var found = unreadable_on(list, settled) + unmatched_on(list, settled, kept_out)
+    var found = unreadable_on(list, answers) + unmatched_on(list, kept_out)
     found.sort_by(piece => piece.order)
 
     // An answer is saved by its text, so one question serves every piece with that text.
@@ -23,12 +24,10 @@ pub fn find_unread(plan: Plan, settled: [Settled], kept_out: Set<KeptOut>) -> Li
   })
 }
 
-fn unreadable_on(list: AnyList, settled: [Settled]) -> List<Unread> {
+fn unreadable_on(list: AnyList, answers: [SavedAnswer]) -> List<Unread> {
   var answered = Set<Text>()
-  for piece in settled {
-    // Pasting the list afresh loses an address that was given, and the question is open again.
-    is_lost = piece.address is some(given) and not list.pasted.addresses.has(given)
-    if piece.list == list.id and not is_lost { answered.add(piece.text) }
+  for answer in answers {
+    if stands_on(answer, list.id, list.pasted) { answered.add(answer.text) }
   }
 
   list.pasted.unreadable.filter(piece => not answered.has(piece.text)).map(piece => Unread {
@@ -40,7 +39,7 @@ fn unreadable_on(list: AnyList, settled: [Settled]) -> List<Unread> {
   })
 }
 
-fn unmatched_on(list: AnyList, settled: [Settled], kept_out: Set<KeptOut>) -> List<Unread> {
+fn unmatched_on(list: AnyList, kept_out: Set<KeptOut>) -> List<Unread> {
   // A name that fits nobody now isn't missing an address if New mailing wrote one in for it.
   var written_in = Set<Name>()
   for kept in kept_out {
@@ -49,8 +48,9 @@ fn unmatched_on(list: AnyList, settled: [Settled], kept_out: Set<KeptOut>) -> Li
     }
   }
 
-  open_names(list, settled).filter_map(lookup => {
-    if not lookup.fits.is_empty() or written_in.has(lookup.name) { return none }
+  list.lookups.filter_map(lookup => {
+    is_missing = lookup.fits.is_empty() and not written_in.has(lookup.name)
+    if lookup.status != :open or not is_missing { return none }
     Unread {
       list: list.id,
       list_name: list.name,
@@ -65,24 +65,11 @@ fn unmatched_on(list: AnyList, settled: [Settled], kept_out: Set<KeptOut>) -> Li
 pub data Ambiguous { list: ListId, list_name: Text, text: Text, choices: List<Email> }
 
 // Returns those that the user hasn't dealt with.
-pub fn find_ambiguous(plan: Plan, settled: [Settled]) -> List<Ambiguous> {
-  all_lists(plan).flat_map(list => open_names(list, settled).filter_map(lookup => {
-    if lookup.fits.size < 2 { return none }
+pub fn find_ambiguous(plan: Plan) -> List<Ambiguous> {
+  all_lists(plan).flat_map(list => list.lookups.filter_map(lookup => {
+    if lookup.status != :open or lookup.fits.size < 2 { return none }
     Ambiguous { list: list.id, list_name: list.name, text: lookup.lone.text, choices: lookup.fits }
   }))
-}
-
-fn open_names(list: AnyList, settled: [Settled]) -> List<Lookup> {
-  var ignored = Set<Name>()
-  for piece in settled {
-    if piece.list == list.id and piece.address is none { ignored.add(read_name(piece.text)) }
-  }
-
-  list.lookups.filter(
-    lookup => lookup.given is none
-      and not ignored.has(lookup.name)
-      and not ignored.has(lookup.lone.former)
-  )
 }
 
 // A name on a list, and the address that it stands for.
@@ -94,7 +81,9 @@ pub fn find_matches(plan: Plan) -> List<Match> {
 }
 
 // Returns the names that an address was chosen or given for.
-pub fn find_given(plan: Plan) -> List<Match> { pair_names(plan, lookup => lookup.given) }
+pub fn find_given(plan: Plan) -> List<Match> {
+  pair_names(plan, lookup => if lookup.status is :settled(given) { given } else { none })
+}
 
 fn pair_names(plan: Plan, address_of: fn(Lookup) -> Email?) -> List<Match> {
   all_lists(plan).flat_map(list => list.lookups.filter_map(lookup => Match {

@@ -140,7 +140,7 @@ view AmbiguousRow(name: Ambiguous) {
         <button
           aria-label="Use {address} for {name.text}"
           data-tip={state.label_of(address)}
-          on.click={state.settle(name.list, name.text, address)}
+          on.click={state.give_address(name.list, name.text, address)}
         >
           "{address}"
         </button>
@@ -155,7 +155,7 @@ view Question(list: ListId, list_name: Str, text: Str, advice: Str, start: Str =
     <p class="hint">"On {list_name}"</p>
   </div>
   <AddressForm list={list} text={text} start={start}>
-    <button type="button" aria-label="Ignore {text}" on.click={state.settle(list, text, none)}>
+    <button type="button" aria-label="Ignore {text}" on.click={state.ignore(list, text)}>
       "Ignore"
     </button>
   </AddressForm>
@@ -171,7 +171,7 @@ view AddressForm(
   var typed = Text(start)
   live address = read_exactly(@typed.trim())
 
-  <form on.submit={if @address is some(address) { state.settle(list, text, address) }}>
+  <form on.submit={if @address is some(address) { state.give_address(list, text, address) }}>
     <input
       inputmode="email"
       aria-label="Address for {text}"
@@ -267,7 +267,7 @@ view Decisions() {
 }
 
 view Ignored() {
-  ignored = state.draft.settled.count(piece => piece.address is none)
+  ignored = state.draft.answers.count(answer => answer.address is none)
 
   if ignored == 0 { return }
 

@@ -4,7 +4,7 @@ import ../helpers {
   at_x, batch, copy_first_batch, headline, never_send_box, open_reminder, open_with, reminder,
   three_invited,
 }
-import ../rules/mailing { Mailing, Settled, TeamDraft }
+import ../rules/mailing { Mailing, SavedAnswer, TeamDraft }
 
 with test_tabs
 
@@ -102,14 +102,14 @@ test "an address that its list would read as somebody else's can't be given" {
   expect tab.is_disabled("Use this address for Al Ng")
 }
 
-test "an entry is settled on its own list alone, and only an ignored one is reviewed again" {
+test "an entry is answered on its own list alone, and only an ignored one is reviewed again" {
   teams = [TeamDraft { id: 3, name: "Sales", text: "Al Ng" }]
-  settled = [
-    Settled { list: :step(1), text: "Al Ng", address: none },
-    Settled { list: :step(2), text: "Al Ng", address: Email.read("a@x.io") },
+  answers = [
+    SavedAnswer { list: :step(1), text: "Al Ng", address: none },
+    SavedAnswer { list: :step(2), text: "Al Ng", address: Email.read("a@x.io") },
   ]
   entered = reminder("Al Ng", replied: "Al Ng; a@x.io")
-  tab = open_with(Mailing { ..entered, never_send: "Al Ng", teams, settled })
+  tab = open_with(Mailing { ..entered, never_send: "Al Ng", teams, answers })
   tab.click("Review 2")
   expect tab.texts(css(".unread .hint")) == ["On Never send", "On Sales"]
   tab.click("Review again")
