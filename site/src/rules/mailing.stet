@@ -10,8 +10,9 @@ import ./names { Name }
 import ./packing { Limit }
 import ./parser { parse }
 import ./pasted { LoneName }
-import ./plan { Plan, should_get_it, subtracts_exactly }
+import ./plan { Plan }
 import ./selection { Operation }
+import ./specification { should_get_it, subtracts_exactly }
 
 pub data StepDraft is Json {
   key id: Int,

@@ -5,151 +5,15 @@ import ./batching {
   favors_higher_teams, has_each_once, is_tied_by_teams, keeps_teams, make_batches, stay_within,
 }
 import ./corrections { Corrections }
-import ./mailing { ListId, Mailing, StepDraft }
-import ./matching {
-  AddressBook, Lookup, are_lookups_of, fits, is_book_of, is_matched, is_named, is_on_a_list,
-  is_only_fit, look_up, look_up_in,
-}
-import ./names { Name }
+import ./lists { Lists, are_looked_up, are_read_from, read_lists, with_lookups }
+import ./mailing { ListId, Mailing }
+import ./matching { Lookup, fits, is_matched, is_only_fit }
 import ./own_copy { OwnCopy }
 import ./packing { Group, Limit, all_fit, appearances, is_tight }
 import ./parser { parse }
-import ./pasted { Naming, Pasted }
-import ./selection {
-  Operation, Step, in_if_added_and_never_removed, is_in_after, select, takes_out,
-}
-
-pub data StepList {
-  id: Int,
-  name: Text,
-  operation: Operation,
-  is_from_copied: Bool,
-  pasted: Pasted,
-  lookups: List<Lookup> = [],
-}
-
-// A message to a typo didn't reach the right address, so that mustn't be subtracted for it.
-pub fn StepList.ignores_fixes(self) -> Bool { @is_from_copied and @operation == :subtract }
-
-pub data TeamList { id: Int, name: Text, pasted: Pasted, lookups: List<Lookup> = [] }
-
-// A mailing's lists once they've been read. What was pasted has no typo corrected.
-pub data Lists {
-  steps: List<StepList>,
-  never_send: Pasted,
-  never_send_lookups: List<Lookup> = [],
-  teams: List<TeamList>,
-}
-
-// Whether each step and team was read from its own text, and they're in the order they were
-// entered.
-pub spec fn are_read_from(lists: Lists, mailing: Mailing) -> Bool {
-  are_steps_read = lists.steps.size == mailing.steps.size and every at, draft in mailing.steps {
-    step = lists.steps[at]
-    step.id == draft.id
-      and step.operation == draft.operation
-      and step.is_from_copied == draft.is_from_copied
-      and identical(step.pasted, parse(draft.text))
-      and (draft.name.is_blank() or step.name == draft.name.trim())
-  }
-
-  are_teams_read = lists.teams.size == mailing.teams.size and every at, draft in mailing.teams {
-    team = lists.teams[at]
-    team.id == draft.id
-      and identical(team.pasted, parse(draft.text))
-      and (draft.name.is_blank() or team.name == draft.name.trim())
-  }
-
-  are_steps_read and are_teams_read and identical(lists.never_send, parse(mailing.never_send))
-}
-
-fn read_lists(mailing: Mailing) -> Lists {
-  claim are_read_from(result, mailing)
-
-  var lists = Lists { steps: [], never_send: parse(mailing.never_send), teams: [] }
-  for at, step in mailing.steps {
-    name = name_or(step.name, "Step {at + 1}")
-    lists.steps.push(StepList {
-      id: step.id,
-      name,
-      operation: step.operation,
-      is_from_copied: step.is_from_copied,
-      pasted: parse(step.text),
-    })
-  }
-
-  for at, team in mailing.teams {
-    name = name_or(team.name, "Team {at + 1}")
-    lists.teams.push(TeamList { id: team.id, name, pasted: parse(team.text) })
-  }
-
-  lists
-}
-
-pub spec fn are_looked_up(lists: Lists, mailing: Mailing) -> Bool {
-  are_steps_done = every step in lists.steps { is_step_looked_up(step, mailing) }
-  are_teams_done = every team in lists.teams {
-    are_lookups_of(team.lookups, mailing, :team(team.id), team.pasted)
-  }
-
-  are_steps_done
-    and are_teams_done
-    and are_lookups_of(lists.never_send_lookups, mailing, :never_send, lists.never_send)
-}
-
-pub spec fn is_step_looked_up(step: StepList, mailing: Mailing) -> Bool {
-  if step.ignores_fixes() {
-    every address: Email { not is_matched(address, :step(step.id), step.lookups) }
-  } else {
-    are_lookups_of(step.lookups, mailing, :step(step.id), step.pasted)
-  }
-}
-
-fn address_book(lists: Lists, mailing: Mailing) -> AddressBook {
-  proved require are_read_from(lists, mailing)
-  claim is_book_of(result, mailing)
-
-  on_steps = lists.steps.flat_map(step => step.pasted.namings)
-  on_teams = lists.teams.flat_map(team => team.pasted.namings)
-  prove every naming: Naming {
-    on_steps.has(naming) == any step in mailing.steps { parse(step.text).namings.has(naming) }
-  }
-
-  prove every naming: Naming {
-    on_teams.has(naming) == any team in mailing.teams { parse(team.text).namings.has(naming) }
-  }
-
-  namings = on_steps + lists.never_send.namings + on_teams
-  prove every naming: Naming { namings.has(naming) == is_on_a_list(mailing, naming) }
-  AddressBook(namings, mailing.corrections)
-}
-
-fn with_lookups(take lists: Lists, mailing: Mailing) -> Lists {
-  proved require are_read_from(lists, mailing)
-  claim are_read_from(result, mailing) and are_looked_up(result, mailing)
-
-  book = address_book(lists, mailing)
-  steps = lists.steps.map(step => StepList {
-    ..step,
-    lookups: if step.ignores_fixes() {
-      look_up_in(AddressBook([], mailing.corrections), :step(step.id), step.pasted, mailing.answers)
-    } else {
-      look_up(book, mailing, :step(step.id), step.pasted)
-    },
-  })
-
-  teams = lists.teams.map(team => TeamList {
-    ..team,
-    lookups: look_up(book, mailing, :team(team.id), team.pasted),
-  })
-
-  never_send_lookups = look_up(book, mailing, :never_send, lists.never_send)
-  Lists { ..lists, steps, never_send_lookups, teams }
-}
-
-fn name_or(name: Str, default: Str) -> Text {
-  if name.is_blank() { default } else { name.trim() }
-}
+import ./pasted { Pasted }
+import ./selection { Step, in_if_added_and_never_removed, is_in_after, select }
+import ./specification { is_in_text, is_listed, is_on_step, may_get_copies, should_get_it }
 
 pub type Plan {
   pub readonly lists: Lists,
@@ -344,74 +208,6 @@ pub fn Plan.of(mailing: Mailing) -> Plan {
   }
 
   plan
-}
-
-// Some step adds the person, no later step takes them out, and they aren't on the never-send list.
-pub spec fn should_get_it(mailing: Mailing, address: Email) -> Bool {
-  not is_in_text(mailing, :never_send, mailing.never_send, address)
-    and any at, step in mailing.steps {
-      step.operation == :add
-        and is_on_step(mailing, step, address)
-        and every later in at + 1..mailing.steps.size {
-          not takes_out(
-            mailing.steps[later].operation,
-            is_on_step(mailing, mailing.steps[later], address),
-          )
-        }
-    }
-}
-
-// The address isn't on the never-send list in any way, and isn't one of the mailing's people.
-pub spec fn may_get_copies(mailing: Mailing, address: Email) -> Bool {
-  not parse(mailing.never_send).addresses.has(address)
-    and not is_in_text(mailing, :never_send, mailing.never_send, address)
-    and not should_get_it(mailing, address)
-}
-
-// A last step that subtracts copied addresses takes them out. If they have no names, that's all.
-pub proof fn subtracts_exactly(earlier: Mailing, later: Mailing, step: StepDraft, address: Email) {
-  require later.steps == earlier.steps + [step]
-    and identical(later, Mailing { ..earlier, steps: later.steps })
-  require step.is_from_copied and step.operation == :subtract
-  claim if parse(step.text).addresses.has(address) { not should_get_it(later, address) }
-  claim if parse(step.text).namings.is_empty() and not parse(step.text).addresses.has(address) {
-    should_get_it(later, address) == should_get_it(earlier, address)
-  }
-
-  prove later.steps[earlier.steps.size] == step
-  prove every at, other in earlier.steps { later.steps[at] == other }
-
-  if parse(step.text).namings.is_empty() {
-    prove every naming: Naming { is_on_a_list(later, naming) == is_on_a_list(earlier, naming) }
-    prove every name: Name {
-      every other: Email { fits(later, name, other) == fits(earlier, name, other) }
-    }
-
-    prove is_in_text(later, :never_send, later.never_send, address)
-      == is_in_text(earlier, :never_send, earlier.never_send, address)
-    prove every other in earlier.steps {
-      is_on_step(later, other, address) == is_on_step(earlier, other, address)
-    }
-  }
-}
-
-// Fixes and lookups apply to every list, except to a step that's subtracting the copied.
-pub spec fn is_on_step(mailing: Mailing, step: StepDraft, address: Email) -> Bool {
-  if step.is_from_copied and step.operation == :subtract {
-    parse(step.text).addresses.has(address)
-  } else {
-    is_in_text(mailing, :step(step.id), step.text, address)
-  }
-}
-
-pub spec fn is_in_text(mailing: Mailing, list: ListId, text: Str, address: Email) -> Bool {
-  is_listed(address, parse(text), mailing.corrections)
-    or is_named(mailing, list, parse(text), address)
-}
-
-// Whether the list has this address, or a typo for it.
-pub spec fn is_listed(address: Email, pasted: Pasted, corrections: Corrections) -> Bool {
-  any typed, _ in pasted.addresses { corrections.apply(typed) == address }
 }
 
 pub spec fn has_people_of(

@@ -1,6 +1,7 @@
 import ./helpers { Somebody, address, people, person }
 import ./mailing { StepDraft, TeamDraft }
 import ./output { Style }
+import ./selection { Operation }
 
 fn invite(invited: Str, replied: Str = "", never_send: Str = "") -> Mailing {
   Mailing {
