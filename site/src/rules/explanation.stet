@@ -1,7 +1,6 @@
 // Says why one person is in or out.
 import email { Email }
 import ./plan { Plan }
-import ./roster { all_lists }
 import ./selection { Operation, Step, is_in_after }
 
 // What one step did with the person, and whether they were in afterward.
@@ -121,17 +120,17 @@ pub fn verdict(plan: Plan, address: Email) -> Verdict {
 
 pub fn Verdict.reason(self, plan: Plan) -> Text {
   match self {
-    :included(_, step) => "Added by “{plan.lists.steps[step].name}”"
+    :included(_, step) => "Added by “{plan.lists.steps[step].list.name}”"
     :blocked => "On the never-send list"
-    :subtracted(step) => "Subtracted by “{plan.lists.steps[step].name}”"
-    :not_kept(step) => "Not on “{plan.lists.steps[step].name}”"
+    :subtracted(step) => "Subtracted by “{plan.lists.steps[step].list.name}”"
+    :not_kept(step) => "Not on “{plan.lists.steps[step].list.name}”"
     :never_added => "Not added by any step"
   }
 }
 
 // Says what came of each lone name that fits the person, or that they were given for.
 pub fn name_remarks(plan: Plan, address: Email) -> List<Text> {
-  all_lists(plan).flat_map(list => list.lookups.filter_map(lookup => {
+  plan.lists.all().flat_map(list => list.lookups.filter_map(lookup => {
     name = "“{lookup.lone.text}” on {list.name}"
     if lookup.status is :settled(given) and list.person(given, plan.corrections) == address {
       return Text("{name} is settled as this address.")

@@ -1,104 +1,94 @@
 // Reads a mailing's lists, and looks up their lone names.
 import email { Email }
-import ./mailing { Mailing }
+import ./corrections { Corrections }
+import ./mailing { ListId, Mailing }
 import ./matching {
-  AddressBook, Lookup, are_lookups_of, is_book_of, is_matched, is_on_a_list, look_up, look_up_in,
+  AddressBook, Lookup, are_lookups_of, is_book_of, is_matched, is_on_a_list, leave_unmatched,
+  look_up,
 }
 import ./parser { parse }
 import ./pasted { Naming, Pasted }
 import ./selection { Operation }
 
-pub data StepList {
-  id: Int,
+// A step's list, a team or Never send, once it's been read. What was pasted has no typo corrected.
+pub data ReadList {
+  id: ListId,
   name: Text,
-  operation: Operation,
-  is_from_copied: Bool,
   pasted: Pasted,
   lookups: List<Lookup> = [],
+  // The step that subtracts the copied is a record of where messages went, so only the addresses
+  // that are written in it count. A message to a typo didn't reach the right address, and a name
+  // could stand for someone who hasn't had one, so neither fixes nor lookups reach it.
+  is_exact: Bool = false,
 }
 
-// A message to a typo didn't reach the right address, so that mustn't be subtracted for it.
-pub fn StepList.ignores_fixes(self) -> Bool { @is_from_copied and @operation == :subtract }
-
-pub data TeamList { id: Int, name: Text, pasted: Pasted, lookups: List<Lookup> = [] }
-
-// A mailing's lists once they've been read. What was pasted has no typo corrected.
-pub data Lists {
-  steps: List<StepList>,
-  never_send: Pasted,
-  never_send_lookups: List<Lookup> = [],
-  teams: List<TeamList>,
+// Returns the person that an address on the list stands for. On an exact list, a typo that's been
+// fixed is nobody: it doesn't match the right address, and is never in a batch itself.
+pub fn ReadList.person(self, typed: Email, corrections: Corrections) -> Email? {
+  if @is_exact and corrections.fixes.has(typed) { none } else { corrections.apply(typed) }
 }
 
-// Whether each step and team was read from its own text, and they're in the order they were
-// entered.
-pub spec fn are_read_from(lists: Lists, mailing: Mailing) -> Bool {
-  are_steps_read = lists.steps.size == mailing.steps.size and every at, draft in mailing.steps {
-    step = lists.steps[at]
-    step.id == draft.id
-      and step.operation == draft.operation
-      and step.is_from_copied == draft.is_from_copied
-      and identical(step.pasted, parse(draft.text))
-      and (draft.name.is_blank() or step.name == draft.name.trim())
+pub data ReadStep { operation: Operation, list: ReadList }
+
+pub data Lists { steps: List<ReadStep>, never_send: ReadList, teams: List<ReadList> }
+
+pub fn Lists.of(mailing: Mailing) -> Lists {
+  claim are_read_from(result, mailing) and are_looked_up(result, mailing)
+
+  lists = read_lists(mailing)
+  book = address_book(lists, mailing)
+  Lists {
+    steps: lists.steps.map(step => ReadStep {
+      ..step,
+      list: with_lookups(step.list, book, mailing),
+    }),
+    never_send: with_lookups(lists.never_send, book, mailing),
+    teams: lists.teams.map(team => with_lookups(team, book, mailing)),
   }
-
-  are_teams_read = lists.teams.size == mailing.teams.size and every at, draft in mailing.teams {
-    team = lists.teams[at]
-    team.id == draft.id
-      and identical(team.pasted, parse(draft.text))
-      and (draft.name.is_blank() or team.name == draft.name.trim())
-  }
-
-  are_steps_read and are_teams_read and identical(lists.never_send, parse(mailing.never_send))
 }
 
-pub fn read_lists(mailing: Mailing) -> Lists {
+// Returns the steps' lists from the top, then Never send, and then the teams.
+pub fn Lists.all(self) -> List<read ReadList> {
+  var all = List<read ReadList>()
+  for step in @steps { all.push(step.list) }
+  all.push(@never_send)
+  for team in @teams { all.push(team) }
+  all
+}
+
+fn read_lists(mailing: Mailing) -> Lists {
   claim are_read_from(result, mailing)
 
-  var lists = Lists { steps: [], never_send: parse(mailing.never_send), teams: [] }
+  never_send = ReadList { id: :never_send, name: "Never send", pasted: parse(mailing.never_send) }
+  var lists = Lists { steps: [], never_send, teams: [] }
   for at, step in mailing.steps {
-    name = name_or(step.name, "Step {at + 1}")
-    lists.steps.push(StepList {
-      id: step.id,
-      name,
-      operation: step.operation,
-      is_from_copied: step.is_from_copied,
+    list = ReadList {
+      id: :step(step.id),
+      name: name_or(step.name, "Step {at + 1}"),
       pasted: parse(step.text),
-    })
+      is_exact: step.is_from_copied and step.operation == :subtract,
+    }
+
+    lists.steps.push(ReadStep { operation: step.operation, list })
   }
 
   for at, team in mailing.teams {
     name = name_or(team.name, "Team {at + 1}")
-    lists.teams.push(TeamList { id: team.id, name, pasted: parse(team.text) })
+    lists.teams.push(ReadList { id: :team(team.id), name, pasted: parse(team.text) })
   }
 
   lists
 }
 
-pub spec fn are_looked_up(lists: Lists, mailing: Mailing) -> Bool {
-  are_steps_done = every step in lists.steps { is_step_looked_up(step, mailing) }
-  are_teams_done = every team in lists.teams {
-    are_lookups_of(team.lookups, mailing, :team(team.id), team.pasted)
-  }
-
-  are_steps_done
-    and are_teams_done
-    and are_lookups_of(lists.never_send_lookups, mailing, :never_send, lists.never_send)
-}
-
-pub spec fn is_step_looked_up(step: StepList, mailing: Mailing) -> Bool {
-  if step.ignores_fixes() {
-    every address: Email { not is_matched(address, :step(step.id), step.lookups) }
-  } else {
-    are_lookups_of(step.lookups, mailing, :step(step.id), step.pasted)
-  }
+fn name_or(name: Str, default: Str) -> Text {
+  if name.is_blank() { default } else { name.trim() }
 }
 
 fn address_book(lists: Lists, mailing: Mailing) -> AddressBook {
   proved require are_read_from(lists, mailing)
   claim is_book_of(result, mailing)
 
-  on_steps = lists.steps.flat_map(step => step.pasted.namings)
+  on_steps = lists.steps.flat_map(step => step.list.pasted.namings)
   on_teams = lists.teams.flat_map(team => team.pasted.namings)
   prove every naming: Naming {
     on_steps.has(naming) == any step in mailing.steps { parse(step.text).namings.has(naming) }
@@ -108,35 +98,62 @@ fn address_book(lists: Lists, mailing: Mailing) -> AddressBook {
     on_teams.has(naming) == any team in mailing.teams { parse(team.text).namings.has(naming) }
   }
 
-  namings = on_steps + lists.never_send.namings + on_teams
+  namings = on_steps + lists.never_send.pasted.namings + on_teams
   prove every naming: Naming { namings.has(naming) == is_on_a_list(mailing, naming) }
-
   AddressBook(namings, mailing.corrections)
 }
 
-pub fn with_lookups(take lists: Lists, mailing: Mailing) -> Lists {
-  proved require are_read_from(lists, mailing)
-  claim are_read_from(result, mailing) and are_looked_up(result, mailing)
+fn with_lookups(take list: ReadList, book: AddressBook, mailing: Mailing) -> ReadList {
+  proved require is_book_of(book, mailing)
+  claim identical(result, ReadList { ..list, lookups: result.lookups })
+  claim is_looked_up(result, mailing)
 
-  book = address_book(lists, mailing)
-  steps = lists.steps.map(step => StepList {
-    ..step,
-    lookups: if step.ignores_fixes() {
-      look_up_in(AddressBook([], mailing.corrections), :step(step.id), step.pasted, mailing.answers)
-    } else {
-      look_up(book, mailing, :step(step.id), step.pasted)
-    },
-  })
+  // Review still lists an exact list's names, so that none is passed over in silence.
+  lookups = if list.is_exact {
+    leave_unmatched(mailing, list.id, list.pasted)
+  } else {
+    look_up(book, mailing, list.id, list.pasted)
+  }
 
-  teams = lists.teams.map(team => TeamList {
-    ..team,
-    lookups: look_up(book, mailing, :team(team.id), team.pasted),
-  })
-
-  never_send_lookups = look_up(book, mailing, :never_send, lists.never_send)
-  Lists { ..lists, steps, never_send_lookups, teams }
+  ReadList { ..list, lookups }
 }
 
-fn name_or(name: Str, default: Str) -> Text {
-  if name.is_blank() { default } else { name.trim() }
+// Whether each list was read from its own text, and they're in the order they were entered.
+pub spec fn are_read_from(lists: Lists, mailing: Mailing) -> Bool {
+  are_steps_read = lists.steps.size == mailing.steps.size and every at, draft in mailing.steps {
+    step = lists.steps[at]
+    step.operation == draft.operation
+      and is_read_from(step.list, :step(draft.id), draft.name, draft.text)
+      and step.list.is_exact == (draft.is_from_copied and draft.operation == :subtract)
+  }
+
+  are_teams_read = lists.teams.size == mailing.teams.size and every at, draft in mailing.teams {
+    is_read_from(lists.teams[at], :team(draft.id), draft.name, draft.text)
+      and not lists.teams[at].is_exact
+  }
+
+  are_steps_read
+    and are_teams_read
+    and is_read_from(lists.never_send, :never_send, "", mailing.never_send)
+    and not lists.never_send.is_exact
+}
+
+pub spec fn is_read_from(list: ReadList, id: ListId, name: Str, text: Str) -> Bool {
+  list.id == id
+    and identical(list.pasted, parse(text))
+    and (name.is_blank() or list.name == name.trim())
+}
+
+pub spec fn are_looked_up(lists: Lists, mailing: Mailing) -> Bool {
+  are_steps_done = every step in lists.steps { is_looked_up(step.list, mailing) }
+  are_teams_done = every team in lists.teams { is_looked_up(team, mailing) }
+  are_steps_done and are_teams_done and is_looked_up(lists.never_send, mailing)
+}
+
+pub spec fn is_looked_up(list: ReadList, mailing: Mailing) -> Bool {
+  if list.is_exact {
+    every address: Email { not is_matched(address, list.id, list.lookups) }
+  } else {
+    are_lookups_of(list.lookups, mailing, list.id, list.pasted)
+  }
 }

@@ -172,7 +172,7 @@ pub fn Mailing.next(self) -> Mailing {
 
   // The steps supplied the addresses that names were matched to.
   lists = Plan.of(self).lists
-  next.keep_out(lists.never_send_lookups)
+  next.keep_out(lists.never_send.lookups)
   for at, team in lists.teams {
     invariant every answer in next.answers { answer.list != :never_send or @answers.has(answer) }
     invariant next.teams.size == @teams.size and every place, kept in next.teams {
@@ -186,7 +186,7 @@ pub fn Mailing.next(self) -> Mailing {
         }
     }
 
-    keep_matches(:team(team.id), team.lookups, edit next.teams[at].text, edit next.answers)
+    keep_matches(team.id, team.lookups, edit next.teams[at].text, edit next.answers)
   }
 
   id = @unused_id()

@@ -134,7 +134,7 @@ pub fn look_up(book: AddressBook, mailing: Mailing, list: ListId, pasted: Pasted
   look_up_in(book, list, pasted, mailing.answers)
 }
 
-pub fn look_up_in(
+fn look_up_in(
   book: AddressBook,
   list: ListId,
   pasted: Pasted,
@@ -154,5 +154,18 @@ pub fn look_up_in(
   pasted.lone_names.map((name, lone) => {
     status = by_name.status_of(name, lone)
     Lookup { name, lone, status, fits: if status is :settled(_) { [] } else { book.find(name) } }
+  })
+}
+
+// Gives each name its status, but finds no address for it.
+pub fn leave_unmatched(mailing: Mailing, list: ListId, pasted: Pasted) -> List<Lookup> {
+  claim every address: Email { not is_matched(address, list, result) }
+
+  by_name = NameAnswers(mailing.answers, list, pasted)
+  pasted.lone_names.map((name, lone) => Lookup {
+    name,
+    lone,
+    status: by_name.status_of(name, lone),
+    fits: [],
   })
 }

@@ -5,13 +5,12 @@ import ./batching {
   favors_higher_teams, has_each_once, is_tied_by_teams, keeps_teams, make_batches, stay_within,
 }
 import ./corrections { Corrections }
-import ./lists { Lists, are_looked_up, are_read_from, read_lists, with_lookups }
-import ./mailing { ListId, Mailing }
-import ./matching { Lookup, fits, is_matched, is_only_fit }
+import ./lists { Lists, ReadList, are_looked_up, are_read_from }
+import ./mailing { Mailing }
+import ./matching { fits, is_matched, is_only_fit }
 import ./own_copy { OwnCopy }
 import ./packing { Group, Limit, all_fit, appearances, is_tight }
 import ./parser { parse }
-import ./pasted { Pasted }
 import ./selection { Step, in_if_added_and_never_removed, is_in_after, select }
 import ./specification { is_in_text, is_listed, is_on_step, may_get_copies, should_get_it }
 
@@ -19,7 +18,7 @@ pub type Plan {
   pub readonly lists: Lists,
   pub readonly corrections: Corrections,
   pub readonly limit: Limit,
-  // From here on, every address has been corrected, except in a step that ignores fixes.
+  // From here on, every address has been corrected, except in an exact step.
   pub readonly steps: List<Step>,
   pub readonly totals: List<Int>,
   pub readonly never_send: Set<Email>,
@@ -32,26 +31,14 @@ pub type Plan {
 }
   // The steps, the never-send list and the teams have just the people who are on their lists.
   claim @steps.size == @lists.steps.size and every at, step in @steps {
-    list = @lists.steps[at]
-    step.operation == list.operation
-      and if list.ignores_fixes() {
-        every address: Email {
-          step.addresses.has(address) == list.pasted.addresses.has(address)
-        }
-      } else {
-        has_people_of(step.addresses, :step(list.id), list.pasted, list.lookups, @corrections)
-      }
+    step.operation == @lists.steps[at].operation
+      and has_people_of(step.addresses, @lists.steps[at].list, @corrections)
   }
-  claim has_people_of(
-    @never_send, :never_send, @lists.never_send, @lists.never_send_lookups, @corrections,
-  )
+  claim has_people_of(@never_send, @lists.never_send, @corrections)
   claim @teams.size == @lists.teams.size and every at, team in @teams {
-    list = @lists.teams[at]
     every address: Email {
       team.has(address)
-        == (@remaining.has(address)
-          and (is_listed(address, list.pasted, @corrections)
-            or is_matched(address, :team(list.id), list.lookups)))
+        == (@remaining.has(address) and is_on(address, @lists.teams[at], @corrections))
     }
   }
   // Whoever the steps leave in remains, unless they're on the never-send list.
@@ -72,17 +59,19 @@ pub type Plan {
   claim favors_higher_teams(@batches, @teams, @limit)
 
 pub fn Plan.new(lists: Lists, corrections: Corrections, limit: Limit, copy_to: Str) -> Plan {
+  proved require not lists.never_send.is_exact
+  proved require every step in lists.steps { not step.list.is_exact or step.operation == :subtract }
   proved require every address, _ in corrections.fixes {
-    every step in lists.steps { not is_matched(address, :step(step.id), step.lookups) }
+    every step in lists.steps { not is_matched(address, step.list.id, step.list.lookups) }
   }
 
   claim identical(result.lists, lists) and identical(result.corrections, corrections)
   claim result.limit == limit
   claim result.own_copy
-    == own_copy.decide(copy_to, lists.never_send, result.never_send, result.remaining)
+    == own_copy.decide(copy_to, lists.never_send.pasted, result.never_send, result.remaining)
 
   // A never-send address is in no batch, either as it was typed or as it was corrected.
-  claim every typed, _ in lists.never_send.addresses {
+  claim every typed, _ in lists.never_send.pasted.addresses {
     every batch in result.batches {
       not batch.has(typed) and not batch.has(corrections.apply(typed))
     }
@@ -90,21 +79,14 @@ pub fn Plan.new(lists: Lists, corrections: Corrections, limit: Limit, copy_to: S
 
   steps = lists.steps.map(step => Step {
     operation: step.operation,
-    addresses: if step.ignores_fixes() {
-      Set.of(step.pasted.addresses.keys())
-    } else {
-      people_on(:step(step.id), step.pasted, step.lookups, corrections)
-    },
+    addresses: people_on(step.list, corrections),
   })
 
-  never_send = people_on(:never_send, lists.never_send, lists.never_send_lookups, corrections)
+  never_send = people_on(lists.never_send, corrections)
   selection = select(steps, never_send)
   (remaining, totals) = (selection.remaining, selection.totals)
-  teams = lists.teams.map(
-    team => people_on(:team(team.id), team.pasted, team.lookups, corrections)
-      .intersection(remaining)
-  )
-  sender = own_copy.decide(copy_to, lists.never_send, never_send, remaining)
+  teams = lists.teams.map(team => people_on(team, corrections).intersection(remaining))
+  sender = own_copy.decide(copy_to, lists.never_send.pasted, never_send, remaining)
   batches = make_batches(remaining, teams, limit, sender.room(limit))
 
   // Batches have only corrected addresses, so blocking the right spelling keeps its typo out too.
@@ -189,8 +171,7 @@ pub fn Plan.of(mailing: Mailing) -> Plan {
   claim (own_copy.read_address(mailing.copy_to) is some(sender) and may_get_copies(mailing, sender))
     or is_tight(result.batches, mailing.limit)
 
-  lists = with_lookups(read_lists(mailing), mailing)
-  plan = Plan(lists, mailing.corrections, mailing.limit, mailing.copy_to)
+  plan = Plan(Lists.of(mailing), mailing.corrections, mailing.limit, mailing.copy_to)
   prove every at, step in mailing.steps {
     every address: Email {
       plan.steps[at].addresses.has(address) == is_on_step(mailing, step, address)
@@ -210,42 +191,37 @@ pub fn Plan.of(mailing: Mailing) -> Plan {
   plan
 }
 
-pub spec fn has_people_of(
-  addresses: Set<Email>,
-  list: ListId,
-  pasted: Pasted,
-  lookups: [Lookup],
-  corrections: Corrections,
-) -> Bool {
-  every address: Email {
-    addresses.has(address)
-      == (is_listed(address, pasted, corrections) or is_matched(address, list, lookups))
+pub spec fn is_on(address: Email, list: ReadList, corrections: Corrections) -> Bool {
+  if list.is_exact {
+    list.pasted.addresses.has(address)
+  } else {
+    is_listed(address, list.pasted, corrections) or is_matched(address, list.id, list.lookups)
   }
 }
 
+pub spec fn has_people_of(addresses: Set<Email>, list: ReadList, corrections: Corrections) -> Bool {
+  every address: Email { addresses.has(address) == is_on(address, list, corrections) }
+}
+
 // A name's address goes where the name is, so that it's batched as if it were written there.
-fn people_on(
-  list: ListId,
-  pasted: Pasted,
-  lookups: [Lookup],
-  corrections: Corrections,
-) -> Set<Email> {
-  claim has_people_of(result, list, pasted, lookups, corrections)
-  claim every address in result {
-    not corrections.fixes.has(address) or is_matched(address, list, lookups)
+fn people_on(list: ReadList, corrections: Corrections) -> Set<Email> {
+  claim has_people_of(result, list, corrections)
+  claim list.is_exact or every address in result {
+    not corrections.fixes.has(address) or is_matched(address, list.id, list.lookups)
   }
 
-  written = pasted.addresses.keys().map(typed => corrections.apply(typed))
+  if list.is_exact { return Set.of(list.pasted.addresses.keys()) }
+  written = list.pasted.addresses.keys().map(typed => corrections.apply(typed))
   var people = Set<Email>(), done = 0
-  for at, lookup in lookups {
+  for at, lookup in list.lookups {
     invariant 0 <= done <= written.size and every address: Email {
       people.has(address)
-        == (written[..done].has(address) or is_matched(address, list, lookups[..at]))
+        == (written[..done].has(address) or is_matched(address, list.id, list.lookups[..at]))
     }
 
     people.extend(written[done..lookup.lone.addresses_before])
     done = lookup.lone.addresses_before
-    people.extend(lookup.stands_for(list))
+    people.extend(lookup.stands_for(list.id))
   }
 
   people.extend(written[done..])

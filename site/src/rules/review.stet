@@ -1,19 +1,19 @@
 // Lists what the user should look at before sending.
 import email { Email }
 import ./answers { stands_on }
+import ./lists { ReadList }
 import ./mailing { KeptOut, ListId, SavedAnswer }
 import ./matching { Lookup }
 import ./names { Name, read_name }
 import ./pasted { LoneName, Problem }
 import ./plan { Plan }
-import ./roster { AnyList, all_lists }
 
 // A piece of a list that gave no address, and matches none.
 pub data Unread { list: ListId, list_name: Text, text: Text, problem: Problem, order: Int }
 
 // Returns those that the user hasn't dealt with, in the order they came.
 pub fn find_unread(plan: Plan, answers: [SavedAnswer], kept_out: Set<KeptOut>) -> List<Unread> {
-  all_lists(plan).flat_map(list => {
+  plan.lists.all().flat_map(list => {
     var found = unreadable_on(list, answers) + unmatched_on(list, kept_out)
     found.sort_by(piece => piece.order)
 
@@ -24,7 +24,7 @@ pub fn find_unread(plan: Plan, answers: [SavedAnswer], kept_out: Set<KeptOut>) -
   })
 }
 
-fn unreadable_on(list: AnyList, answers: [SavedAnswer]) -> List<Unread> {
+fn unreadable_on(list: ReadList, answers: [SavedAnswer]) -> List<Unread> {
   var answered = Set<Text>()
   for answer in answers {
     if stands_on(answer, list.id, list.pasted) { answered.add(answer.text) }
@@ -39,7 +39,7 @@ fn unreadable_on(list: AnyList, answers: [SavedAnswer]) -> List<Unread> {
   })
 }
 
-fn unmatched_on(list: AnyList, kept_out: Set<KeptOut>) -> List<Unread> {
+fn unmatched_on(list: ReadList, kept_out: Set<KeptOut>) -> List<Unread> {
   // A name that fits nobody now isn't missing an address if New mailing wrote one in for it.
   var written_in = Set<Name>()
   for kept in kept_out {
@@ -66,7 +66,7 @@ pub data Ambiguous { list: ListId, list_name: Text, text: Text, choices: List<Em
 
 // Returns those that the user hasn't dealt with.
 pub fn find_ambiguous(plan: Plan) -> List<Ambiguous> {
-  all_lists(plan).flat_map(list => list.lookups.filter_map(lookup => {
+  plan.lists.all().flat_map(list => list.lookups.filter_map(lookup => {
     if lookup.status != :open or lookup.fits.size < 2 { return none }
     Ambiguous { list: list.id, list_name: list.name, text: lookup.lone.text, choices: lookup.fits }
   }))
@@ -86,7 +86,7 @@ pub fn find_given(plan: Plan) -> List<Match> {
 }
 
 fn pair_names(plan: Plan, address_of: fn(Lookup) -> Email?) -> List<Match> {
-  all_lists(plan).flat_map(list => list.lookups.filter_map(lookup => Match {
+  plan.lists.all().flat_map(list => list.lookups.filter_map(lookup => Match {
     list: list.id,
     list_name: list.name,
     name: lookup.name,

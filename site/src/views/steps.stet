@@ -1,7 +1,6 @@
 import icons { Icon }
 import extra/sortable { Sortable }
 import ../rules/mailing { StepDraft }
-import ../rules/roster
 import ../rules/selection { Operation }
 import ../state
 import ./paste_box { PasteBox, box_id }
@@ -56,7 +55,7 @@ pub view OperationIcon(operation: Operation) {
 
 view StepCard(step: StepDraft) {
   at = state.draft.steps.find_where(other => other.id == step.id) else return
-  list = state.planned.lists.steps[at]
+  list = state.planned.lists.steps[at].list
   earlier = state.planned.totals[..at].last() else 0
   has_nobody = state.planned.steps[at].addresses.is_empty()
 
@@ -96,7 +95,7 @@ view StepCard(step: StepDraft) {
     >
       <Tally earlier={earlier} now={state.planned.totals[at]}/>
     </PasteBox>
-    if list.ignores_fixes() {
+    if list.is_exact {
       <p class="hint exact">
         "Typo fixes don’t reach this step. It takes out exactly the addresses written here."
       </p>
@@ -115,14 +114,14 @@ view NeverSendCard() {
   <div class="paper list-card never-send">
     <header>
       <Icon name={icons.shield_ban}/>
-      <h3>{roster.never_send_name}</h3>
+      <h3>{state.planned.lists.never_send.name}</h3>
       <p class="hint">"Stays out, whatever the steps say"</p>
     </header>
     <PasteBox
       aria-label="People never to send to"
       placeholder="Paste the people who must never be mailed."
       list={:never_send}
-      pasted={state.planned.lists.never_send}
+      pasted={state.planned.lists.never_send.pasted}
       text={state.draft.never_send}
       on.edit={state.set_never_send(value)}
     >

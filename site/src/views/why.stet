@@ -87,7 +87,7 @@ view Trail(address: Email, is_blocked: Bool) {
       <Stop
         class={step.operation.name}
         is_change={effect.is_change}
-        heading="{verb(step.operation)} “{step.name}”"
+        heading="{verb(step.operation)} “{step.list.name}”"
         detail={effect.sentence}
         is_in={effect.is_in}
       >
@@ -97,7 +97,7 @@ view Trail(address: Email, is_blocked: Bool) {
     <Stop
       class="never-send"
       is_change={is_blocked}
-      heading={roster.never_send_name}
+      heading={state.planned.lists.never_send.name}
       detail={
         if is_blocked { "On this list, which no step can override" } else { "Not on this list" }
       }
