@@ -5,12 +5,10 @@ import json { Json }
 import ./answers { is_about }
 import ./corrections { Corrections }
 import ./list_text { append_line, remove_address }
-import ./matching { Lookup, is_matched, is_named }
 import ./names { Name }
 import ./packing { Limit }
 import ./parser { parse }
 import ./pasted { LoneName }
-import ./plan { Plan }
 import ./selection { Operation }
 import ./specification { should_get_it, subtracts_exactly }
 
@@ -139,129 +137,4 @@ pub fn Mailing.remove(edit self, list: ListId) {
   @steps.retain(step => list != :step(step.id))
   @teams.retain(team => list != :team(team.id))
   @answers.retain(answer => answer.list != list)
-}
-
-// The next mailing starts with blank steps, and keeps what's true of the organization.
-pub fn Mailing.next(self) -> Mailing {
-  claim is_carried_over(@never_send, result.never_send)
-
-  // Everyone whom a name kept out is written in, and no name there is given an answer.
-  claim every address: Email {
-    not is_named(self, :never_send, parse(@never_send), address)
-      or is_written_in(address, @never_send, result.never_send)
-  }
-
-  claim every answer in result.answers { answer.list != :never_send or @answers.has(answer) }
-  claim result.teams.size == @teams.size and every at, team in @teams {
-    kept = result.teams[at]
-    kept.id == team.id and kept.name == team.name and is_carried_over(team.text, kept.text)
-  }
-
-  claim identical(result.corrections, @corrections)
-  claim result.limit == @limit and identical(result.trusted_domains, @trusted_domains)
-  claim result.copy_to == @copy_to
-  claim every step in result.steps { step.text.is_empty() }
-  claim not result.is_example
-
-  var next = Mailing { ..self, is_example: false }
-  for step in @steps {
-    invariant every answer in next.answers { @answers.has(answer) }
-
-    next.remove(:step(step.id))
-  }
-
-  // The steps supplied the addresses that names were matched to.
-  lists = Plan.of(self).lists
-  next.keep_out(lists.never_send.lookups)
-  for at, team in lists.teams {
-    invariant every answer in next.answers { answer.list != :never_send or @answers.has(answer) }
-    invariant next.teams.size == @teams.size and every place, kept in next.teams {
-      earlier = @teams[place]
-      kept.id == earlier.id
-        and kept.name == earlier.name
-        and if place < at {
-          is_carried_over(earlier.text, kept.text)
-        } else {
-          kept.text == earlier.text
-        }
-    }
-
-    keep_matches(team.id, team.lookups, edit next.teams[at].text, edit next.answers)
-  }
-
-  id = @unused_id()
-  next.steps = [
-    StepDraft { id, operation: :add, name: "Invited" },
-    StepDraft { id: id + 1, operation: :subtract, name: "Replied" },
-  ]
-  next
-}
-
-// The text is only added to, and is just as it was if it has no lone names.
-pub spec fn is_carried_over(text: Str, later: Str) -> Bool {
-  later == text
-    or (not parse(text).lone_names.is_empty()
-      and (text.is_blank() or later.starts_with(text.trim_end())))
-}
-
-pub spec fn is_written_in(address: Email, text: Str, later: Str) -> Bool {
-  parse(text).addresses.has(address)
-    or any added: List<Email> { added.has(address) and later.ends_with(one_per_line(added)) }
-}
-
-fn one_per_line(addresses: [Email]) -> Text {
-  addresses.map(address => Text("{address}")).join("\n")
-}
-
-// Writes into the never-send list each address that its names fit, unless it's there already.
-fn Mailing.keep_out(edit self, lookups: [Lookup]) {
-  claim identical(self, Mailing {
-    ..old self,
-    never_send: @never_send,
-    answers: @answers,
-    kept_out: @kept_out,
-  })
-
-  claim @never_send == old @never_send
-    or (not lookups.is_empty()
-      and ((old @never_send).is_blank() or @never_send.starts_with((old @never_send).trim_end())))
-  claim every address: Email {
-    not is_matched(address, :never_send, lookups)
-      or is_written_in(address, old @never_send, @never_send)
-  }
-
-  claim every answer in @answers { (old @answers).has(answer) }
-
-  for lookup in lookups {
-    for address in lookup.fits { @kept_out.add(KeptOut { name: lookup.lone.text, address }) }
-  }
-
-  written = parse(@never_send).addresses
-  fitting = Set.of(lookups.flat_map(lookup => lookup.fits))
-  missing = fitting.filter(address => not written.has(address))
-  if missing.is_empty() { return }
-  append_line(edit @never_send, one_per_line(missing.keys()))
-
-  // An answer whose address was deleted would settle its name again, now that the address is back.
-  @answers.retain(
-    answer => answer.list != :never_send
-      or not (answer.address is some(given) and missing.has(given))
-  )
-}
-
-// Gives each name that fits just one address that address, as the user could have in Review.
-fn keep_matches(list: ListId, lookups: [Lookup], edit text: Text, edit answers: List<SavedAnswer>) {
-  claim text == old text
-    or (not lookups.is_empty()
-      and ((old text).is_blank() or text.starts_with((old text).trim_end())))
-  claim every answer in answers { answer.list == list or (old answers).has(answer) }
-
-  var lines = List<Text>()
-  for lookup in lookups {
-    [address] = lookup.fits else continue
-    answers.push(SavedAnswer { list, text: lookup.lone.text, address })
-    lines.push("{address}")
-  }
-
-  if not lines.is_empty() { append_line(edit text, lines.join("\n")) }
 }

@@ -1,6 +1,8 @@
 import ./helpers { Piece, address, text_of }
 import ./names { read_name }
+import ./next_mailing { next_mailing }
 import ./parser { parse }
+import ./plan { Plan }
 
 fn texts(mailing: Mailing) -> List<Text> {
   mailing.steps.map(step => step.text) + [mailing.never_send] + mailing.teams.map(team => team.text)
@@ -30,7 +32,7 @@ test "a new mailing loses nobody on Never send, however the list ends" (pieces: 
 
   var expected = parse(mailing.never_send)
   for blocked in Plan.of(mailing).never_send { _ = expected.addresses.get_or_insert(blocked, "") }
-  expect parse(mailing.next().never_send) == expected
+  expect parse(next_mailing(mailing).never_send) == expected
 }
 
 test "taking back one name's address leaves every other answer" {
@@ -60,5 +62,5 @@ test "removing a list leaves the others, and the answers about them" {
   mailing.remove(:team(4))
   expect texts(mailing) == ["1", "2", "3"]
   expect mailing.answers.map(answer => answer.text) == ["1", "2", "3"]
-  expect mailing.next().answers.map(answer => answer.text) == ["2", "3"]
+  expect next_mailing(mailing).answers.map(answer => answer.text) == ["2", "3"]
 }

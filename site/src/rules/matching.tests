@@ -1,5 +1,6 @@
 import ./helpers { address }
 import ./mailing { Mailing, StepDraft, TeamDraft }
+import ./next_mailing { next_mailing }
 import ./parser { parse }
 import ./plan { Plan }
 import ./roster
@@ -220,7 +221,7 @@ test "a new mailing's lists keep those who were written or matched there, and ga
   })
 
   plain = PlainList { ..team, entries: unanswered + team.given().map(typed => Entry.bare(typed)) }
-  next = mailing.next()
+  next = next_mailing(mailing)
   for (id, kept) in [(ListId.never_send, next.never_send), (team.id, next.teams[0].text)] {
     people = PlainList { ..plain, id }.people([step, team], [])
     expect Set.of(parse(kept).addresses.keys()) == Set.of(people)
@@ -253,7 +254,7 @@ test "a new mailing lets in nobody whom Never send kept out, or would have kept 
     expect Plan.of(mailing).never_send == kept_out
 
     // Nobody is written in a second time.
-    mailing = mailing.next()
+    mailing = next_mailing(mailing)
     expect Plan.of(mailing).never_send == kept_out
     expect parse(mailing.never_send).repeats == parse(first.never_send).repeats
   }

@@ -2,6 +2,7 @@ import icons { Icon }
 import widgets/dialog
 import ../rules/example { example, is_untouched_example }
 import ../rules/mailing { Mailing }
+import ../rules/next_mailing { next_mailing }
 import ../state
 import ./paste_box { box_id }
 import ./why { PersonFinder }
@@ -67,7 +68,7 @@ action clear_example() {
         accept: "Clear it all",
       ) {
     // The example has no copy, so any address there is the user's own.
-    start(Mailing { copy_to: state.draft.copy_to }.next())
+    start(next_mailing(Mailing { copy_to: state.draft.copy_to }))
   }
 }
 
@@ -76,7 +77,7 @@ action start_next_mailing() {
 
   detail = "This clears the steps and the Copied marks. Your never-send list, teams and typo decisions stay."
   if await dialog.confirm("Start a new mailing?", detail: detail, accept: "Clear the steps") {
-    start(state.draft.next())
+    start(next_mailing(state.draft))
   }
 }
 
