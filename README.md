@@ -207,7 +207,7 @@ Review doesn't ask about these, and many of them can let someone on Never send o
     stet prove          # proves the claims
     stet release        # writes the site to site/dist
 
-site/src/rules/ has the rules, with no vars or views. state.stet and copying.stet, in site/src/, hold what the page knows, field_undo.stet keeps the browser's own undo out of it, and site/src/views/ draws it.
+site/src/rules/ has the rules, with no vars or views. state.stet and copying.stet, in site/src/, hold what the page knows, undo_keys.stet keeps the browser's own undo out of it, and site/src/views/ draws it.
 
 The page uses Stet's look, icons, data_table, sortable, undo, dialog, toasts, tabs, tooltips, shortcuts and combobox. It leaves out these parts that might have fit:
 

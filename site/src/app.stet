@@ -5,10 +5,10 @@ import widgets/toasts
 import widgets/tooltips
 import ./views/masthead { Masthead }
 import ./views/people { People }
-import ./views/why { PersonFinder, WhySheet }
+import ./views/why { WhySheet }
 import ./copier { BrowserCopier, Copier }
 import ./copying
-import ./field_undo
+import ./undo_keys
 import ./state
 import ./views/teams { Teams }
 import ./views/batches { Batches }
@@ -21,23 +21,10 @@ with Copier = BrowserCopier {}
 claim before copying.clear_marks(_) { dialog.confirm returned true }
 
 // Otherwise they're only replaced along with a whole mailing, and that can be undone.
-claim never uses copying.set_marks except [state.start_over, state.undo_change, state.redo_change]
+claim never uses copying.set_marks except [state.start_over, state.undo_or_redo]
 
-type Shortcut = undo | redo | find
-
-const commands = [
-  Command { id: Shortcut.undo, label: "Undo", keys: "mod+z" },
-  Command { id: Shortcut.redo, label: "Redo", keys: "mod+shift+z" },
-  Command { id: Shortcut.find, label: "Find a person", keys: "/" },
-]
-
-fn run_shortcut(shortcut: Shortcut) {
-  match shortcut {
-    :undo => state.undo_change()
-    :redo => state.redo_change()
-    :find => Window.focus("finder")
-  }
-}
+// Each command's id is that of the field that it goes to.
+const jumps = [Command<HtmlName> { id: "finder", label: "Find a person", keys: "/" }]
 
 view Page() {
   var listener = shortcuts.Listener()
@@ -45,15 +32,15 @@ view Page() {
   <div
     class="page"
     on.keydown={
-      if @listener.press(event, commands) is some(id) {
-        run_shortcut(id)
+      if @listener.press(event, jumps) is some(id) {
+        Window.focus(id)
       } else {
-        field_undo.press(event)
+        undo_keys.press(event)
       }
     }
-    on.focusin={field_undo.note_focus()}
-    on.beforeinput={field_undo.before_input(event)}
-    on.input={field_undo.separate_paste(event)}
+    on.focusin={undo_keys.note_focus()}
+    on.beforeinput={undo_keys.before_input(event)}
+    on.input={undo_keys.separate_paste(event)}
   >
     <Masthead/>
     <main>

@@ -17,6 +17,8 @@ import ./rules/selection { Operation }
 // Changes to one of these in quick succession are undone together.
 pub type Field = list(ListId) | name(ListId) | limit | copy_to
 
+pub type Direction = undo | redo
+
 // What Undo and Redo go back to. `number` tells one mailing from the next.
 data Version { mailing: Mailing, number: Int, marks: Set<Email> }
 
@@ -66,7 +68,7 @@ action note_typing(field: Field?) {
 
   @typing_in = field
   await sleep(typing_pause)
-  @typing_in = none
+  end_typing()
 }
 
 // Whatever is entered next is undone separately.
@@ -74,7 +76,7 @@ pub fn end_typing() { @typing_in = none }
 
 fn forget_history() {
   @history.clear()
-  @typing_in = none
+  end_typing()
 }
 
 fn current_version() -> Version {
@@ -89,16 +91,15 @@ fn restore(version: Version) {
   @times_restored += 1
 }
 
-pub fn undo_change() {
+pub fn undo_or_redo(direction: Direction) {
   var restored = current_version()
-  if @history.undo(edit restored) { restore(restored) }
-  @typing_in = none
-}
+  has_moved = match direction {
+    :undo => @history.undo(edit restored)
+    :redo => @history.redo(edit restored)
+  }
 
-pub fn redo_change() {
-  var restored = current_version()
-  if @history.redo(edit restored) { restore(restored) }
-  @typing_in = none
+  if has_moved { restore(restored) }
+  end_typing()
 }
 
 pub fn start_over(fresh: Mailing) {

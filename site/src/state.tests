@@ -16,6 +16,13 @@ test "a removed step comes back with Undo, and goes again with Redo" {
   expect batch(tab, 1) == ["a@x.io", "b@x.io"]
 }
 
+test "Ctrl+Y does nothing outside a field" {
+  tab = open_with(reminder(at_x("a")))
+  tab.click("Remove Replied")
+  for key in ["ctrl+z", "ctrl+y"] { tab.press(key) }
+  expect tab.is_visible("Steps 2")
+}
+
 test "a burst of typing is undone at once, and a pause starts another" {
   tab = open_with(reminder(""))
   tab.type("People in Invited", at_x("a"))

@@ -23,7 +23,7 @@ pub view Masthead() {
         aria-label="Undo"
         data-tip="Undo"
         disabled={not state.can_undo}
-        on.click={state.undo_change()}
+        on.click={state.undo_or_redo(:undo)}
       >
         <Icon name={icons.undo_2}/>
       </button>
@@ -32,7 +32,7 @@ pub view Masthead() {
         aria-label="Redo"
         data-tip="Redo"
         disabled={not state.can_redo}
-        on.click={state.redo_change()}
+        on.click={state.undo_or_redo(:redo)}
       >
         <Icon name={icons.redo_2}/>
       </button>
