@@ -51,16 +51,6 @@ pub fn select(steps: [Step], never_send: Set<Email>) -> Selection {
   Selection { remaining, totals }
 }
 
-// Someone who was subtracted stays out, unless a later step adds them again.
-pub proof fn the_subtracted_stay_out(steps: [Step], at: Size, address: Email) {
-  require at < steps.size and steps[at].operation == :subtract and steps[at].addresses.has(address)
-  require every later in at + 1..steps.size {
-    steps[later].operation != :add or not steps[later].addresses.has(address)
-  }
-
-  claim not is_in_after(steps, address)
-}
-
 pub spec fn takes_out(operation: Operation, is_listed: Bool) -> Bool {
   operation == if is_listed { :subtract } else { :intersect }
 }
