@@ -188,6 +188,10 @@ pub fn Plan.of(mailing: Mailing) -> Plan {
     in_if_added_and_never_removed(plan.steps, address)
   }
 
+  prove every batch in plan.batches {
+    every address in batch { should_get_it(mailing, address) }
+  }
+
   plan
 }
 
