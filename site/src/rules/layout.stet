@@ -19,11 +19,6 @@ pub fn phrase_of(tokens: [Token]) -> Phrase {
 
 pub fn Phrase.is_empty(self) -> Bool { @shown.is_empty() }
 
-// Words with an @ in them can be matched as an address's name, but otherwise count as empty.
-pub fn Phrase.hiding_address(take self) -> Phrase {
-  if @shown.has('@') { Phrase { ..self, shown: "" } } else { self }
-}
-
 pub fn Phrase.then(self, gap: Str, next: Phrase) -> Phrase {
   if @is_empty() { return next }
   if next.is_empty() { return self }
@@ -49,10 +44,14 @@ pub fn without_headers(take tokens: List<Token>) -> List<Token> {
 }
 
 // Some words, the address or punctuation that ends them, and the rest of the line.
-pub data Stretch { words: Phrase, end: read Token?, rest: [Token] }
+pub data Stretch { words: [Token], end: read Token?, rest: [Token] }
 
 pub fn Stretch.address(self) -> Email? {
   if @end is some(:address(address)) { address } else { none }
+}
+
+pub fn Stretch.has_at_sign(self) -> Bool {
+  @words.any(token => token is :word(text) | :quoted(text) | :note(text) and text.has('@'))
 }
 
 // The last stretch has the line's last words, if there are any, and no end.
@@ -61,16 +60,12 @@ pub fn stretches_of(tokens: [Token]) -> List<Stretch> {
   for at, token in tokens {
     if token is :word(_) | :quoted(_) | :note(_) | :tab { continue }
     if token is :comma and is_inside_name(tokens, at) { continue }
-    stretches.push(Stretch {
-      words: phrase_of(tokens[start..at]),
-      end: token,
-      rest: tokens[at + 1..],
-    })
+    stretches.push(Stretch { words: tokens[start..at], end: token, rest: tokens[at + 1..] })
 
     start = at + 1
   }
 
-  stretches.push(Stretch { words: phrase_of(tokens[start..]), end: none, rest: [] })
+  stretches.push(Stretch { words: tokens[start..], end: none, rest: [] })
   stretches
 }
 

@@ -1,7 +1,7 @@
 // Reads lines that list people one after another, as a To line does. A field is what lies between
 // two commas, semicolons or line breaks.
 import email { Email }
-import ./layout { Phrase, stretches_of }
+import ./layout { Phrase, phrase_of, stretches_of }
 import ./pasted { Pasted }
 import ./same_person { is_same_person }
 import ./tokens { Token }
@@ -28,8 +28,14 @@ pub fn ListReader.read_line(
 ) -> List<(Email, Text)> {
   var names = List<(Email, Text)>()
   for stretch in stretches_of(tokens) {
-    pasted.add_skipped(stretch.words.shown, except: stretch.address())
-    words = stretch.words.hiding_address()
+    var words = phrase_of(stretch.words)
+
+    // Words with an @ can be matched as an address's name, but otherwise count as none.
+    if stretch.has_at_sign() {
+      pasted.add_skipped(words.shown, except: stretch.address())
+      words.shown = ""
+    }
+
     match stretch.end {
       some(:address(address)) => {
         name = @add_address(address, words, stretch.rest, edit pasted)

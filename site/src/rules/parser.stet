@@ -50,7 +50,10 @@ fn skipped_header(line: Str) -> Str? {
 // In a spreadsheet's row, it's the cells and not the commas that say where the names are.
 fn read_row(tokens: [Token], cells: [[Token]], edit pasted: Pasted) {
   for stretch in stretches_of(tokens) {
-    pasted.add_skipped(stretch.words.shown, except: stretch.address())
+    if stretch.has_at_sign() {
+      pasted.add_skipped(phrase_of(stretch.words).shown, except: stretch.address())
+    }
+
     match stretch.end {
       some(:address(address)) => pasted.add_address(address)
       some(:bad_address(text)) => pasted.add_damaged(text)

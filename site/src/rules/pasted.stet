@@ -75,7 +75,6 @@ pub fn Pasted.add_damaged(edit self, text: Str) {
 
 // Reports the addresses in a name or a subject, which aren't recipients.
 pub fn Pasted.add_skipped(edit self, text: Str, except: Email? = none) {
-  if not text.has('@') { return }
   for token in tokenize(text) {
     if token is :address(address) and address != except {
       @unreadable.push(Unreadable {
