@@ -35,16 +35,12 @@ pub data Lists { steps: List<ReadStep>, never_send: ReadList, teams: List<ReadLi
 pub fn Lists.of(mailing: Mailing) -> Lists {
   claim are_read_from(result, mailing) and are_looked_up(result, mailing)
 
-  lists = read_lists(mailing)
+  var lists = read_lists(mailing)
   book = address_book(lists, mailing)
-  Lists {
-    steps: lists.steps.map(step => ReadStep {
-      ..step,
-      list: with_lookups(step.list, book, mailing),
-    }),
-    never_send: with_lookups(lists.never_send, book, mailing),
-    teams: lists.teams.map(team => with_lookups(team, book, mailing)),
-  }
+  for edit step in lists.steps { step.list.lookups = lookups_for(step.list, book, mailing) }
+  lists.never_send.lookups = lookups_for(lists.never_send, book, mailing)
+  for edit team in lists.teams { team.lookups = lookups_for(team, book, mailing) }
+  lists
 }
 
 // Returns the steps' lists from the top, then Never send, and then the teams.
@@ -103,19 +99,13 @@ fn address_book(lists: Lists, mailing: Mailing) -> AddressBook {
   AddressBook(namings, mailing.corrections)
 }
 
-fn with_lookups(take list: ReadList, book: AddressBook, mailing: Mailing) -> ReadList {
+fn lookups_for(list: ReadList, book: AddressBook, mailing: Mailing) -> List<Lookup> {
   proved require is_book_of(book, mailing)
-  claim identical(result, ReadList { ..list, lookups: result.lookups })
-  claim is_looked_up(result, mailing)
+  claim is_looked_up(ReadList { ..list, lookups: result }, mailing)
 
   // Review still lists an exact list's names, so that none is passed over in silence.
-  lookups = if list.is_exact {
-    leave_unmatched(mailing, list.id, list.pasted)
-  } else {
-    look_up(book, mailing, list.id, list.pasted)
-  }
-
-  ReadList { ..list, lookups }
+  if list.is_exact { return leave_unmatched(mailing, list.id, list.pasted) }
+  look_up(book, mailing, list.id, list.pasted)
 }
 
 // Whether each list was read from its own text, and they're in the order they were entered.
