@@ -1,10 +1,11 @@
 // People who are listed by name alone, as the page shows them.
 import test_tabs { BrowserTab, css, open_tab }
 import ./helpers {
-  copy_first_batch, five_invited, headline, mailed, never_send_box, open_reminder, open_with,
-  reminder, second_ann, start_new_mailing, three_invited, two_anns,
+  copy_of, five_invited, headline, mailed, never_send_box, open_reminder, open_with, second_ann,
+  start_new_mailing, three_invited, two_anns,
 }
 import ./rules/mailing { Mailing, TeamDraft }
+import ./rules/reminder { reminder }
 
 with test_tabs
 
@@ -67,9 +68,9 @@ test "a name that fits two addresses stands for nobody until one is chosen" {
 test "a name that fits two addresses keeps neither until one is chosen" {
   tab = open_reminder(two_anns, replied: "Ann Lee; Cy Day")
   tab.type("What Replied does", "Keep only")
-  expect copy_first_batch(tab) == "cy@firm.com"
+  expect copy_of(tab, 1) == "cy@firm.com"
   for name in ["Review 1", "Use alee@firm.com for Ann Lee", "Batches 1"] { tab.click(name) }
-  expect copy_first_batch(tab) == "alee@firm.com; cy@firm.com"
+  expect copy_of(tab, 1) == "alee@firm.com; cy@firm.com"
 }
 
 test "a note rules out a namesake who has a different one" {
@@ -119,7 +120,7 @@ test "a name just before somebody else's name and address is a person too" {
     (`Dan Smith, "Jones, Daniel" <dan@firm.com>; B. Chan, A. Lee <u2@firm.com>`, ""),
   )
   tab = open_reminder(invited, replied: replied, never_send: never_send)
-  expect copy_first_batch(tab) == "cy@firm.com"
+  expect copy_of(tab, 1) == "cy@firm.com"
 }
 
 test "two single words around a comma are one person, whatever is in them" {
@@ -129,7 +130,7 @@ test "two single words around a comma are one person, whatever is in them" {
   )
   expect tab.is_visible("Review 0")
   tab.click("Copy names too")
-  expect copy_first_batch(tab)
+  expect copy_of(tab, 1)
     == `"Smith, John A." <u5@firm.com>; "Lee, Ann" <u6@firm.com>; "Bo Chan" <bo@firm.com>`
 }
 
@@ -207,8 +208,7 @@ test "a new mailing keeps the addresses that names on Never send and teams were 
   })
 
   expect mailed(tab) == "ann jan | jn dee.park"
-  tab.click("New mailing")
-  tab.click("Clear the steps")
+  start_new_mailing(tab)
   if each(false, true) { tab.reload() }
   tab.type("People in Invited", "ann@firm.com, bo@firm.com, cy@firm.com, jan@firm.com")
   expect mailed(tab) == "ann jan | cy" and tab.is_visible("Review 0")
@@ -218,9 +218,8 @@ test "a new mailing keeps the addresses that names on Never send and teams were 
 
 test "a name that fits several addresses, or none, is still a name in a new mailing" {
   tab = open_reminder("{five_invited}{second_ann}", never_send: "Ann Lee; Eve Park")
-  tab.click("New mailing")
-  tab.click("Clear the steps")
-  expect tab.value("People never to send to") == "Ann Lee; Eve Park\nann@firm.com\nalee@firm.com"
+  start_new_mailing(tab)
+  expect tab.value(never_send_box) == "Ann Lee; Eve Park\nann@firm.com\nalee@firm.com"
   expect tab.is_visible("Review 1")
   tab.type("People in Invited", "Ann Lee <a@x.io>, Eve Park <e@x.io>, ann@firm.com, cy@firm.com")
   expect mailed(tab) == "cy"
@@ -258,7 +257,7 @@ test "a name on Never send goes on keeping out new addresses after a new mailing
   start_new_mailing(tab)
   expect tab.is_visible("Review 0")
   tab.type("People in Invited", "ann@firm.com; Ann Lee <ann.lee@firm.com>; cy@firm.com")
-  expect copy_first_batch(tab) == "cy@firm.com"
+  expect copy_of(tab, 1) == "cy@firm.com"
   start_new_mailing(tab)
   tab.reload()
   expect tab.value(never_send_box) == "Ann Lee\n; ann@firm.com\nann.lee@firm.com"
@@ -267,10 +266,7 @@ test "a name on Never send goes on keeping out new addresses after a new mailing
 
 test "a new mailing keeps out both addresses that a name did, unless one was chosen" {
   set_time_limit(120s)
-  tab = open_reminder(
-    "Ann Lee <ann@firm.com>; Ann Lee <alee@firm.com>; Cy Day <cy@firm.com>",
-    never_send: "Ann Lee",
-  )
+  tab = open_reminder(two_anns, never_send: "Ann Lee")
   is_chosen = each(false, true)
   if is_chosen {
     for name in ["Review 1", "Use ann@firm.com for Ann Lee", "Batches 1"] { tab.click(name) }
@@ -278,8 +274,7 @@ test "a new mailing keeps out both addresses that a name did, unless one was cho
 
   start_new_mailing(tab)
   tab.type("People in Invited", "ann@firm.com; alee@firm.com; cy@firm.com")
-  expect copy_first_batch(tab)
-    == if is_chosen { "alee@firm.com; cy@firm.com" } else { "cy@firm.com" }
+  expect copy_of(tab, 1) == if is_chosen { "alee@firm.com; cy@firm.com" } else { "cy@firm.com" }
 }
 
 test "a choice can be taken back after a reload, or undone by deleting its address" {
@@ -292,10 +287,10 @@ test "a choice can be taken back after a reload, or undone by deleting its addre
   if each(true, false) {
     tab.click("Take back the address for Ann Lee")
   } else {
-    tab.type("People never to send to", "Ann Lee")
+    tab.type(never_send_box, "Ann Lee")
   }
 
-  expect tab.value("People never to send to") == "Ann Lee" and tab.count(css(".given")) == 0
+  expect tab.value(never_send_box) == "Ann Lee" and tab.count(css(".given")) == 0
   expect who_is_in(tab) == "bo jn jan dee.park" and tab.is_visible("Review 1")
 }
 
@@ -315,10 +310,10 @@ test "answers that an earlier version saved still stand, and can be taken back" 
   tab = open_tab("/")
   tab.store(:local, "mailing", saved_before_notes_were_read)
   tab.reload()
-  expect copy_first_batch(tab) == "ann@firm.com; cy@firm.com"
+  expect copy_of(tab, 1) == "ann@firm.com; cy@firm.com"
   for name in ["Review 0", "Take back the address for Ann Lee (Sales)", "Batches 1"] {
     tab.click(name)
   }
 
-  expect copy_first_batch(tab) == "bo@firm.com; cy@firm.com" and tab.is_visible("Review 0")
+  expect copy_of(tab, 1) == "bo@firm.com; cy@firm.com" and tab.is_visible("Review 0")
 }

@@ -1,7 +1,8 @@
 // "Send a copy to", as the page shows it.
 import test_tabs { BrowserTab, css, open_tab, wait }
-import ./helpers { headline, mailed, open_with, reminder }
+import ./helpers { copy_of, headline, mailed, never_send_box, open_with, start_new_mailing }
 import ./rules/mailing { Mailing, TeamDraft }
+import ./rules/reminder { reminder }
 
 with test_tabs
 
@@ -13,11 +14,6 @@ fn open_with_copy(people: Str = invited, teams: List<TeamDraft> = []) -> Browser
   tab = open_with(Mailing { ..reminder(people), teams, limit: 10 })
   tab.type(field, "pat@firm.com")
   tab
-}
-
-fn copy_of(tab: BrowserTab, number: Int) -> Text {
-  tab.click("Copy batch {number}")
-  tab.copied() else ""
 }
 
 fn cautions(tab: BrowserTab) -> List<Text> { tab.texts(css(".caution")) }
@@ -77,8 +73,7 @@ test "subtracting the copied doesn't write the copy, which stays on the batch th
 test "the field is saved, is kept by a new mailing, makes no batch, and can be undone" {
   tab = open_with_copy()
   tab.reload()
-  tab.click("New mailing")
-  tab.click("Clear the steps")
+  start_new_mailing(tab)
   expect tab.value(field) == "pat@firm.com" and tab.count(css(".batch")) == 0
   tab.type("People in Invited", "dee@firm.com")
   expect copy_of(tab, 1) == "dee@firm.com; pat@firm.com"
@@ -145,7 +140,7 @@ test "the field says that a batch size of 1 has no room for the copy" {
 
 test "the field says that an address on Never send gets no copy" {
   tab = open_with_copy()
-  tab.type("People never to send to", "Pat@firm.com")
+  tab.type(never_send_box, "Pat@firm.com")
   expect cautions(tab) == ["pat@firm.com is on the never-send list, so no copy is added."]
   expect copy_of(tab, 1) == "ann@firm.com; bo@firm.com; cy@firm.com"
 }

@@ -1,19 +1,18 @@
 import test_tabs { BrowserTab, css, open_tab, wait }
 import ./copier { Copier }
-import ./helpers { at_x, batch, copy_first_batch, headline, open_reminder, open_with, reminder }
+import ./helpers { at_x, batch, copy_of, headline, never_send_box, open_reminder, open_with }
 import ./rules/mailing { Mailing, StepDraft }
+import ./rules/reminder { reminder }
 
 with test_tabs
 
 test "each batch is copied in the style that's chosen" {
   tab = open_with(reminder("{at_x("a b c d")}, Lee, Eve <e@x.io>, f@x.io", replied: at_x("b")))
-  tab.click("Copy batch 1")
-  expect tab.copied() == "a@x.io; c@x.io; d@x.io"
+  expect copy_of(tab, 1) == "a@x.io; c@x.io; d@x.io"
   tab.type("Separate with", "Commas (Gmail, Apple Mail)")
   tab.click("Copy names too")
   tab.reload()
-  tab.click("Copy batch 2")
-  expect tab.copied() == `"Lee, Eve" <e@x.io>, f@x.io`
+  expect copy_of(tab, 2) == `"Lee, Eve" <e@x.io>, f@x.io`
 }
 
 test "a spreadsheet's other columns aren't shown or copied as names" {
@@ -21,7 +20,7 @@ test "a spreadsheet's other columns aren't shown or copied as names" {
     "ann@firm.com\tAnn Lee\tOn sick leave\nBo\tChan\tSales\t52000\tbo@firm.com\nCy Day\tcy@firm.com\tReports to\tdee@firm.com"
   )
   tab.click("Copy names too")
-  expect copy_first_batch(tab)
+  expect copy_of(tab, 1)
     == `"Ann Lee" <ann@firm.com>; "Bo Chan" <bo@firm.com>; "Cy Day" <cy@firm.com>; dee@firm.com`
   expect batch(tab, 1) == ["Ann Lee", "Bo Chan", "Cy Day", "dee@firm.com"]
 }
@@ -174,7 +173,7 @@ test "someone whose copy bounced is in a batch once their typo is fixed" {
 test "after a bounce, the fix still reaches an ordinary step and the never-send list" {
   tab = open_after_bounce()
   tab.click("Subtract…")
-  tab.type(each("People in Step 3", "People never to send to"), "ann@gmial.com")
+  tab.type(each("People in Step 3", never_send_box), "ann@gmial.com")
   expect headline(tab) == "1 person in 1 batch" and batch(tab, 1) == ["cy@firm.com"]
 }
 

@@ -1,20 +1,11 @@
 import json
 import test_tabs { BrowserTab, css, open_tab }
-import ./rules/mailing { Mailing, StepDraft }
+import ./rules/mailing { Mailing }
+import ./rules/reminder { reminder }
 
 // Turns "a b" into "a@x.io, b@x.io".
 pub fn at_x(mailboxes: Str) -> Text {
   mailboxes.words().list().map(mailbox => "{mailbox}@x.io").join(", ")
-}
-
-pub fn reminder(invited: Str, replied: Str = "") -> Mailing {
-  Mailing {
-    steps: [
-      StepDraft { id: 1, operation: :add, name: "Invited", text: invited },
-      StepDraft { id: 2, operation: :subtract, name: "Replied", text: replied },
-    ],
-    limit: 3,
-  }
 }
 
 pub fn open_with(mailing: Mailing) -> BrowserTab {
@@ -54,7 +45,7 @@ pub const never_send_box = "People never to send to"
 
 // Opens a mailing whose people all fit in one batch.
 pub fn open_reminder(invited: Str, replied: Str = "", never_send: Str = "") -> BrowserTab {
-  open_with(Mailing { ..reminder(invited, replied: replied), never_send, limit: 50 })
+  open_with(Mailing { ..reminder(invited, replied: replied, never_send: never_send), limit: 50 })
 }
 
 pub fn paste_at_end(tab: BrowserTab, box: Str, clip: Str) {
@@ -67,7 +58,8 @@ pub fn start_new_mailing(tab: BrowserTab) {
   tab.click("Clear the steps")
 }
 
-pub fn copy_first_batch(tab: BrowserTab) -> Text? {
-  tab.click("Copy batch 1")
+// Presses a batch's Copy button, and returns what's on the clipboard.
+pub fn copy_of(tab: BrowserTab, number: Int) -> Text? {
+  tab.click("Copy batch {number}")
   tab.copied()
 }

@@ -1,9 +1,8 @@
 // What New mailing does with the names on Never send and on teams, as the page shows it.
 import test_tabs { css, role }
-import ./helpers {
-  copy_first_batch, open_reminder, open_with, reminder, start_new_mailing, two_anns,
-}
+import ./helpers { copy_of, open_reminder, open_with, start_new_mailing, two_anns }
 import ./rules/mailing { Mailing, TeamDraft }
+import ./rules/reminder { reminder }
 
 with test_tabs
 
@@ -12,9 +11,9 @@ test "a typo that was written into Never send keeps out the right address once i
   tab = open_reminder("Ann Lee <ann@gmial.com>; cy@firm.com", never_send: "Ann Lee")
   start_new_mailing(tab)
   tab.type("People in Invited", "ann@gmial.com; ann@gmail.com; cy@firm.com")
-  expect copy_first_batch(tab) == "ann@gmail.com; cy@firm.com"
+  expect copy_of(tab, 1) == "ann@gmail.com; cy@firm.com"
   for name in ["Review 1", "Fix gmial.com", "Batches 1"] { tab.click(name) }
-  expect copy_first_batch(tab) == "cy@firm.com"
+  expect copy_of(tab, 1) == "cy@firm.com"
 }
 
 test "a team's name is settled only if one address fits, and that can be taken back" {

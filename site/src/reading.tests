@@ -1,6 +1,6 @@
 // How pasted text is read, as the page shows and copies it.
 import test_tabs { css }
-import ./helpers { copy_first_batch, open_reminder }
+import ./helpers { copy_of, open_reminder }
 
 with test_tabs
 
@@ -9,7 +9,7 @@ test "a row's name isn't shown if its first address is damaged, or the line is a
     "Dee Park\tdee@firm\tann@firm.com\tSales\nBo Chan <bo@firm.com>\tOn leave\nCy Day; Eve Park\tcy@firm.com"
   )
   tab.click("Copy names too")
-  expect copy_first_batch(tab) == `ann@firm.com; "Bo Chan" <bo@firm.com>; cy@firm.com`
+  expect copy_of(tab, 1) == `ann@firm.com; "Bo Chan" <bo@firm.com>; cy@firm.com`
   tab.click("Review 2")
   expect tab.texts(css(".unread b")) == ["dee@firm", "Cy Day"]
 }

@@ -1,7 +1,8 @@
 import random
 import test_tabs { css, open_tab, wait }
-import ./helpers { at_x, batch, headline, open_with, reminder }
+import ./helpers { at_x, batch, headline, never_send_box, open_with, start_new_mailing }
 import ./rules/mailing { Mailing, TeamDraft }
+import ./rules/reminder { reminder }
 
 with test_tabs
 
@@ -48,8 +49,7 @@ test "Undo doesn't forget who has been copied" {
 test "undoing a new mailing brings back who had been copied" {
   tab = open_with(reminder(at_x("a b c d")))
   tab.click("Copy batch 1")
-  tab.click("New mailing")
-  tab.click("Clear the steps")
+  start_new_mailing(tab)
   tab.click("Undo")
   tab.reload()
   expect tab.texts(css(".progress")) == ["3 of 4 copied."]
@@ -73,8 +73,7 @@ test "each mailing shows just the marks that were made in it" {
       }
       // Starting a mailing and filling it in are two steps to undo.
       :start_next => {
-        tab.click("New mailing")
-        tab.click("Clear the steps")
+        start_new_mailing(tab)
         tab.type("People in Invited", at_x("a b c d"))
         at += 1
         marks.truncate(at)
@@ -99,7 +98,7 @@ test "two tabs share one mailing, and neither can undo the other's work" {
   first = open_with(reminder(at_x("a b c")))
   second = open_tab("/")
   first.type("People in Replied", at_x("a"))
-  second.type("People never to send to", at_x("b"))
+  second.type(never_send_box, at_x("b"))
   expect batch(first, 1) == ["c@x.io"] and batch(second, 1) == ["c@x.io"]
   expect first.is_disabled("Undo")
 }
@@ -116,8 +115,7 @@ test "a new mailing keeps the never-send list and the teams, but no steps or mar
   tab.click("New mailing")
   tab.click("Cancel")
   expect headline(tab) == "1 person in 1 batch"
-  tab.click("New mailing")
-  tab.click("Clear the steps")
+  start_new_mailing(tab)
   expect headline(tab) == "No batches yet"
   tab.type("People in Invited", at_x("a b c"))
   expect batch(tab, 1) == ["a@x.io", "c@x.io"] and tab.count(css(".progress")) == 0
@@ -129,22 +127,21 @@ test "clearing the example leaves nothing of it, and asks first if it's been typ
   tab.click("Start with my own lists")
   expect tab.is_visible("Everyone 0") and tab.is_focused("People in Invited")
   tab.click("Undo")
-  tab.type("People never to send to", at_x("a"))
+  tab.type(never_send_box, at_x("a"))
   tab.click("Start with my own lists")
   tab.click("Cancel")
-  expect tab.value("People never to send to") == "a@x.io"
+  expect tab.value(never_send_box) == "a@x.io"
 }
 
 test "typing over the example offers a new mailing, which keeps the never-send list and teams" {
   tab = open_tab("/")
   expect tab.is_visible("This is an example.") and not tab.is_visible("New mailing")
   tab.type("People in Invited", "ann@firm.com")
-  tab.type("People never to send to", "bo@firm.com")
-  tab.click("New mailing")
-  tab.click("Clear the steps")
+  tab.type(never_send_box, "bo@firm.com")
+  start_new_mailing(tab)
   if each(false, true) { tab.reload() }
   expect tab.texts(css(".step .found")) == ["0 addresses", "0 addresses"]
-  expect tab.value("People never to send to") == "bo@firm.com" and tab.is_visible("Teams 3")
+  expect tab.value(never_send_box) == "bo@firm.com" and tab.is_visible("Teams 3")
   expect tab.is_visible("New mailing") and not tab.is_visible("This is an example.")
 }
 
@@ -180,7 +177,7 @@ test "any change to the example's lists offers a new mailing, until it's undone"
       :step_operation => tab.type("What Replied does", "Keep only")
       :step_added => tab.click("Add…")
       :step_removed => tab.click("Remove Replied")
-      :block_typed => tab.type("People never to send to", at_x("a"))
+      :block_typed => tab.type(never_send_box, at_x("a"))
       :block_clicked => for name in ["Sam Whitlock", "Never send to this address", "Close"] {
         tab.click(name)
       }
@@ -205,7 +202,7 @@ test "the page says so if what it saved can't be read" {
 test "the page goes on working when the browser's storage is full" {
   tab = open_with(reminder(at_x("a b c")))
   tab.set_storage_full(true)
-  tab.type("People never to send to", at_x("a"))
+  tab.type(never_send_box, at_x("a"))
   tab.type("People in Replied", at_x("b"))
   expect batch(tab, 1) == ["c@x.io"]
 }

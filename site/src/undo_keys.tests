@@ -1,10 +1,10 @@
 import random
-import test_tabs { BrowserTab, css, role, wait }
+import test_tabs { BrowserTab, role, wait }
 import ./helpers {
-  copy_first_batch, never_send_box, open_reminder, open_with, paste_at_end, reminder,
-  start_new_mailing, three_invited,
+  copy_of, never_send_box, open_reminder, open_with, paste_at_end, start_new_mailing, three_invited,
 }
 import ./rules/mailing { Mailing, TeamDraft }
+import ./rules/reminder { reminder }
 
 with test_tabs
 
@@ -16,10 +16,10 @@ test "Ctrl+Z takes back the latest paste, and not an earlier one into Never send
   tab.press("ctrl+z")
   expect tab.value(never_send_box) == "ann@firm.com"
   if each(true, false) {
-    expect copy_first_batch(tab) == "bo@firm.com; cy@firm.com"
+    expect copy_of(tab, 1) == "bo@firm.com; cy@firm.com"
   } else {
     tab.press("ctrl+shift+z")
-    expect copy_first_batch(tab) == "bo@firm.com; cy@firm.com; dee@firm.com"
+    expect copy_of(tab, 1) == "bo@firm.com; cy@firm.com; dee@firm.com"
   }
 }
 
@@ -31,10 +31,10 @@ test "Ctrl+Z takes back a new mailing, and then one paste at a time" {
   tab.press("ctrl+z")
   expect tab.value(never_send_box) == "ann@firm.com"
   expect tab.value("People in Invited") == three_invited
-  expect copy_first_batch(tab) == "bo@firm.com; cy@firm.com"
+  expect copy_of(tab, 1) == "bo@firm.com; cy@firm.com"
   for clip in ["bo@firm.com", "cy@firm.com"] { paste_at_end(tab, never_send_box, clip) }
   tab.press("ctrl+z")
-  expect copy_first_batch(tab) == "cy@firm.com"
+  expect copy_of(tab, 1) == "cy@firm.com"
 }
 
 type Move =

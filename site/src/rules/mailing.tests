@@ -3,6 +3,7 @@ import ./names { read_name }
 import ./next_mailing { next_mailing }
 import ./parser { parse }
 import ./plan { Plan }
+import ./reminder { reminder }
 
 fn texts(mailing: Mailing) -> List<Text> {
   mailing.steps.map(step => step.text) + [mailing.never_send] + mailing.teams.map(team => team.text)
@@ -25,11 +26,8 @@ test "a line goes on the list that it's meant for, and on no other" {
 }
 
 test "a new mailing loses nobody on Never send, however the list ends" (pieces: List<Piece>) {
-  mailing = Mailing {
-    steps: [StepDraft { id: 1, operation: :add, text: "Ann Lee <lee@x.io>; Ann Lee <bo@x.io>" }],
-    never_send: "Lee, Ann; {text_of(pieces)}",
-  }
-
+  invited = "Ann Lee <lee@x.io>; Ann Lee <bo@x.io>"
+  mailing = reminder(invited, never_send: "Lee, Ann; {text_of(pieces)}")
   var expected = parse(mailing.never_send)
   for blocked in Plan.of(mailing).never_send { _ = expected.addresses.get_or_insert(blocked, "") }
   expect parse(next_mailing(mailing).never_send) == expected

@@ -3,6 +3,7 @@ import ./mailing { Mailing, StepDraft, TeamDraft }
 import ./next_mailing { next_mailing }
 import ./parser { parse }
 import ./plan { Plan }
+import ./reminder { reminder }
 import ./roster
 import ./selection { Operation }
 
@@ -86,7 +87,7 @@ fn fixes_for(fixed: [Mailbox]) -> Corrections {
   corrections
 }
 
-// Says who's on a list, in order, straight from the ticket's words.
+// Says who's on a list, in order, straight from README.md's rules for names.
 fn PlainList.people(self, all: [PlainList], fixed: [Mailbox]) -> List<Email> {
   var people = List<Email>()
   for entry in @entries + @given().map(typed => Entry.bare(typed)) {
@@ -171,13 +172,9 @@ fn remaining(mailing: Mailing) -> Text {
   Plan.of(mailing).remaining.map(member => Text(member.local_part)).join(" ")
 }
 
-fn adding(text: Str, take never_send: Text = "") -> Mailing {
-  Mailing { steps: [StepDraft { id: 1, operation: :add, text }], never_send }
-}
-
 test "a name is added at its own place in the list" {
-  var mailing = adding("a@x.io; Bo Chan; c@x.io; Di Ng")
-  mailing.teams = [TeamDraft { id: 2, text: "Di Ng <d@x.io>, Bo Chan <b@x.io>" }]
+  var mailing = reminder("a@x.io; Bo Chan; c@x.io; Di Ng")
+  mailing.teams = [TeamDraft { id: 3, text: "Di Ng <d@x.io>, Bo Chan <b@x.io>" }]
   expect remaining(mailing) == "a b c d"
 }
 
@@ -186,20 +183,20 @@ test "an answer that was saved before notes and rows were read still settles its
     ("Ann Lee (Sales)", "Ann Lee Sales"),
     ("Ann Lee\tRequired Attendee\tNone", "Ann Lee Required Attendee None"),
   )
-  var mailing = adding("Ann Lee <a@x.io>, b@x.io", never_send: "{text}\nb@x.io")
+  var mailing = reminder("Ann Lee <a@x.io>, b@x.io", never_send: "{text}\nb@x.io")
   expect remaining(mailing) == ""
   mailing.answers = [SavedAnswer { list: :never_send, text: former, address: address("b@x.io") }]
   expect remaining(mailing) == "a"
 }
 
 test "someone who's only known by a fixed typo among the copied can be matched, and is listed" {
-  var mailing = adding("Ann Lee")
+  var mailing = reminder("Ann Lee")
   mailing.subtract_copied("Ann Lee <ann@gmial.com>")
   mailing.corrections.accept(address("ann@gmial.com"), address("ann@gmail.com"))
   plan = Plan.of(mailing)
   everyone = roster.directory(plan)
   expect plan.batches == [[address("ann@gmail.com")]] and everyone.keys() == plan.batches[0]
-  expect roster.lists_with(plan, address("ann@gmail.com")) == ["Step 1"]
+  expect roster.lists_with(plan, address("ann@gmail.com")) == ["Invited"]
   expect roster.search(plan, everyone, "lee") == plan.batches[0]
 }
 
@@ -209,9 +206,12 @@ test "a new mailing's lists keep those who were written or matched there, and ga
 ) {
   longest = each(2, 4, 100)
   step = PlainList { id: :step(1), entries: invited.first_items(longest).list() }
-  team = PlainList { id: :team(2), entries: listed.first_items(longest).list() }
+  team = PlainList { id: :team(3), entries: listed.first_items(longest).list() }
   text = team.text()
-  mailing = Mailing { ..adding(step.text(), never_send: text), teams: [TeamDraft { id: 2, text }] }
+  mailing = Mailing {
+    ..reminder(step.text(), never_send: text),
+    teams: [TeamDraft { id: 3, text }],
+  }
 
   // With no answers saved, the addresses that were given are just addresses on the list.
   unanswered = team.entries.map(entry => if entry is :alone(called, form, _) {
@@ -241,7 +241,7 @@ test "a new mailing lets in nobody whom Never send kept out, or would have kept 
 
   // An answer is still saved after its address has been deleted from the list.
   first = Mailing {
-    ..adding("", never_send: blocked.text()),
+    ..reminder("", never_send: blocked.text()),
     answers: blocked.answers() + PlainList { id: :never_send, entries: deleted }.answers(),
     corrections: fixes_for(fixed),
   }

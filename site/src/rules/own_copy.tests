@@ -1,10 +1,9 @@
 import ./helpers { Somebody, address, person }
-import ./mailing { Mailing, StepDraft, TeamDraft }
+import ./mailing { Mailing, TeamDraft }
 import ./plan { Plan }
+import ./reminder { reminder }
 
-fn invite(invited: Str, copy_to: Str = "pat@x.io") -> Mailing {
-  Mailing { steps: [StepDraft { id: 1, operation: :add, text: invited }], limit: 3, copy_to }
-}
+const pat = "pat@x.io"
 
 // Returns everyone that each message goes to.
 fn messages(mailing: Mailing) -> List<List<Email>> {
@@ -16,32 +15,35 @@ fn messages(mailing: Mailing) -> List<List<Email>> {
   })
 }
 
-fn mailed(mailing: Mailing) -> List<Text> {
+// Returns each message as its addresses, with spaces between.
+fn to_lines(mailing: Mailing) -> List<Text> {
   messages(mailing).map(message => message.map(to => Text("{to}")).join(" "))
 }
 
-expect mailed(invite("")) == []
+expect to_lines(reminder("", copy_to: pat)) == []
 
 test "case and spaces around the address don't matter" {
   typed = each("pat@x.io", " PAT@X.io ", "\tpat@x.io\u{a0}")
-  expect mailed(invite("a@x.io", copy_to: typed)) == ["a@x.io pat@x.io"]
+  expect to_lines(reminder("a@x.io", copy_to: typed)) == ["a@x.io pat@x.io"]
 }
 
 test "blank, or anything but one plain address, adds no copy and takes no place" {
   typed =
     each("", " \u{a0}", "pat@", "pat", "pat@x", "pat@x.io; b@x.io", "Pat <pat@x.io>", "p@x.io,")
-  mailing = invite("a@x.io b@x.io c@x.io", copy_to: typed)
-  expect mailed(mailing) == ["a@x.io b@x.io c@x.io"]
+  mailing = reminder("a@x.io b@x.io c@x.io", copy_to: typed)
+  expect to_lines(mailing) == ["a@x.io b@x.io c@x.io"]
   expect Plan.of(mailing).own_copy == if typed.has('p') { :unreadable } else { :unwanted }
 }
 
 test "the copy counts toward the limit" {
-  expect mailed(invite("a@x.io b@x.io c@x.io")) == ["a@x.io b@x.io pat@x.io", "c@x.io pat@x.io"]
-  expect mailed(Mailing { ..invite("a@x.io b@x.io"), limit: 1 }) == ["a@x.io", "b@x.io"]
+  expect to_lines(reminder("a@x.io b@x.io c@x.io", copy_to: pat))
+    == ["a@x.io b@x.io pat@x.io", "c@x.io pat@x.io"]
+  expect to_lines(Mailing { ..reminder("a@x.io b@x.io", copy_to: pat), limit: 1 })
+    == ["a@x.io", "b@x.io"]
 }
 
 test "an address on Never send gets no copy, as typed, as corrected or by name" {
-  var mailing = invite("a@x.io; Pat Ng <pat@x.oi>")
+  var mailing = reminder("a@x.io; Pat Ng <pat@x.oi>", copy_to: pat)
   mailing.corrections.accept(address("pat@x.oi"), address("pat@x.io"))
   (mailing.never_send, mailing.copy_to) = each(
     ("PAT@x.io", "pat@x.io"),
@@ -49,20 +51,20 @@ test "an address on Never send gets no copy, as typed, as corrected or by name" 
     ("pat@x.oi", "pat@x.oi"),
     ("Ng, Pat", "pat@x.io"),
   )
-  expect mailed(mailing) == ["a@x.io"] and Plan.of(mailing).own_copy is :blocked(_)
+  expect to_lines(mailing) == ["a@x.io"] and Plan.of(mailing).own_copy is :blocked(_)
 }
 
 test "a fix doesn't change the copy's address" {
-  var mailing = invite("pat@x.oi", copy_to: "pat@x.oi")
+  var mailing = reminder("pat@x.oi", copy_to: "pat@x.oi")
   mailing.corrections.accept(address("pat@x.oi"), address("pat@x.io"))
-  expect mailed(mailing) == ["pat@x.io pat@x.oi"]
+  expect to_lines(mailing) == ["pat@x.io pat@x.oi"]
 }
 
 test "someone who's still in is mailed once, and gets every batch once they're subtracted" {
-  var mailing = invite("a@x.io pat@x.io b@x.io c@x.io")
-  expect mailed(mailing) == ["a@x.io pat@x.io b@x.io", "c@x.io"]
-  mailing.steps.push(StepDraft { id: 2, operation: :subtract, text: "pat@x.io" })
-  expect mailed(mailing) == ["a@x.io b@x.io pat@x.io", "c@x.io pat@x.io"]
+  var mailing = reminder("a@x.io pat@x.io b@x.io c@x.io", copy_to: pat)
+  expect to_lines(mailing) == ["a@x.io pat@x.io b@x.io", "c@x.io"]
+  mailing.steps[1].text = pat
+  expect to_lines(mailing) == ["a@x.io b@x.io pat@x.io", "c@x.io pat@x.io"]
 }
 
 type SmallLimit = Int where 1 <= it <= 5
@@ -78,9 +80,9 @@ test "whoever asks for a copy, the mailing's rules hold of the messages that go 
   limit: SmallLimit,
 ) {
   plain = Mailing {
-    ..invite(as_text(invited), copy_to: ""),
+    ..reminder(as_text(invited)),
     never_send: as_text(blocked),
-    teams: [TeamDraft { id: 2, text: as_text(team) }],
+    teams: [TeamDraft { id: 3, text: as_text(team) }],
     limit,
   }
 

@@ -1,17 +1,8 @@
 import ./helpers { Somebody, address, people, person }
 import ./mailing { StepDraft, TeamDraft }
 import ./output { Style }
+import ./reminder { reminder }
 import ./selection { Operation }
-
-fn invite(invited: Str, replied: Str = "", never_send: Str = "") -> Mailing {
-  Mailing {
-    steps: [
-      StepDraft { id: 1, operation: :add, text: invited },
-      StepDraft { id: 2, operation: :subtract, text: replied },
-    ],
-    never_send,
-  }
-}
 
 fn batches(mailing: Mailing) -> List<Text> {
   Plan.of(mailing).batches.map(batch => batch.map(member => Text("{member}")).join(" "))
@@ -25,24 +16,24 @@ fn with_typo_fixed(take mailing: Mailing) -> Mailing {
 expect batches(Mailing {}) == []
 
 test "lists match however their addresses are written" {
-  mailing = invite("a@x.io, b@x.io, c@x.io", replied: "Al <A@X.io>", never_send: "'C@x.io'")
+  mailing = reminder("a@x.io, b@x.io, c@x.io", replied: "Al <A@X.io>", never_send: "'C@x.io'")
   expect batches(mailing) == ["b@x.io"]
 }
 
 test "a corrected address is merged with, and subtracted by, its right spelling" {
-  expect batches(with_typo_fixed(invite("a@gmial.com a@gmail.com"))) == ["a@gmail.com"]
-  expect batches(with_typo_fixed(invite("a@gmial.com", replied: "a@gmail.com"))) == []
-  expect batches(with_typo_fixed(invite("a@gmail.com", replied: "a@gmial.com"))) == []
+  expect batches(with_typo_fixed(reminder("a@gmial.com a@gmail.com"))) == ["a@gmail.com"]
+  expect batches(with_typo_fixed(reminder("a@gmial.com", replied: "a@gmail.com"))) == []
+  expect batches(with_typo_fixed(reminder("a@gmail.com", replied: "a@gmial.com"))) == []
 }
 
 test "a correction can't get anyone past the never-send list" {
   mailing =
-    invite(each("a@gmial.com", "a@gmail.com"), never_send: each("a@gmial.com", "a@gmail.com"))
+    reminder(each("a@gmial.com", "a@gmail.com"), never_send: each("a@gmial.com", "a@gmail.com"))
   expect batches(with_typo_fixed(mailing)) == []
 }
 
 test "only the members who remain count toward a team's size" {
-  var mailing = invite("a@x.io b@x.io c@x.io d@x.io", replied: "d@x.io")
+  var mailing = reminder("a@x.io b@x.io c@x.io d@x.io", replied: "d@x.io")
   mailing.teams = [TeamDraft { id: 3, text: "b@x.io c@x.io d@x.io stranger@x.io" }]
   mailing.limit = 2
   expect batches(mailing) == ["b@x.io c@x.io", "a@x.io"]
@@ -103,7 +94,7 @@ test "subtracting the copied takes out just them, whatever is fixed before or af
   picked: List<Somebody>,
   fixed_after: List<(Somebody, Somebody)>,
 ) {
-  var whole = invite(invited.map(who => Text("{person(who)}")).join(", "))
+  var whole = reminder(invited.map(who => Text("{person(who)}")).join(", "))
   for (wrong, right) in fixed_before { whole.corrections.accept(person(wrong), person(right)) }
   copied = Plan.of(whole).remaining.intersection(people(picked))
   var rest = copy whole

@@ -1,6 +1,7 @@
 import test_tabs { BrowserTab, css }
-import ../helpers { at_x, headline, open_with, reminder }
+import ../helpers { at_x, copy_of, headline, open_with }
 import ../rules/mailing { Mailing }
+import ../rules/reminder { reminder }
 
 with test_tabs
 
@@ -32,8 +33,7 @@ test "a long mailing's batches are in pages, and copying them all reaches everyo
   var copies = List<Text>()
   for number in 1..=13 {
     if number == 13 { tab.click("Page 2") }
-    tab.click("Copy batch {number}")
-    copies.push(tab.copied() else "")
+    copies.push(copy_of(tab, number) else "")
   }
 
   expect copies.join("; ") == everyone.join("; ")

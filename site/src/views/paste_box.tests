@@ -1,7 +1,6 @@
 import test_tabs { css }
-import ../helpers {
-  copy_first_batch, never_send_box, open_reminder, open_with, reminder, three_invited,
-}
+import ../helpers { copy_of, never_send_box, open_reminder, open_with, three_invited }
+import ../rules/reminder { reminder }
 
 with test_tabs
 
@@ -16,8 +15,8 @@ test "a paste that follows lines from Windows doesn't cut an address in two" {
 
 test "a name that's pasted after a blocked address doesn't unblock it" {
   tab = open_with(reminder("ann@firm.com, cy@firm.com"))
-  tab.paste("People never to send to", "ann@firm.com")
-  tab.paste("People never to send to", "Bo Ek")
+  tab.paste(never_send_box, "ann@firm.com")
+  tab.paste(never_send_box, "Bo Ek")
   expect tab.texts(css(".person")) == ["cy@firm.com"]
   expect tab.texts(css(".never-send .found")) == ["1 address · 1 not read"]
 }
@@ -50,7 +49,7 @@ test "a second paste into Never send doesn't run into the first" {
   )
   tab = open_reminder(three_invited)
   for clip in [first, second] { tab.paste(never_send_box, clip) }
-  expect copy_first_batch(tab) == "cy@firm.com"
+  expect copy_of(tab, 1) == "cy@firm.com"
   expect tab.value(never_send_box) == "{first}\n{second}"
 }
 
@@ -66,8 +65,8 @@ test "a paste over the whole list gets no line break, and one Ctrl+Z takes it ba
   tab.press_in(never_send_box, "ctrl+a")
   tab.paste(never_send_box, "Bo Chan\tLeft in June")
   expect tab.value(never_send_box) == "Bo Chan\tLeft in June"
-  expect copy_first_batch(tab) == "ann@firm.com; cy@firm.com"
+  expect copy_of(tab, 1) == "ann@firm.com; cy@firm.com"
   tab.press_in(never_send_box, "ctrl+z")
   expect tab.value(never_send_box) == "Ann Lee"
-  expect copy_first_batch(tab) == "bo@firm.com; cy@firm.com"
+  expect copy_of(tab, 1) == "bo@firm.com; cy@firm.com"
 }

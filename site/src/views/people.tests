@@ -1,6 +1,7 @@
 import test_tabs { css }
-import ../helpers { at_x, open_with, reminder }
+import ../helpers { at_x, open_with }
 import ../rules/mailing { Mailing }
+import ../rules/reminder { reminder }
 
 with test_tabs
 

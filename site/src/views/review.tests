@@ -1,10 +1,10 @@
 import email { Email }
 import test_tabs { css }
 import ../helpers {
-  at_x, batch, copy_first_batch, headline, never_send_box, open_reminder, open_with, reminder,
-  three_invited,
+  at_x, batch, copy_of, headline, never_send_box, open_reminder, open_with, three_invited,
 }
 import ../rules/mailing { Mailing, SavedAnswer, TeamDraft }
+import ../rules/reminder { reminder }
 
 with test_tabs
 
@@ -61,9 +61,9 @@ test "a damaged address is asked about again once the address that was given for
   tab.press("enter")
   expect tab.is_visible("There’s nothing to review.")
   tab.click("Batches 1")
-  expect copy_first_batch(tab) == "ann@firm.com; cy@firm.com"
+  expect copy_of(tab, 1) == "ann@firm.com; cy@firm.com"
   tab.type(never_send_box, "bo@firm")
-  expect copy_first_batch(tab) == "ann@firm.com; bo@firm.com; cy@firm.com"
+  expect copy_of(tab, 1) == "ann@firm.com; bo@firm.com; cy@firm.com"
   tab.click("Review 1")
   expect tab.texts(css(".unread p")) == ["bo@firm isn’t a valid address", "On Never send"]
 }

@@ -1,6 +1,7 @@
 import test_tabs { css }
-import ../helpers { at_x, batch, headline, open_with, reminder }
+import ../helpers { at_x, batch, headline, never_send_box, open_with }
 import ../rules/mailing { Mailing }
+import ../rules/reminder { reminder }
 
 with test_tabs
 
@@ -16,7 +17,7 @@ test "stacked steps give batches, and are still there after a reload" {
   tab.click("Keep only…")
   expect tab.is_visible("This list is empty, so it keeps nobody.")
   tab.type("People in Step 3", at_x("a b c d"))
-  tab.type("People never to send to", at_x("c"))
+  tab.type(never_send_box, at_x("c"))
   tab.reload()
   expect tab.texts(css(".found"))
     == ["5 addresses · 1 repeat merged · 1 not read", "2 addresses", "4 addresses", "1 address"]

@@ -1,6 +1,7 @@
 import test_tabs { css, role }
-import ../helpers { at_x, batch, open_with, reminder }
-import ../rules/mailing { Mailing }
+import ../helpers { at_x, batch, open_with }
+import ../rules/mailing { Mailing, TeamDraft }
+import ../rules/reminder { reminder }
 
 with test_tabs
 

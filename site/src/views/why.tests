@@ -1,6 +1,7 @@
 import test_tabs { css }
-import ../helpers { at_x, batch, open_with, reminder }
+import ../helpers { at_x, batch, never_send_box, open_with }
 import ../rules/mailing { Mailing, TeamDraft }
+import ../rules/reminder { reminder }
 
 with test_tabs
 
@@ -42,7 +43,7 @@ test "someone in a batch can be asked about, and put on the never-send list" {
   expect tab.texts(css(".answer > *")) == ["Left out", "On the never-send list"]
   expect tab.texts(css(".trail .badge")) == ["In", "Still in", "Out"]
   tab.click("Close")
-  expect batch(tab, 2) == ["d@x.io"] and tab.value("People never to send to") == "z@x.io\ne@x.io"
+  expect batch(tab, 2) == ["d@x.io"] and tab.value(never_send_box) == "z@x.io\ne@x.io"
 }
 
 test "asking about a typo that's been fixed explains the right address" {
