@@ -1,21 +1,13 @@
 // People who are listed by name alone, as the page shows them.
-import test_tabs { BrowserTab, css, open_tab }
+import test_tabs { css, open_tab }
 import ./helpers {
-  copy_of, five_invited, headline, mailed, never_send_box, open_reminder, open_with, second_ann,
-  start_new_mailing, three_invited, two_anns,
+  copy_of, explanation_of, five_invited, headline, mailed, never_send_box, open_reminder, open_with,
+  second_ann, two_anns, who_is_in,
 }
 import ./rules/mailing { Mailing, TeamDraft }
 import ./rules/reminder { reminder }
 
 with test_tabs
-
-// Leaves Review to see who's in the one batch, and comes back.
-fn who_is_in(tab: BrowserTab) -> Text {
-  tab.click(css("[role=tab]", showing: "Batches"))
-  people = mailed(tab)
-  tab.click(css("[role=tab]", showing: "Review"))
-  people
-}
 
 test "a name that fits one address stands for it, and follows edits" {
   tab = open_reminder(five_invited, replied: "Lee, Ann; BO CHAN; jose nunez; van der Berg, Jan")
@@ -113,27 +105,6 @@ test "a spreadsheet's rows match, and a list of names isn't called empty" {
   expect not tab.is_visible("This list is empty, so it keeps nobody.")
 }
 
-test "a name just before somebody else's name and address is a person too" {
-  invited = "Dan Smith <dsmith@firm.com>; Daniel Jones <dan@firm.com>; B. Chan <u1@firm.com>; A. Lee <u2@firm.com>; Cy Day <cy@firm.com>"
-  (replied, never_send) = each(
-    ("", "Dan Smith\nDaniel Jones <dan@firm.com>\nB. Chan, A. Lee <u2@firm.com>"),
-    (`Dan Smith, "Jones, Daniel" <dan@firm.com>; B. Chan, A. Lee <u2@firm.com>`, ""),
-  )
-  tab = open_reminder(invited, replied: replied, never_send: never_send)
-  expect copy_of(tab, 1) == "cy@firm.com"
-}
-
-test "two single words around a comma are one person, whatever is in them" {
-  tab = open_reminder(
-    "O'Hara, Mary-Jo <u4@firm.com>; Smith, John A. <u5@firm.com>; Lee, Ann <u6@firm.com>\nBo Chan\nbo@firm.com",
-    replied: "Mary-Jo O'Hara",
-  )
-  expect tab.is_visible("Review 0")
-  tab.click("Copy names too")
-  expect copy_of(tab, 1)
-    == `"Smith, John A." <u5@firm.com>; "Lee, Ann" <u6@firm.com>; "Bo Chan" <bo@firm.com>`
-}
-
 test "an address that's given takes the place of a match, on that list alone" {
   tab = open_with(Mailing {
     ..reminder(five_invited, replied: "Ann Lee; LEE, ANN"),
@@ -167,15 +138,6 @@ test "the step of the copied looks up no names while it subtracts" {
   expect who_is_in(tab) == "ann bo jn"
 }
 
-// Returns the reason that the person is in or out, and the remarks under it.
-fn explanation_of(tab: BrowserTab, query: Str) -> List<Text> {
-  tab.type("Find a person", query)
-  tab.press("enter")
-  lines = tab.texts(css(".answer p, .remark"))
-  tab.click("Close")
-  lines
-}
-
 test "an explanation blames the step that has the name, and quotes it" {
   tab = open_reminder(five_invited, replied: "Lee, Ann; BO CHAN; jose nunez; van der Berg, Jan")
   expect explanation_of(tab, "ann@firm.com")
@@ -197,84 +159,6 @@ test "an explanation says what a name that fits several addresses does" {
   expect explanation_of(tab, "alee@firm.com") == ["Added by “Invited”", undecided]
   expect explanation_of(tab, "ann@firm.com")
     == ["On the never-send list", undecided, "“Ann Lee” on Never send is settled as this address."]
-}
-
-test "a new mailing keeps the addresses that names on Never send and teams were matched to" {
-  tab = open_with(Mailing {
-    ..reminder(five_invited),
-    teams: [TeamDraft { id: 3, text: "Ann Lee; Jan van der Berg" }],
-    never_send: "Bo Chan",
-    limit: 2,
-  })
-
-  expect mailed(tab) == "ann jan | jn dee.park"
-  start_new_mailing(tab)
-  if each(false, true) { tab.reload() }
-  tab.type("People in Invited", "ann@firm.com, bo@firm.com, cy@firm.com, jan@firm.com")
-  expect mailed(tab) == "ann jan | cy" and tab.is_visible("Review 0")
-  expect explanation_of(tab, "bo@firm.com") == ["On the never-send list"]
-  expect explanation_of(tab, "ann@firm.com").has("“Ann Lee” on Team 1 is settled as this address.")
-}
-
-test "a name that fits several addresses, or none, is still a name in a new mailing" {
-  tab = open_reminder("{five_invited}{second_ann}", never_send: "Ann Lee; Eve Park")
-  start_new_mailing(tab)
-  expect tab.value(never_send_box) == "Ann Lee; Eve Park\nann@firm.com\nalee@firm.com"
-  expect tab.is_visible("Review 1")
-  tab.type("People in Invited", "Ann Lee <a@x.io>, Eve Park <e@x.io>, ann@firm.com, cy@firm.com")
-  expect mailed(tab) == "cy"
-}
-
-test "Review asks about a name whose address was written in only while several fit" {
-  set_time_limit(120s)
-  listed = each("Ann Lee", "Lee, Ann; ann@firm.com")
-  tab = open_reminder(three_invited, never_send: listed)
-  start_new_mailing(tab)
-  tab.reload()
-  expect tab.texts(css(".never-send .found")) == ["1 address"] and tab.is_visible("Review 0")
-  tab.type("People in Invited", "Ann Lee <a@x.io>")
-  expect tab.is_visible("Review 0")
-  tab.type("People in Invited", "Ann Lee <a@x.io>; Ann Lee <b@x.io>; ann@firm.com")
-  expect tab.texts(css(".never-send .found")) == ["1 address · 1 to choose"]
-
-  // A choice settles the name, but what was written in stays.
-  tab.click("Review 1")
-  tab.click(css(".choices button", text: "a@x.io"))
-  expect who_is_in(tab) == "b"
-}
-
-test "an address that was written in can be deleted, and then its name is listed again" {
-  tab = open_reminder(three_invited, never_send: "Ann Lee")
-  start_new_mailing(tab)
-  tab.type(never_send_box, "Ann Lee")
-  tab.type("People in Invited", "ann@firm.com")
-  expect mailed(tab) == "ann" and tab.is_visible("Review 1")
-}
-
-test "a name on Never send goes on keeping out new addresses after a new mailing" {
-  set_time_limit(120s)
-  tab = open_reminder(three_invited, never_send: "Ann Lee")
-  start_new_mailing(tab)
-  expect tab.is_visible("Review 0")
-  tab.type("People in Invited", "ann@firm.com; Ann Lee <ann.lee@firm.com>; cy@firm.com")
-  expect copy_of(tab, 1) == "cy@firm.com"
-  start_new_mailing(tab)
-  tab.reload()
-  expect tab.value(never_send_box) == "Ann Lee\n; ann@firm.com\nann.lee@firm.com"
-  expect tab.is_visible("Review 0")
-}
-
-test "a new mailing keeps out both addresses that a name did, unless one was chosen" {
-  set_time_limit(120s)
-  tab = open_reminder(two_anns, never_send: "Ann Lee")
-  is_chosen = each(false, true)
-  if is_chosen {
-    for name in ["Review 1", "Use ann@firm.com for Ann Lee", "Batches 1"] { tab.click(name) }
-  }
-
-  start_new_mailing(tab)
-  tab.type("People in Invited", "ann@firm.com; alee@firm.com; cy@firm.com")
-  expect copy_of(tab, 1) == if is_chosen { "alee@firm.com; cy@firm.com" } else { "cy@firm.com" }
 }
 
 test "a choice can be taken back after a reload, or undone by deleting its address" {

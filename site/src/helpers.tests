@@ -63,3 +63,20 @@ pub fn copy_of(tab: BrowserTab, number: Int) -> Text? {
   tab.click("Copy batch {number}")
   tab.copied()
 }
+
+// Leaves Review to see who's in the one batch, and comes back.
+pub fn who_is_in(tab: BrowserTab) -> Text {
+  tab.click(css("[role=tab]", showing: "Batches"))
+  people = mailed(tab)
+  tab.click(css("[role=tab]", showing: "Review"))
+  people
+}
+
+// Returns the reason that the person is in or out, and the remarks under it.
+pub fn explanation_of(tab: BrowserTab, query: Str) -> List<Text> {
+  tab.type("Find a person", query)
+  tab.press("enter")
+  lines = tab.texts(css(".answer p, .remark"))
+  tab.click("Close")
+  lines
+}

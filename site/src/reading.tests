@@ -19,3 +19,24 @@ test "Review lists names and damaged addresses once each, in the order they came
   tab.click("Review 5")
   expect tab.texts(css(".unread b")) == ["Al Ng", "bo@firm", "Cy Day", "di@firm.com", "Eve Park"]
 }
+
+test "a name just before somebody else's name and address is a person too" {
+  invited = "Dan Smith <dsmith@firm.com>; Daniel Jones <dan@firm.com>; B. Chan <u1@firm.com>; A. Lee <u2@firm.com>; Cy Day <cy@firm.com>"
+  (replied, never_send) = each(
+    ("", "Dan Smith\nDaniel Jones <dan@firm.com>\nB. Chan, A. Lee <u2@firm.com>"),
+    (`Dan Smith, "Jones, Daniel" <dan@firm.com>; B. Chan, A. Lee <u2@firm.com>`, ""),
+  )
+  tab = open_reminder(invited, replied: replied, never_send: never_send)
+  expect copy_of(tab, 1) == "cy@firm.com"
+}
+
+test "two single words around a comma are one person, whatever is in them" {
+  tab = open_reminder(
+    "O'Hara, Mary-Jo <u4@firm.com>; Smith, John A. <u5@firm.com>; Lee, Ann <u6@firm.com>\nBo Chan\nbo@firm.com",
+    replied: "Mary-Jo O'Hara",
+  )
+  expect tab.is_visible("Review 0")
+  tab.click("Copy names too")
+  expect copy_of(tab, 1)
+    == `"Smith, John A." <u5@firm.com>; "Lee, Ann" <u6@firm.com>; "Bo Chan" <bo@firm.com>`
+}

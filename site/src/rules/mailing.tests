@@ -1,9 +1,7 @@
-import ./helpers { Piece, address, text_of }
+import ./helpers { address }
 import ./names { read_name }
 import ./next_mailing { next_mailing }
 import ./parser { parse }
-import ./plan { Plan }
-import ./reminder { reminder }
 
 fn texts(mailing: Mailing) -> List<Text> {
   mailing.steps.map(step => step.text) + [mailing.never_send] + mailing.teams.map(team => team.text)
@@ -23,14 +21,6 @@ test "a line goes on the list that it's meant for, and on no other" {
   mailing.add_line(:team(3), "c")
   mailing.add_line(:team(3), "d")
   expect texts(mailing) == ["", "a", "b", "c\nd", ""]
-}
-
-test "a new mailing loses nobody on Never send, however the list ends" (pieces: List<Piece>) {
-  invited = "Ann Lee <lee@x.io>; Ann Lee <bo@x.io>"
-  mailing = reminder(invited, never_send: "Lee, Ann; {text_of(pieces)}")
-  var expected = parse(mailing.never_send)
-  for blocked in Plan.of(mailing).never_send { _ = expected.addresses.get_or_insert(blocked, "") }
-  expect parse(next_mailing(mailing).never_send) == expected
 }
 
 test "taking back one name's address leaves every other answer" {

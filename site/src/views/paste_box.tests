@@ -1,8 +1,16 @@
 import test_tabs { css }
-import ../helpers { copy_of, never_send_box, open_reminder, open_with, three_invited }
+import ../helpers { batch, copy_of, never_send_box, open_reminder, open_with, three_invited }
 import ../rules/reminder { reminder }
 
 with test_tabs
+
+test "two pastes in a row don't run together into a wrong address" {
+  tab = open_with(reminder(""))
+  tab.paste("People in Invited", "Zoë a@x.io")
+  tab.paste("People in Invited", "Bo <b@x.io>")
+  expect tab.value("People in Invited") == "Zoë a@x.io\nBo <b@x.io>"
+  expect batch(tab, 1) == ["Zoë", "Bo"]
+}
 
 test "a paste that follows lines from Windows doesn't cut an address in two" {
   tab = open_with(reminder(""))

@@ -41,11 +41,3 @@ test "a step can change what it does, or be removed" {
   tab.click("Remove Replied")
   expect batch(tab, 1) == ["a@x.io", "b@x.io", "c@x.io"]
 }
-
-test "two pastes in a row don't run together into a wrong address" {
-  tab = open_with(reminder(""))
-  tab.paste("People in Invited", "Zoë a@x.io")
-  tab.paste("People in Invited", "Bo <b@x.io>")
-  expect tab.value("People in Invited") == "Zoë a@x.io\nBo <b@x.io>"
-  expect batch(tab, 1) == ["Zoë", "Bo"]
-}
