@@ -20,6 +20,11 @@ test "Review lists names and damaged addresses once each, in the order they came
   expect tab.texts(css(".unread b")) == ["Al Ng", "bo@firm", "Cy Day", "di@firm.com", "Eve Park"]
 }
 
+test "a damaged address isn't listed after a name that has the very same text" {
+  tab = open_reminder(`"a b@x" <c@x.io>`, replied: "\"a b@x\" <\tSales\n<a b@x>")
+  expect tab.is_visible("Review 0")
+}
+
 test "a name just before somebody else's name and address is a person too" {
   invited = "Dan Smith <dsmith@firm.com>; Daniel Jones <dan@firm.com>; B. Chan <u1@firm.com>; A. Lee <u2@firm.com>; Cy Day <cy@firm.com>"
   (replied, never_send) = each(

@@ -14,7 +14,8 @@ pub fn recipients(text: Str) -> List<Text> {
   parse(text).addresses.map((address, name) => "{name}|{address}")
 }
 
-// Returns each piece that gave no address, in order, and a lone name once for each mention.
+// Returns each piece that gave no address, as often as it came. Those that Review can list are in
+// order.
 pub fn leftovers(text: Str) -> List<Text> {
   pasted = parse(text)
   var found =
@@ -23,7 +24,7 @@ pub fn leftovers(text: Str) -> List<Text> {
     found.grow_by(lone.mentions, (lone.order, "no_address: {lone.text}"))
   }
 
-  found.sorted().map(piece => piece.1)
+  found.sorted_by(piece => piece.0 else Int.max_value()).map(piece => piece.1)
 }
 
 // The ways that an address can be written.

@@ -91,7 +91,7 @@ fn ListReader.add_damaged(edit self, text: Str, words: Phrase, rest: [Token], ed
   if is_same_person(@waiting, @follows_comma, words, text.cut('@').0, rest) { @waiting = Phrase {} }
   @report_waiting(edit pasted)
   @label = Phrase {}
-  pasted.add_damaged(text)
+  pasted.add_unreadable(text, :bad_address)
 }
 
 fn ListReader.end_field(edit self, words: Phrase, edit pasted: Pasted) {

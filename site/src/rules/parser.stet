@@ -56,7 +56,7 @@ fn read_row(tokens: [Token], cells: [[Token]], edit pasted: Pasted) {
 
     match stretch.end {
       some(:address(address)) => pasted.add_address(address)
-      some(:bad_address(text)) => pasted.add_damaged(text)
+      some(:bad_address(text)) => pasted.add_unreadable(text, :bad_address)
       else => {}
     }
   }

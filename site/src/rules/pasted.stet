@@ -9,8 +9,10 @@ pub table Problem | advice: Str {
   not_a_recipient | "was skipped, as it’s part of a name or a subject"
 }
 
-// A damaged or skipped address. Review lists these among the lone names, by their `order`.
-pub data Unreadable { text: Text, problem: Problem, order: Int }
+// A damaged or skipped address. Review lists these among the lone names, by their `order`. An
+// answer is saved by its text, so a piece whose text has come before has no order, and isn't
+// listed.
+pub data Unreadable { text: Text, problem: Problem, order: Int? }
 
 // An address, and a name that it came with.
 pub data Naming { name: Name, address: Email }
@@ -18,7 +20,7 @@ pub data Naming { name: Name, address: Email }
 // A name that came with no address, as it was first written. `former` is how Review listed it
 // before names were matched, with a note or a row's other cells run in, and is only for
 // answers.stet.
-pub data LoneName { text: Text, addresses_before: Int, order: Int, mentions: Int, former: Name }
+pub data LoneName { text: Text, addresses_before: Int, order: Int?, mentions: Int, former: Name }
 
 // `addresses` has each once, in the order it came, with the name to show or "".
 pub data Pasted {
@@ -27,6 +29,8 @@ pub data Pasted {
   lone_names: Map<Name, LoneName> = Map(),
   unreadable: List<Unreadable> = [],
   repeats: Int = 0,
+  // Only `next_order` uses this, to notice a text that has come before.
+  seen: Set<Text> = Set(),
 }
 
 // Counts the pieces of the text that gave no address, with every mention of a lone name.
@@ -54,7 +58,7 @@ pub fn Pasted.show_names(edit self, names: [(Email, Text)]) {
 }
 
 pub fn Pasted.add_lone_name(edit self, text: Str, former: Str) {
-  name = read_name(text)
+  (name, order) = (read_name(text), @next_order(text))
   if edit @lone_names.get(name) is some(known) {
     known.mentions += 1
     return
@@ -63,27 +67,26 @@ pub fn Pasted.add_lone_name(edit self, text: Str, former: Str) {
   @lone_names[name] = LoneName {
     text,
     addresses_before: @addresses.size,
-    order: @next_order(),
+    order,
     mentions: 1,
     former: if former == text { name } else { read_name(former) },
   }
 }
 
-pub fn Pasted.add_damaged(edit self, text: Str) {
-  @unreadable.push(Unreadable { text, problem: :bad_address, order: @next_order() })
+pub fn Pasted.add_unreadable(edit self, text: Str, problem: Problem) {
+  order = @next_order(text)
+  @unreadable.push(Unreadable { text, problem, order })
 }
 
 // Reports the addresses in a name or a subject, which aren't recipients.
 pub fn Pasted.add_skipped(edit self, text: Str, except: Email? = none) {
   for token in tokenize(text) {
     if token is :address(address) and address != except {
-      @unreadable.push(Unreadable {
-        text: "{address}",
-        problem: :not_a_recipient,
-        order: @next_order(),
-      })
+      @add_unreadable("{address}", :not_a_recipient)
     }
   }
 }
 
-fn Pasted.next_order(self) -> Int { @lone_names.size + @unreadable.size }
+fn Pasted.next_order(edit self, text: Str) -> Int? {
+  if @seen.add(text) { @seen.size } else { none }
+}

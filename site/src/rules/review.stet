@@ -13,15 +13,11 @@ pub data Unread { list: ListId, list_name: Text, text: Text, problem: Problem, o
 
 // Returns those that the user hasn't dealt with, in the order they came.
 pub fn find_unread(plan: Plan, answers: [SavedAnswer], kept_out: Set<KeptOut>) -> List<Unread> {
-  plan.lists.all().flat_map(list => {
-    var found = unreadable_on(list, answers) + unmatched_on(list, kept_out)
-    found.sort_by(piece => piece.order)
-
-    // An answer is saved by its text, so one question serves every piece with that text.
-    var asked = Set<Text>()
-    found.retain(piece => asked.add(piece.text))
-    found
-  })
+  plan.lists.all().flat_map(
+    list => (unreadable_on(list, answers) + unmatched_on(list, kept_out)).sorted_by(
+      piece => piece.order
+    )
+  )
 }
 
 fn unreadable_on(list: ReadList, answers: [SavedAnswer]) -> List<Unread> {
@@ -30,12 +26,12 @@ fn unreadable_on(list: ReadList, answers: [SavedAnswer]) -> List<Unread> {
     if stands_on(answer, list.id, list.pasted) { answered.add(answer.text) }
   }
 
-  list.pasted.unreadable.filter(piece => not answered.has(piece.text)).map(piece => Unread {
+  list.pasted.unreadable.filter(piece => not answered.has(piece.text)).filter_map(piece => Unread {
     list: list.id,
     list_name: list.name,
     text: piece.text,
     problem: piece.problem,
-    order: piece.order,
+    order: try piece.order,
   })
 }
 
@@ -56,7 +52,7 @@ fn unmatched_on(list: ReadList, kept_out: Set<KeptOut>) -> List<Unread> {
       list_name: list.name,
       text: lookup.lone.text,
       problem: :no_address,
-      order: lookup.lone.order,
+      order: try lookup.lone.order,
     }
   })
 }
@@ -67,7 +63,7 @@ pub data Ambiguous { list: ListId, list_name: Text, text: Text, choices: List<Em
 // Returns those that the user hasn't dealt with.
 pub fn find_ambiguous(plan: Plan) -> List<Ambiguous> {
   plan.lists.all().flat_map(list => list.lookups.filter_map(lookup => {
-    if lookup.status != :open or lookup.fits.size < 2 { return none }
+    if lookup.status != :open or lookup.fits.size < 2 or lookup.lone.order is none { return none }
     Ambiguous { list: list.id, list_name: list.name, text: lookup.lone.text, choices: lookup.fits }
   }))
 }
